@@ -1,0 +1,3 @@
+# Sky Survey Data Rights
+
+An HTTP service that decides which exposures and stacks each astronomer in a sky survey may use.

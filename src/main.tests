@@ -1,0 +1,23 @@
+// Tests of the whole server, which find each route by themselves.
+import server/access_test { Customer }
+import server/request_search
+import server/scenarios
+import ./scenes/steps { log_in_as_admin, set_places, sign_up, with_server }
+
+with scenarios
+
+// A "customer" is one astronomer.
+fn set_up_customer(name: Str) -> Customer {
+  (admin, person) = (log_in_as_admin(), sign_up(name))
+  expect set_places(admin, "kavli", 2).status() == 200
+  Customer { people: [person.client], staff: [admin], staff_only: ["/institutions/*"] }
+}
+
+test "each route keeps astronomers apart" {
+  set_time_limit(5m)
+  access_test.run(with_server, set_up_customer)
+}
+
+test "no sequence of requests breaks a rule" (seed: request_search.Seed) {
+  request_search.run(with_server, seed, set_up_customer)
+}

@@ -1,0 +1,24 @@
+// Steps that the scenes share. A scene runs the real server on a simulated network, disk and clock,
+// which starts on 2027-03-01.
+import json
+import server/scenarios { Reply, TestClient, anonymous, as_user }
+import /src/main
+
+pub fn with_server(scene: fn()) {
+  scenarios.run(main.main, settings: ["ADMIN_NAME=admin", "ADMIN_PASSWORD=admin password"], scene)
+}
+
+pub data Person { id: Text, client: TestClient }
+
+fn enter(path: Str, name: Str) -> Person {
+  reply = anonymous().post(path, "name={name}&password={name}+password", :form)
+  Person { id: reply.text_at("id"), client: as_user(name).with_login(reply) }
+}
+
+pub fn sign_up(name: Str) -> Person { enter("/join", name) }
+pub fn log_in(name: Str) -> Person { enter("/login", name) }
+pub fn log_in_as_admin() -> TestClient { log_in("admin").client }
+
+pub fn set_places(caller: TestClient, institution: Str, places: Int) -> Reply {
+  caller.put("/institutions/{institution}", json.object().put("places", places).finish())
+}
