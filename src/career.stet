@@ -4,6 +4,8 @@ import time
 // A day in UTC, counted from 1970.
 pub type Day = time.DayNumber
 
+pub fn day_of(moment: Moment) -> Day { time.date(moment).day_number() }
+
 // From the start of the day `on`, the astronomer has a place at `to`, or none if they've left.
 pub data Move { on: Day, to: Text? }
 

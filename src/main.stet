@@ -10,11 +10,14 @@ import server/members
 import server/saved_state
 import ./accounts
 import ./institutions
+import ./people
+import ./refusal
 import ./state { admin_role, database }
 
 fn add_routes(edit router: http.Router<Text>) {
   accounts.add_routes(edit router)
   institutions.add_routes(edit router)
+  people.add_routes(edit router)
   router.health("/healthz", () => true)
 }
 
@@ -26,7 +29,7 @@ fn main() {
   system.private_file_modes()  // so that this machine's other users can't read what it saves
   host = settings.host("HOST") else "127.0.0.1"
   port = settings.port("PORT") else 8080
-  http_config = http.Config { max_body: 65_536, staff_role: admin_role }
+  http_config = http.Config { max_body: 1 << 20, staff_role: admin_role }
 
   // Check the settings first, since opening the data may upgrade it, and that can't be undone.
   http_config.validate(host)
@@ -38,7 +41,7 @@ fn main() {
         port,
         http_config,
         sign_in,
-        http.coded_errors,
+        refusal.respond,
         add_routes,
         store: database.upkeep(),
       )

@@ -2,15 +2,21 @@
 import server/access_test { Customer }
 import server/request_search
 import server/scenarios
-import ./scenes/steps { log_in_as_admin, set_places, sign_up, with_server }
+import ./scenes/steps { log_in, log_in_as_admin, move, record, set_places, sign_up, with_server }
 
 with scenarios
 
 // A "customer" is one astronomer.
 fn set_up_customer(name: Str) -> Customer {
-  (admin, person) = (log_in_as_admin(), sign_up(name))
+  (admin, person, spare) = (log_in_as_admin(), sign_up(name), log_in(name).client)
   expect set_places(admin, "kavli", 2).status() == 200
-  Customer { people: [person.client], staff: [admin], staff_only: ["/institutions/*"] }
+  record(admin, [move(person, "kavli", "2027-03-01"), move(person, none, "2027-03-03")])
+  Customer {
+    people: [person.client],
+    staff: [admin],
+    staff_only: ["/institutions/*", "/moves"],
+    leavers: [(spare, spare.new_request("POST", "/logout", ""))],
+  }
 }
 
 test "each route keeps astronomers apart" {

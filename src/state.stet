@@ -1,29 +1,87 @@
 // The stored data, and the rules that every change to it has to follow.
+import time { Date }
 import server/saved_state { Tx }
 import server/store
+import ./career { Career, Day, day_of }
+import ./places
+import ./refusal
 
 // The role of the survey's administrators. Astronomers have role 0.
 pub const admin_role = 1
 
 pub data Institution { places: Size }
 
+// A career is found under each institution that it has ever had or planned a place at.
+pub data CareerIndexes { institution: store.Index<Text> }
+
+pub CareerIndexes is store.Indexes<Text, Career> {
+  fn add_keys(edit self, _person: Text, career: Career) {
+    for move in career.moves {
+      if move.to is some(institution) { @institution.add(institution) }
+    }
+  }
+}
+
 pub type State {
   pub institutions: store.Table<Text, Institution> = store.Table(),  // by name
+  // by account
+  pub careers: store.Table<Text, Career, store.InMemory, CareerIndexes> = store.Table(),
 }
 
 pub State is store.Tables
 
 pub const database = saved_state.Database<State>.new()
 
+// Someone who has never had a place has no row.
+pub fn State.career(self, person: Str) -> Career { @careers.get(person) else Career {} }
+
+fn State.first_overfull_day(self, institution: Str, today: Day) -> Day? {
+  careers = @careers.all_with_key(it => it.institution, institution).values()
+  paid_for = @institutions.get(institution)?.places else 0
+  places.first_overfull_day(careers, institution, paid_for, today)
+}
+
+// Refuses a change that has left the institution short of places.
+pub fn State.check_places(self, institution: Str, today: Day) {
+  if @first_overfull_day(institution, today) is some(day) {
+    details: List<(Text, Text)> = [
+      ("institution", institution),
+      ("on", "{Date.from_day_number(day)}"),
+    ]
+    fail refusal.conflict("no_place", "there would be more members than places", details)
+  }
+}
+
+// The institutions whose places or members a change may have altered.
+fn touched_institutions(before: State, after: State) -> Set<Text> {
+  var touched = Set<Text>()
+  _ = after.institutions.all_changes(before.institutions, (name, _, _) => {
+    touched.add(name)
+    true
+  })
+
+  _ = after.careers.all_changes(before.careers, (_, _, new) => {
+    if new is some(career) { touched.extend(career.moves.filter_map(move => move.to)) }
+    true
+  })
+
+  touched
+}
+
 pub State is saved_state.Stored {
   keeps_members = true
 
   fn rules(before: State, after: State, edit tx: Tx) {
     // A new table won't compile until it's listed here, and should be given a rule.
-    State { institutions } = after
-    is_admin = tx.role >= admin_role
+    State { institutions, careers } = after
+    (is_admin, today) = (tx.role >= admin_role, day_of(tx.now))
 
     by_admin = institutions.all_changes(before.institutions, (_, _, _) => is_admin)
+      and careers.all_changes(before.careers, (_, _, _) => is_admin)
     tx.guard_rule("only an administrator changes the survey's records", by_admin)
+
+    has_places = touched_institutions(before, after)
+      .all(institution => after.first_overfull_day(institution, today) is none)
+    tx.guard_rule("no institution has more members than places", has_places)
   }
 }

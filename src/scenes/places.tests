@@ -1,5 +1,8 @@
-import server/scenarios { anonymous }
-import ./steps { log_in_as_admin, set_places, sign_up, with_server }
+import tasks
+import server/scenarios { TestClient, anonymous, day, move_clock }
+import ./steps {
+  Person, log_in_as_admin, move, post_moves, record, set_places, sign_up, with_server,
+}
 
 with scenarios
 
@@ -9,5 +12,98 @@ test "only an administrator sets an institution's places" {
     expect set_places(sign_up("ann").client, "kavli", 2).status() == 403
     expect set_places(log_in_as_admin(), "kavli", -1).status() == 400
     expect set_places(log_in_as_admin(), "kavli", 2).int_at("places") == 2
+  })
+}
+
+// Kavli and Leiden have one place each, and Ann has Kavli's.
+fn with_two_places(scene: fn(TestClient, Person, Person)) {
+  with_server(() => {
+    (admin, ann, bo) = (log_in_as_admin(), sign_up("ann"), sign_up("bo"))
+    for name in ["kavli", "leiden"] { expect set_places(admin, name, 1).status() == 200 }
+    record(admin, [move(ann, "kavli", "2027-03-01")])
+    scene(admin, ann, bo)
+  })
+}
+
+fn moves_of(person: Person) -> Text { person.client.get("/people/{person.id}").json_at("moves") }
+
+test "a place can be taken on the day that it's given up, and no sooner" {
+  with_two_places((admin, ann, bo) => {
+    record(admin, [move(ann, none, "2027-06-01")])
+    refused = post_moves(admin, [move(bo, "kavli", "2027-05-31")])
+    expect refused.status() == 409 and refused.text_at("error") == "no_place"
+    expect refused.text_at("institution") == "kavli" and refused.text_at("on") == "2027-05-31"
+    record(admin, [move(bo, "kavli", "2027-06-01")])
+
+    // Ann's departure can't be called off now, since her place is promised.
+    expect post_moves(admin, [move(ann, "kavli", "2027-06-01", replace: true)]).status() == 409
+  })
+}
+
+test "two full institutions can swap members on one day, but only in one request" {
+  with_two_places((admin, ann, bo) => {
+    record(admin, [move(bo, "leiden", "2027-03-01")])
+    expect post_moves(admin, [move(ann, "leiden", "2027-03-02")]).status() == 409
+    record(admin, [move(ann, "leiden", "2027-03-02"), move(bo, "kavli", "2027-03-02")])
+    expect admin.get("/people/{ann.id}").text_at("institution") == "kavli"
+    move_clock(day)
+    expect admin.get("/people/{ann.id}").text_at("institution") == "leiden"
+  })
+}
+
+test "a refused request makes none of its moves" {
+  with_two_places((admin, ann, bo) => {
+    both = [move(bo, "leiden", "2027-03-01"), move(ann, "leiden", "2027-04-01")]
+    expect post_moves(admin, both).status() == 409
+    expect moves_of(bo) == "[]" and moves_of(ann) == `[{"on":"2027-03-01","to":"kavli"}]`
+  })
+}
+
+test "places can't be cut below the members that there are or will be" {
+  with_two_places((admin, ann, bo) => {
+    record(admin, [move(bo, "leiden", "9999-12-31"), move(ann, none, "2027-03-02")])
+    expect set_places(admin, "leiden", 0).status() == 409
+    expect set_places(admin, "kavli", 0).status() == 409
+    move_clock(day)
+    expect set_places(admin, "kavli", 0).status() == 200
+  })
+}
+
+test "a planned move is only replaced on request" {
+  with_two_places((admin, ann, _) => {
+    record(admin, [move(ann, none, "2027-06-01")])
+    for on in ["2027-04-01", "2027-06-01"] {
+      expect post_moves(admin, [move(ann, "leiden", on)]).text_at("error") == "later_move"
+    }
+
+    record(admin, [move(ann, "kavli", "2027-06-01", replace: true)])
+    expect moves_of(ann) == `[{"on":"2027-03-01","to":"kavli"}]`
+  })
+}
+
+test "a bad move is refused, and its field is named" {
+  with_two_places((admin, _, bo) => {
+    (body, field) = each(
+      (move(Person { ..bo, id: "nobody" }, "leiden", "2027-03-01"), "person"),
+      (move(bo, "nowhere", "2027-03-01"), "to"),
+      ("\{\"person\":\"{bo.id}\"}", "to"),
+      (move(bo, "leiden", "2027-02-28"), "on"),
+      (move(bo, "leiden", "2027-02-30"), "on"),
+    )
+    refused = post_moves(admin, [body])
+    expect refused.status() == 400 and refused.text_at("field") == "moves[0].{field}"
+  })
+}
+
+test "of two arrivals and a cut that race for the last place, only one succeeds" {
+  with_two_places((admin, ann, bo) => {
+    statuses = simulate(only: [], () => tasks.map_index(3, i => match i {
+      0 => post_moves(admin, [move(ann, "leiden", "2027-04-01")]).status()
+      1 => post_moves(admin, [move(bo, "leiden", "2027-03-01")]).status()
+      else => set_places(admin, "leiden", 0).status()
+    }))
+
+    expect statuses.count(status => status < 300) == 1
+    expect statuses.count(status => status == 409) == 2
   })
 }

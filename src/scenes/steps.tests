@@ -22,3 +22,15 @@ pub fn log_in_as_admin() -> TestClient { log_in("admin").client }
 pub fn set_places(caller: TestClient, institution: Str, places: Int) -> Reply {
   caller.put("/institutions/{institution}", json.object().put("places", places).finish())
 }
+
+// One move's JSON. It's a departure if `to` is none.
+pub fn move(person: Person, to: Str?, on: Str, replace: Bool = false) -> Text {
+  destination = if to is some(institution) { json.quote(institution) } else { "null" }
+  "\{\"person\":\"{person.id}\",\"to\":{destination},\"on\":\"{on}\",\"replace\":{replace}}"
+}
+
+pub fn post_moves(caller: TestClient, moves: [Text]) -> Reply {
+  caller.post("/moves", "\{\"moves\":[{moves.join(",")}]}")
+}
+
+pub fn record(admin: TestClient, moves: [Text]) { expect post_moves(admin, moves).status() == 204 }

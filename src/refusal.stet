@@ -1,0 +1,17 @@
+// Refusals that tell the caller which institution, day or exposure is at fault.
+import error
+import json
+import server/http { Request, Response }
+
+// `details` become fields of the response. They aren't logged.
+pub fn conflict(code: error.Sentence, message: Literal, details: [(Text, Text)]) -> error.Error {
+  error.with_sentence(error.conflict(code: code), message, details)
+}
+
+// Responds as the library does, with a refusal's details added.
+pub fn respond(request: Request, failure: error.Error) -> Response {
+  (message, details) = failure.sentence() else return http.coded_errors(request, failure)
+  var body = json.object().put("error", failure.client_code()).put("message", message)
+  for (name, value) in details { body = body.put(name, value) }
+  http.json(failure.status, body.finish())
+}

@@ -1,0 +1,45 @@
+// These tests break each rule in `State.rules` on purpose. The routes never do, so nothing else
+// would notice if a rule were weakened.
+import ./career { Move }
+
+const today: Day = 100
+
+fn State.move(edit self, person: Str, on: Day, take to: Text?) {
+  @careers.put(person, @career(person).after(Move { on, to }))
+}
+
+// Ann has had Kavli's only place since day 10.
+fn survey() -> State {
+  var state = State {}
+  state.institutions.put("kavli", Institution { places: 1 })
+  state.move("ann", 10, "kavli")
+  state
+}
+
+// Returns the name of the rule that the edit breaks, or "" if it breaks none.
+fn broken_rule(user: Str, make_edit: fn(edit State)) -> Text {
+  before = survey()
+  role = if user == "admin" { admin_role } else { 0 }
+  var after = copy before
+  var tx = saved_state.fake_tx(user, Date.from_day_number(today).start_of_day(), role: role)
+  make_edit(edit after)
+  saved_state.run_rules(before, after, edit tx)
+  if tx.broken_rule is some(rule) { "{rule.text()}" } else { "" }
+}
+
+test "only an administrator changes the survey's records" {
+  user = each("admin", "ann")
+  expected = if user == "admin" { "" } else { "only an administrator changes the survey's records" }
+  expect broken_rule(user, state => state.institutions.put("mit", Institution { places: 1 }))
+    == expected
+  expect broken_rule(user, state => state.move("ann", 200, none)) == expected
+}
+
+test "no institution has more members than places" {
+  rule = "no institution has more members than places"
+  expect broken_rule("admin", state => state.move("bo", 200, "kavli")) == rule
+  expect broken_rule("admin", state => state.move("bo", 200, "nowhere")) == rule
+  expect broken_rule("admin", state => state.institutions.remove("kavli")) == rule
+  expect broken_rule("admin", state => state.institutions.put("kavli", Institution { places: 0 }))
+    == rule
+}
