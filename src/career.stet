@@ -62,3 +62,16 @@ pub fn Career.next_member_day(self, today: Day) -> Day? {
   if @is_member_on(today) { return today }
   (try @moves.first_where(move => move.on > today and move.to is not none)).on
 }
+
+// Whether every place that this career has before `today` is one that `earlier` had too.
+pub fn Career.adds_no_past_day(self, earlier: Career, today: Day) -> Bool {
+  claim result == every day: Int { @agrees_on(earlier, day) or day >= today }
+
+  // Neither career changes between these days.
+  @moves.all(move => move.on >= today or @agrees_on(earlier, move.on))
+    and earlier.moves.all(move => move.on >= today or @agrees_on(earlier, move.on))
+}
+
+fn Career.agrees_on(self, earlier: Career, day: Int) -> Bool {
+  not @is_member_on(day) or @institution_on(day) == earlier.institution_on(day)
+}

@@ -83,5 +83,12 @@ pub State is saved_state.Stored {
     has_places = touched_institutions(before, after)
       .all(institution => after.first_overfull_day(institution, today) is none)
     tx.guard_rule("no institution has more members than places", has_places)
+
+    // A day as a member is what earns a leaver's rights, so one can't be added after the fact.
+    past_stands = careers.all_changes(before.careers, (person, _, _) => {
+      after.career(person).adds_no_past_day(before.career(person), today)
+    })
+
+    tx.guard_rule("nobody is given a place on a day that has passed", past_stands)
   }
 }

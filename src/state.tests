@@ -43,3 +43,13 @@ test "no institution has more members than places" {
   expect broken_rule("admin", state => state.institutions.put("kavli", Institution { places: 0 }))
     == rule
 }
+
+test "nobody is given a place on a day that has passed" {
+  rule = "nobody is given a place on a day that has passed"
+  expect broken_rule("admin", state => state.move("ann", 9, "kavli")) == rule
+  expect broken_rule("admin", state => state.move("ann", 50, none)) == ""
+  expect broken_rule("admin", state => {
+    state.move("bo", today - 1, "kavli")
+    state.move("bo", today, none)
+  }) == rule
+}

@@ -107,3 +107,15 @@ test "of two arrivals and a cut that race for the last place, only one succeeds"
     expect statuses.count(status => status == 409) == 2
   })
 }
+
+test "a past departure can be made earlier, but not later" {
+  with_two_places((admin, ann, _) => {
+    move_clock(day * 9)
+    record(admin, [move(ann, none, "2027-03-05")])
+    expect post_moves(admin, [move(ann, "kavli", "2027-03-05", replace: true)]).status() == 400
+    record(admin, [move(ann, none, "2027-03-08", replace: true)])
+    expect admin.get("/people/{ann.id}").text_at("moves.1.on") == "2027-03-05"
+    record(admin, [move(ann, none, "2027-03-03", replace: true)])
+    expect admin.get("/people/{ann.id}").text_at("moves.1.on") == "2027-03-03"
+  })
+}
