@@ -11,6 +11,7 @@ import server/saved_state
 import ./accounts
 import ./institutions
 import ./people
+import ./projects
 import ./refusal
 import ./state { admin_role, database }
 
@@ -18,6 +19,7 @@ fn add_routes(edit router: http.Router<Text>) {
   accounts.add_routes(edit router)
   institutions.add_routes(edit router)
   people.add_routes(edit router)
+  projects.add_routes(edit router)
   router.health("/healthz", () => true)
 }
 

@@ -2,7 +2,9 @@
 import server/access_test { Customer }
 import server/request_search
 import server/scenarios
-import ./scenes/steps { log_in, log_in_as_admin, move, record, set_places, sign_up, with_server }
+import ./scenes/steps {
+  declare, log_in, log_in_as_admin, move, record, set_places, sign_up, with_server,
+}
 
 with scenarios
 
@@ -11,6 +13,7 @@ fn set_up_customer(name: Str) -> Customer {
   (admin, person, spare) = (log_in_as_admin(), sign_up(name), log_in(name).client)
   expect set_places(admin, "kavli", 2).status() == 200
   record(admin, [move(person, "kavli", "2027-03-01"), move(person, none, "2027-03-03")])
+  expect declare(person, "{name}-lensing").status() == 201
   Customer {
     people: [person.client],
     staff: [admin],

@@ -11,6 +11,11 @@ pub const admin_role = 1
 
 pub data Institution { places: Size }
 
+pub type Summary = Text where not it.is_blank() and it.size <= 4000, "must have 1 to 4,000 bytes"
+
+// One astronomer's declaration. Those who work together each make their own.
+pub data Project { declared_on: Day, summary: Summary }
+
 // A career is found under each institution that it has ever had or planned a place at.
 pub data CareerIndexes { institution: store.Index<Text> }
 
@@ -26,6 +31,7 @@ pub type State {
   pub institutions: store.Table<Text, Institution> = store.Table(),  // by name
   // by account
   pub careers: store.Table<Text, Career, store.InMemory, CareerIndexes> = store.Table(),
+  pub projects: store.Table<(Text, Text), Project> = store.Table(),  // by account and name
 }
 
 pub State is store.Tables
@@ -73,7 +79,7 @@ pub State is saved_state.Stored {
 
   fn rules(before: State, after: State, edit tx: Tx) {
     // A new table won't compile until it's listed here, and should be given a rule.
-    State { institutions, careers } = after
+    State { institutions, careers, projects } = after
     (is_admin, today) = (tx.role >= admin_role, day_of(tx.now))
 
     by_admin = institutions.all_changes(before.institutions, (_, _, _) => is_admin)
@@ -90,5 +96,14 @@ pub State is saved_state.Stored {
     })
 
     tx.guard_rule("nobody is given a place on a day that has passed", past_stands)
+
+    declared_fairly = projects.all_changes(before.projects, ((person, _), was, now) => {
+      was is none
+        and now?.declared_on == today
+        and person == tx.user_id
+        and before.career(person).is_member_on(today)
+    })
+
+    tx.guard_rule("a member declares their own project, today and for good", declared_fairly)
   }
 }

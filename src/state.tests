@@ -8,11 +8,16 @@ fn State.move(edit self, person: Str, on: Day, take to: Text?) {
   @careers.put(person, @career(person).after(Move { on, to }))
 }
 
-// Ann has had Kavli's only place since day 10.
+fn State.declare(edit self, person: Str, name: Str, declared_on: Day) {
+  @projects.put((person, name), Project { declared_on, summary: "a study" })
+}
+
+// Ann has had Kavli's only place since day 10, and has one project.
 fn survey() -> State {
   var state = State {}
   state.institutions.put("kavli", Institution { places: 1 })
   state.move("ann", 10, "kavli")
+  state.declare("ann", "lensing", 20)
   state
 }
 
@@ -52,4 +57,14 @@ test "nobody is given a place on a day that has passed" {
     state.move("bo", today - 1, "kavli")
     state.move("bo", today, none)
   }) == rule
+}
+
+test "a member declares their own project, today and for good" {
+  rule = "a member declares their own project, today and for good"
+  expect broken_rule("ann", state => state.declare("ann", "quasars", today)) == ""
+  expect broken_rule("ann", state => state.declare("ann", "quasars", today - 1)) == rule
+  expect broken_rule("ann", state => state.declare("ann", "lensing", today)) == rule
+  expect broken_rule("ann", state => state.projects.remove(("ann", "lensing"))) == rule
+  expect broken_rule("admin", state => state.declare("ann", "quasars", today)) == rule
+  expect broken_rule("bo", state => state.declare("bo", "quasars", today)) == rule
 }

@@ -34,3 +34,8 @@ pub fn post_moves(caller: TestClient, moves: [Text]) -> Reply {
 }
 
 pub fn record(admin: TestClient, moves: [Text]) { expect post_moves(admin, moves).status() == 204 }
+
+pub fn declare(person: Person, project: Str) -> Reply {
+  body = json.object().put("name", project).put("summary", "A study of {project}").finish()
+  person.client.post("/projects", body)
+}

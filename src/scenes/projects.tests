@@ -1,0 +1,47 @@
+import server/scenarios { TestClient, day, move_clock }
+import ./steps { Person, declare, log_in_as_admin, move, record, set_places, sign_up, with_server }
+
+with scenarios
+
+// Ann and Bo are members, and Ann leaves on March 3.
+fn with_members(scene: fn(TestClient, Person, Person)) {
+  with_server(() => {
+    (admin, ann, bo) = (log_in_as_admin(), sign_up("ann"), sign_up("bo"))
+    expect set_places(admin, "kavli", 2).status() == 200
+    record(admin, [move(ann, "kavli", "2027-03-01"), move(bo, "kavli", "2027-03-01")])
+    record(admin, [move(ann, none, "2027-03-03")])
+    scene(admin, ann, bo)
+  })
+}
+
+test "each member declares a project once, and it's dated by the server" {
+  with_members((_, ann, bo) => {
+    expect declare(ann, "lensing").text_at("declared_on") == "2027-03-01"
+    move_clock(day)
+    expect declare(ann, "lensing").status() == 409
+    expect declare(bo, "lensing").text_at("declared_on") == "2027-03-02"
+    backdated = `{"name":"quasars","summary":"a","declared_on":"2027-01-01"}`
+    expect ann.client.post("/projects", backdated).status() == 400
+  })
+}
+
+test "neither a leaver nor an outsider can declare a project" {
+  with_members((_, ann, _) => {
+    move_clock(day * 2)
+    expect declare(ann, "lensing").status() == 403
+    expect declare(sign_up("cy"), "lensing").status() == 403
+  })
+}
+
+test "projects are listed in pages, for their owner or an administrator" {
+  with_members((admin, ann, bo) => {
+    for name in ["a", "b", "c"] { expect declare(ann, name).status() == 201 }
+    path = "/people/{ann.id}/projects"
+    first = ann.client.get("{path}?limit=2")
+    expect first.int_at("items.size") == 2
+    rest = admin.get("{path}?from={first.text_at("next")}")
+    expect rest.text_at("items.0.name") == "c" and rest.json_at("next") == "null"
+    expect bo.client.get(path).status() == 404
+    expect admin.get("/people/nobody/projects").status() == 404
+  })
+}
