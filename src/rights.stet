@@ -1,0 +1,79 @@
+// Which data one astronomer may use for one project, and from when.
+import ./career { Career, Day }
+import ./sky { Exposure }
+
+// `declared_on` is none if the astronomer named no project, or one that they haven't declared.
+pub data Applicant { career: Career, declared_on: Day? }
+
+// The policy. An exposure is open to everyone once it's public, and before that to members. A
+// leaver keeps it for a project if they were still a member when both it and the project existed.
+pub spec fn Applicant.may_use(self, exposure: Exposure, day: Int) -> Bool {
+  exposure.public_on <= day
+    or @career.is_member_on(day)
+    or (@declared_on is some(declared) and any earlier: Int {
+      earlier < day
+        and @career.is_member_on(earlier)
+        and declared <= earlier
+        and exposure.taken_on <= earlier
+    })
+}
+
+// The policy for one applicant as of today, reduced to two dates so that it's quick to apply.
+pub type Rights {
+  pub readonly applicant: Applicant,
+  pub readonly today: Day,
+  last_member_day: Int?,
+  pub readonly next_member_day: Day?,
+}
+  claim @last_member_day == @applicant.career.last_member_day(@today)
+  claim @next_member_day == @applicant.career.next_member_day(@today)
+
+pub fn Rights.new(take applicant: Applicant, today: Day) -> Rights {
+  claim result.applicant == applicant and result.today == today
+
+  last_member_day = applicant.career.last_member_day(today)
+  next_member_day = applicant.career.next_member_day(today)
+  Rights { applicant, today, last_member_day, next_member_day }
+}
+
+// Returns the first day on which the exposure may be used, which is today if it's available now.
+pub fn Rights.exposure_opens(self, exposure: Exposure) -> Day {
+  claim @today <= result and @applicant.may_use(exposure, result)
+  claim every day in @today..result { not @applicant.may_use(exposure, day) }
+
+  // Nobody waits longer than the public does.
+  claim result <= max(@today, exposure.public_on)
+
+  if exposure.public_on <= @today or @keeps(exposure) { return @today }
+  if @next_member_day is some(day) { min(day, exposure.public_on) } else { exposure.public_on }
+}
+
+fn Rights.keeps(self, exposure: Exposure) -> Bool {
+  @last_member_day is some(last)
+    and @applicant.declared_on is some(declared)
+    and declared <= last
+    and exposure.taken_on <= last
+}
+
+// Whether the applicant has had no place from the day `left` through today.
+pub spec fn Rights.has_been_gone_since(self, left: Int) -> Bool {
+  left <= @today and every day in left..=@today { not @applicant.career.is_member_on(day) }
+}
+
+// The harm that must never happen, stated without the policy.
+pub proof fn leaver_gains_nothing(rights: Rights, left: Int, exposure: Exposure) {
+  require rights.has_been_gone_since(left), rights.today < exposure.public_on
+
+  claim if exposure.taken_on >= left { rights.exposure_opens(exposure) > rights.today }
+  claim if not (rights.applicant.declared_on is some(declared) and declared < left) {
+    rights.exposure_opens(exposure) > rights.today
+  }
+}
+
+pub proof fn leaver_keeps_older_exposures(rights: Rights, left: Int, exposure: Exposure) {
+  require left <= rights.today, rights.applicant.career.is_member_on(left - 1)
+  require rights.applicant.declared_on is some(declared) and declared < left
+  require exposure.taken_on < left
+
+  claim rights.exposure_opens(exposure) == rights.today
+}
