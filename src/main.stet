@@ -9,10 +9,13 @@ import server/http
 import server/members
 import server/saved_state
 import ./accounts
+import ./catalog
+import ./decisions
 import ./institutions
 import ./people
 import ./projects
 import ./refusal
+import ./sky { PrivatePeriod }
 import ./state { admin_role, database }
 
 fn add_routes(edit router: http.Router<Text>) {
@@ -20,6 +23,8 @@ fn add_routes(edit router: http.Router<Text>) {
   institutions.add_routes(edit router)
   people.add_routes(edit router)
   projects.add_routes(edit router)
+  catalog.add_routes(edit router)
+  decisions.add_routes(edit router)
   router.health("/healthz", () => true)
 }
 
@@ -31,11 +36,12 @@ fn main() {
   system.private_file_modes()  // so that this machine's other users can't read what it saves
   host = settings.host("HOST") else "127.0.0.1"
   port = settings.port("PORT") else 8080
+  period = PrivatePeriod { days: settings.int("PRIVATE_DAYS", 0, 36_500) else 365 }
   http_config = http.Config { max_body: 1 << 20, staff_role: admin_role }
 
   // Check the settings first, since opening the data may upgrade it, and that can't be undone.
   http_config.validate(host)
-  with saved_state.Store = database.open() {
+  with saved_state.Store = database.open(), settings.Given = settings.give(period) {
     members.add_admin_from_env("ADMIN_NAME", "ADMIN_PASSWORD", database, role: admin_role)
     cores.each(config.core_count(port), _ => {
       http.serve(

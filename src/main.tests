@@ -3,10 +3,20 @@ import server/access_test { Customer }
 import server/request_search
 import server/scenarios
 import ./scenes/steps {
-  declare, log_in, log_in_as_admin, move, record, set_places, sign_up, with_server,
+  declare, exposure, observe, log_in, log_in_as_admin, move, record, set_places, sign_up,
+  with_server,
 }
 
 with scenarios
+
+// The catalog belongs to the whole survey.
+fn with_catalog(scene: fn()) {
+  with_server(() => {
+    admin = log_in_as_admin()
+    observe(admin, [exposure("e1", "2027-03-01", 30)])
+    scene()
+  })
+}
 
 // A "customer" is one astronomer.
 fn set_up_customer(name: Str) -> Customer {
@@ -14,19 +24,23 @@ fn set_up_customer(name: Str) -> Customer {
   expect set_places(admin, "kavli", 2).status() == 200
   record(admin, [move(person, "kavli", "2027-03-01"), move(person, none, "2027-03-03")])
   expect declare(person, "{name}-lensing").status() == 201
+  for path in ["/exposures/e1", "/tiles/t1/exposures"] {
+    expect person.client.get("{path}?person={person.id}&project={name}-lensing").status() == 200
+  }
+
   Customer {
     people: [person.client],
     staff: [admin],
-    staff_only: ["/institutions/*", "/moves"],
+    staff_only: ["/institutions/*", "/moves", "POST /exposures"],
     leavers: [(spare, spare.new_request("POST", "/logout", ""))],
   }
 }
 
 test "each route keeps astronomers apart" {
   set_time_limit(5m)
-  access_test.run(with_server, set_up_customer)
+  access_test.run(with_catalog, set_up_customer)
 }
 
 test "no sequence of requests breaks a rule" (seed: request_search.Seed) {
-  request_search.run(with_server, seed, set_up_customer)
+  request_search.run(with_catalog, seed, set_up_customer)
 }

@@ -5,6 +5,8 @@ import server/store
 import ./career { Career, Day, day_of }
 import ./places
 import ./refusal
+import ./rights { Applicant, Rights }
+import ./sky { Exposure }
 
 // The role of the survey's administrators. Astronomers have role 0.
 pub const admin_role = 1
@@ -27,11 +29,19 @@ pub CareerIndexes is store.Indexes<Text, Career> {
   }
 }
 
+pub data CatalogEntry { tile: Text, exposure: Exposure }
+pub data TileIndexes { tile: store.Index<Text> }
+
+pub TileIndexes is store.Indexes<Text, CatalogEntry> {
+  fn add_keys(edit self, _id: Text, entry: CatalogEntry) { @tile.add(entry.tile) }
+}
+
 pub type State {
   pub institutions: store.Table<Text, Institution> = store.Table(),  // by name
   // by account
   pub careers: store.Table<Text, Career, store.InMemory, CareerIndexes> = store.Table(),
   pub projects: store.Table<(Text, Text), Project> = store.Table(),  // by account and name
+  pub exposures: store.Table<Text, CatalogEntry, store.InMemory, TileIndexes> = store.Table(),
 }
 
 pub State is store.Tables
@@ -40,6 +50,24 @@ pub const database = saved_state.Database<State>.new()
 
 // Someone who has never had a place has no row.
 pub fn State.career(self, person: Str) -> Career { @careers.get(person) else Career {} }
+
+pub fn State.rights(self, person: Str, project: Str?, today: Day) -> Rights {
+  claim result.today == today
+  claim result.applicant.career == (@careers.row(person) else Career {})
+  claim if project is some(name) {
+    result.applicant.declared_on == @projects.row((person, name))?.declared_on
+  } else {
+    result.applicant.declared_on is none
+  }
+
+  declared_on = if project is some(name) {
+    @projects.get((person, name))?.declared_on
+  } else {
+    none
+  }
+
+  Rights(Applicant { career: @career(person), declared_on }, today)
+}
 
 fn State.first_overfull_day(self, institution: Str, today: Day) -> Day? {
   careers = @careers.all_with_key(it => it.institution, institution).values()
@@ -79,11 +107,12 @@ pub State is saved_state.Stored {
 
   fn rules(before: State, after: State, edit tx: Tx) {
     // A new table won't compile until it's listed here, and should be given a rule.
-    State { institutions, careers, projects } = after
+    State { institutions, careers, projects, exposures } = after
     (is_admin, today) = (tx.role >= admin_role, day_of(tx.now))
 
     by_admin = institutions.all_changes(before.institutions, (_, _, _) => is_admin)
       and careers.all_changes(before.careers, (_, _, _) => is_admin)
+      and exposures.all_changes(before.exposures, (_, _, _) => is_admin)
     tx.guard_rule("only an administrator changes the survey's records", by_admin)
 
     has_places = touched_institutions(before, after)
@@ -105,5 +134,8 @@ pub State is saved_state.Stored {
     })
 
     tx.guard_rule("a member declares their own project, today and for good", declared_fairly)
+
+    catalog_stands = exposures.all_old_rows(before.exposures, _ => false)
+    tx.guard_rule("the catalog is only added to", catalog_stands)
   }
 }

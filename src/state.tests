@@ -12,12 +12,20 @@ fn State.declare(edit self, person: Str, name: Str, declared_on: Day) {
   @projects.put((person, name), Project { declared_on, summary: "a study" })
 }
 
+fn State.observe(edit self, id: Str, taken_on: Day) {
+  @exposures.put(id, CatalogEntry {
+    tile: "t1",
+    exposure: Exposure { taken_on, public_on: 400, seconds: 30 },
+  })
+}
+
 // Ann has had Kavli's only place since day 10, and has one project.
 fn survey() -> State {
   var state = State {}
   state.institutions.put("kavli", Institution { places: 1 })
   state.move("ann", 10, "kavli")
   state.declare("ann", "lensing", 20)
+  state.observe("e1", 30)
   state
 }
 
@@ -38,6 +46,7 @@ test "only an administrator changes the survey's records" {
   expect broken_rule(user, state => state.institutions.put("mit", Institution { places: 1 }))
     == expected
   expect broken_rule(user, state => state.move("ann", 200, none)) == expected
+  expect broken_rule(user, state => state.observe("e2", 30)) == expected
 }
 
 test "no institution has more members than places" {
@@ -67,4 +76,10 @@ test "a member declares their own project, today and for good" {
   expect broken_rule("ann", state => state.projects.remove(("ann", "lensing"))) == rule
   expect broken_rule("admin", state => state.declare("ann", "quasars", today)) == rule
   expect broken_rule("bo", state => state.declare("bo", "quasars", today)) == rule
+}
+
+test "the catalog is only added to" {
+  rule = "the catalog is only added to"
+  expect broken_rule("admin", state => state.observe("e1", 29)) == rule
+  expect broken_rule("admin", state => state.exposures.remove("e1")) == rule
 }

@@ -39,3 +39,21 @@ pub fn declare(person: Person, project: Str) -> Reply {
   body = json.object().put("name", project).put("summary", "A study of {project}").finish()
   person.client.post("/projects", body)
 }
+
+// One exposure's JSON.
+pub fn exposure(id: Str, taken_on: Str, seconds: Int, tile: Str = "t1") -> Text {
+  json.object()
+    .put("id", id)
+    .put("tile", tile)
+    .put("taken_on", taken_on)
+    .put("seconds", seconds)
+    .finish()
+}
+
+pub fn post_exposures(caller: TestClient, exposures: [Text]) -> Reply {
+  caller.post("/exposures", "\{\"exposures\":[{exposures.join(",")}]}")
+}
+
+pub fn observe(admin: TestClient, exposures: [Text]) {
+  expect post_exposures(admin, exposures).status() == 204
+}

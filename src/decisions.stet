@@ -1,0 +1,91 @@
+// The routes that say what an astronomer may use today, and when the rest opens.
+import error
+import json { Json }
+import time { Date }
+import server/http { Request, SignedIn }
+import server/verbs { Verbs }
+import ./access
+import ./career { day_of }
+import ./name { Name }
+import ./paging { Page, Wanted }
+import ./rights { Rights }
+import ./sky { Exposure }
+import ./state { database, State }
+
+pub fn add_routes(edit router: http.Router<Text>) {
+  router.read("GET /exposures/:id", show_exposure)
+  router.read("GET /tiles/:tile/exposures", list_exposures)
+}
+
+// `person` is the caller if it's left out. An empty one is an unknown id, or an archive that lost
+// someone's id would be told about its own rights.
+data Asking { person: Text? = none, project: Name? = none }
+Asking is http.Query { null_is_none = false }
+
+// Reads the person's rights and the catalog at one moment, for `answer`.
+fn decide<T: Owned + Copy>(
+  caller: SignedIn<Text>,
+  request: Request,
+  asking: Asking,
+  answer: pure fn(State, Rights) -> T fails error.Error,
+) -> T {
+  (person, today) = (access.subject(caller, asking.person else caller.id), day_of(Clock.now()))
+  database.read(request, state => answer(state, state.rights(person.id, asking.project, today)))
+}
+
+// `opens_on` is null for what's available today.
+data ExposureView {
+  id: Text,
+  tile: Text,
+  taken_on: Date,
+  public_on: Date,
+  seconds: Int,
+  available: Bool,
+  opens_on: Date?,
+}
+
+ExposureView is Json { writes_null = true }
+
+fn exposure_view(rights: Rights, id: Str, tile: Str, exposure: Exposure) -> ExposureView {
+  claim result.available == rights.applicant.may_use(exposure, rights.today)
+
+  opens = rights.exposure_opens(exposure)
+  ExposureView {
+    id,
+    tile,
+    taken_on: Date.from_day_number(exposure.taken_on),
+    public_on: Date.from_day_number(exposure.public_on),
+    seconds: exposure.seconds,
+    available: opens == rights.today,
+    opens_on: if opens == rights.today { none } else { Date.from_day_number(opens) },
+  }
+}
+
+fn show_exposure(
+  caller: SignedIn<Text>,
+  request: Request,
+  id: Name,
+  asking: Asking,
+) -> ExposureView {
+  decide(caller, request, asking, (state, rights) => {
+    entry = error.found(state.exposures.get(id))
+    exposure_view(rights, id, entry.tile, entry.exposure)
+  })
+}
+
+fn list_exposures(
+  caller: SignedIn<Text>,
+  request: Request,
+  tile: Name,
+  asking: Asking,
+  wanted: Wanted,
+) -> Page<ExposureView> {
+  decide(caller, request, asking, (state, rights) => {
+    rows = state.exposures.all_with_key(it => it.tile, tile)
+    page = rows.page(wanted.from, wanted.limit, (id, entry) => {
+      exposure_view(rights, id, tile, entry.exposure)
+    })
+
+    Page { items: page.items, next: page.next }
+  })
+}

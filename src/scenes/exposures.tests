@@ -1,0 +1,71 @@
+import server/scenarios { anonymous, day, move_clock, send_sigterm, start }
+import ./steps {
+  declare, exposure, log_in_as_admin, move, observe, post_exposures, record, set_places, sign_up,
+  with_server,
+}
+
+with scenarios
+
+test "an exposure opens to outsiders when its private period ends" {
+  with_server(() => {
+    observe(log_in_as_admin(), [exposure("e1", "2026-03-02", 30)])
+    cy = sign_up("cy").client
+    expect cy.get("/exposures/e1").body
+      == `{"id":"e1","tile":"t1","taken_on":"2026-03-02","public_on":"2027-03-02","seconds":30,`
+        + `"available":false,"opens_on":"2027-03-02"}`
+    move_clock(14h + 58m)  // to just before midnight
+    expect cy.get("/exposures/e1").json_at("available") == "false"
+    move_clock(2m)
+    expect cy.get("/exposures/e1").body.ends_with(`"available":true,"opens_on":null}`)
+    expect cy.get("/exposures/e2").status() == 404
+    expect anonymous().get("/exposures/e1").status() == 401
+  })
+}
+
+test "a leaver keeps older exposures, for their own declared project alone" {
+  with_server(() => {
+    (admin, ann, bo) = (log_in_as_admin(), sign_up("ann"), sign_up("bo"))
+    expect set_places(admin, "kavli", 2).status() == 200
+    record(admin, [move(ann, "kavli", "2027-03-01"), move(bo, "kavli", "2027-03-01")])
+    expect declare(ann, "lensing").status() == 201 and declare(bo, "quasars").status() == 201
+    move_clock(day * 5)
+    expect declare(ann, "late").status() == 201
+    observe(admin, [exposure("e1", "2027-03-02", 30), exposure("e2", "2027-03-03", 30)])
+    expect ann.client.get("/exposures/e2").json_at("available") == "true"
+
+    // Her departure is recorded late.
+    record(admin, [move(ann, none, "2027-03-03")])
+    listed = admin.get("/tiles/t1/exposures?person={ann.id}&project=lensing")
+    expect listed.json_at("items.0.available") == "true"
+    expect listed.text_at("items.1.opens_on") == "2028-03-02"
+    for query in ["", "?project=late", "?project=quasars"] {
+      expect ann.client.get("/exposures/e1{query}").json_at("available") == "false"
+    }
+
+    expect ann.client.get("/exposures/e1?person={bo.id}").status() == 404
+    expect admin.get("/exposures/e1?person=").status() == 404
+  })
+}
+
+test "a batch with a repeated id or a future date adds nothing" {
+  with_server(() => {
+    admin = log_in_as_admin()
+    good = exposure("e1", "2027-03-01", 30)
+    expect post_exposures(admin, [good, good]).text_at("exposure") == "e1"
+    expect post_exposures(admin, [good, exposure("e2", "2027-03-02", 30)]).status() == 400
+    expect post_exposures(admin, [good, exposure("e2", "2027-03-01", 0)]).status() == 400
+    expect admin.get("/tiles/t1/exposures").int_at("items.size") == 0
+  })
+}
+
+test "a new private period applies only to exposures that are registered afterward" {
+  with_server(() => {
+    admin = log_in_as_admin()
+    observe(admin, [exposure("e1", "2027-03-01", 30)])
+    send_sigterm()
+    start(["PRIVATE_DAYS=10"])
+    observe(admin, [exposure("e2", "2027-03-01", 30)])
+    expect admin.get("/exposures/e1").text_at("public_on") == "2028-02-29"
+    expect admin.get("/exposures/e2").text_at("public_on") == "2027-03-11"
+  })
+}
