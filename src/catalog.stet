@@ -8,10 +8,13 @@ import server/verbs { Verbs }
 import ./career { day_of }
 import ./name { Name }
 import ./refusal
-import ./sky { PrivatePeriod, Seconds }
-import ./state { CatalogEntry, database }
+import ./sky { Ingredient, PrivatePeriod, Seconds, Stack }
+import ./state { CatalogEntry, database, State }
 
-pub fn add_routes(edit router: http.Router<Text>) { router.write("POST /exposures", add_exposures) }
+pub fn add_routes(edit router: http.Router<Text>) {
+  router.write("POST /exposures", add_exposures)
+  router.write("POST /stacks", add_stack)
+}
 
 data NewExposure is Json { id: Name, tile: Name, taken_on: Date, seconds: Seconds }
 type Batch = List<NewExposure> where 1 <= it.size <= 1000
@@ -38,4 +41,41 @@ fn add_exposures(caller: Staff<Text>, request: Request, batch: NewExposures) -> 
 
     http.empty(204)
   })
+}
+
+type ExposureIds = List<Name> where 1 <= it.size <= 10_000
+data NewStack is Json { id: Name, tile: Name, exposures: ExposureIds }
+
+fn add_stack(caller: Staff<Text>, request: Request, new: NewStack) -> Response {
+  database.write(request, caller, (state, _) => {
+    if state.stacks.has(new.id) {
+      details: List<(Text, Text)> = [("stack", new.id)]
+      fail refusal.conflict("already_registered", "that stack's id is in use", details)
+    }
+
+    state.stacks.insert(new.id, assemble(state, new))
+    http.empty(204)
+  })
+}
+
+fn assemble(state: State, new: NewStack) -> Stack {
+  claim if succeeds { result.tile == new.tile and state.matches_catalog(result) }
+  claim if succeeds {
+    result.ingredients.value.map(each => each.id) == new.exposures
+  }
+
+  var ingredients = List<Ingredient>(), seen = Set<Text>()
+  for at, id in new.exposures {
+    entry = state.exposures.get(id) else fail bad_ingredient(at, "isn't a registered exposure")
+    if entry.tile != new.tile { fail bad_ingredient(at, "is of another tile") }
+    if seen.has(id) { fail bad_ingredient(at, "is listed twice") }
+    seen.add(id)
+    ingredients.push(Ingredient { id, exposure: entry.exposure })
+  }
+
+  Stack { tile: new.tile, ingredients: Frozen.of(ingredients) }
+}
+
+fn bad_ingredient(at: Int, reason: error.Sentence) -> error.Error {
+  error.with_field(error.bad_request(reason), "exposures[{at}]")
 }

@@ -9,12 +9,13 @@ import ./career { day_of }
 import ./name { Name }
 import ./paging { Page, Wanted }
 import ./rights { Rights }
-import ./sky { Exposure }
+import ./sky { Exposure, Stack }
 import ./state { database, State }
 
 pub fn add_routes(edit router: http.Router<Text>) {
   router.read("GET /exposures/:id", show_exposure)
   router.read("GET /tiles/:tile/exposures", list_exposures)
+  router.read("GET /stacks/:id", show_stack)
 }
 
 // `person` is the caller if it's left out. An empty one is an unknown id, or an archive that lost
@@ -87,5 +88,38 @@ fn list_exposures(
     })
 
     Page { items: page.items, next: page.next }
+  })
+}
+
+data StackView {
+  id: Text,
+  tile: Text,
+  seconds: Int,
+  available: Bool,
+  opens_on: Date?,
+  exposures: List<ExposureView>,
+}
+
+StackView is Json { writes_null = true }
+
+fn stack_view(rights: Rights, id: Str, stack: Stack) -> StackView {
+  claim result.available == rights.applicant.may_use_stack(stack, rights.today)
+
+  opens = rights.stack_opens(stack)
+  StackView {
+    id,
+    tile: stack.tile,
+    seconds: stack.depth(),
+    available: opens == rights.today,
+    opens_on: if opens == rights.today { none } else { Date.from_day_number(opens) },
+    exposures: stack.ingredients.value.map(
+      each => exposure_view(rights, each.id, stack.tile, each.exposure)
+    ),
+  }
+}
+
+fn show_stack(caller: SignedIn<Text>, request: Request, id: Name, asking: Asking) -> StackView {
+  decide(caller, request, asking, (state, rights) => {
+    stack_view(rights, id, error.found(state.stacks.get(id)))
   })
 }

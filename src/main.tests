@@ -3,7 +3,7 @@ import server/access_test { Customer }
 import server/request_search
 import server/scenarios
 import ./scenes/steps {
-  declare, exposure, observe, log_in, log_in_as_admin, move, record, set_places, sign_up,
+  add_stack, declare, exposure, observe, log_in, log_in_as_admin, move, record, set_places, sign_up,
   with_server,
 }
 
@@ -14,6 +14,7 @@ fn with_catalog(scene: fn()) {
   with_server(() => {
     admin = log_in_as_admin()
     observe(admin, [exposure("e1", "2027-03-01", 30)])
+    expect add_stack(admin, "s1", ["e1"]).status() == 204
     scene()
   })
 }
@@ -24,14 +25,14 @@ fn set_up_customer(name: Str) -> Customer {
   expect set_places(admin, "kavli", 2).status() == 200
   record(admin, [move(person, "kavli", "2027-03-01"), move(person, none, "2027-03-03")])
   expect declare(person, "{name}-lensing").status() == 201
-  for path in ["/exposures/e1", "/tiles/t1/exposures"] {
+  for path in ["/exposures/e1", "/tiles/t1/exposures", "/stacks/s1"] {
     expect person.client.get("{path}?person={person.id}&project={name}-lensing").status() == 200
   }
 
   Customer {
     people: [person.client],
     staff: [admin],
-    staff_only: ["/institutions/*", "/moves", "POST /exposures"],
+    staff_only: ["/institutions/*", "/moves", "POST /exposures", "POST /stacks"],
     leavers: [(spare, spare.new_request("POST", "/logout", ""))],
   }
 }

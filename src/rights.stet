@@ -1,6 +1,6 @@
 // Which data one astronomer may use for one project, and from when.
 import ./career { Career, Day }
-import ./sky { Exposure }
+import ./sky { Exposure, Stack }
 
 // `declared_on` is none if the astronomer named no project, or one that they haven't declared.
 pub data Applicant { career: Career, declared_on: Day? }
@@ -16,6 +16,10 @@ pub spec fn Applicant.may_use(self, exposure: Exposure, day: Int) -> Bool {
         and declared <= earlier
         and exposure.taken_on <= earlier
     })
+}
+
+pub spec fn Applicant.may_use_stack(self, stack: Stack, day: Int) -> Bool {
+  every ingredient in stack.ingredients.value { @may_use(ingredient.exposure, day) }
 }
 
 // The policy for one applicant as of today, reduced to two dates so that it's quick to apply.
@@ -53,6 +57,15 @@ fn Rights.keeps(self, exposure: Exposure) -> Bool {
     and @applicant.declared_on is some(declared)
     and declared <= last
     and exposure.taken_on <= last
+}
+
+// Returns the first day on which all of the stack's exposures may be used.
+pub fn Rights.stack_opens(self, stack: Stack) -> Day {
+  claim @today <= result and @applicant.may_use_stack(stack, result)
+  claim every day in @today..result { not @applicant.may_use_stack(stack, day) }
+
+  // An exposure only closes again when its user leaves, and by then they could use the whole stack.
+  stack.ingredients.value.map(each => @exposure_opens(each.exposure)).max() else @today
 }
 
 // Whether the applicant has had no place from the day `left` through today.

@@ -12,3 +12,13 @@ pub data PrivatePeriod { days: Size }
 pub fn PrivatePeriod.exposure(self, taken_on: Day, seconds: Seconds) -> Exposure {
   Exposure { taken_on, public_on: taken_on + @days, seconds }
 }
+
+pub data Ingredient { id: Text, exposure: Exposure }
+
+// A stack has its own copy of each exposure's facts, so that checking it takes no lookups. Those
+// never change, so the copy can't go stale. The list is shared, since each request reads many
+// stacks.
+pub data Stack { tile: Text, ingredients: Frozen<List<Ingredient>> }
+
+// The total exposure time, in seconds.
+pub fn Stack.depth(self) -> Int { @ingredients.value.sum(each => each.exposure.seconds) }

@@ -6,7 +6,7 @@ import ./career { Career, Day, day_of }
 import ./places
 import ./refusal
 import ./rights { Applicant, Rights }
-import ./sky { Exposure }
+import ./sky { Exposure, Stack }
 
 // The role of the survey's administrators. Astronomers have role 0.
 pub const admin_role = 1
@@ -36,12 +36,17 @@ pub TileIndexes is store.Indexes<Text, CatalogEntry> {
   fn add_keys(edit self, _id: Text, entry: CatalogEntry) { @tile.add(entry.tile) }
 }
 
+pub TileIndexes is store.Indexes<Text, Stack> {
+  fn add_keys(edit self, _id: Text, stack: Stack) { @tile.add(stack.tile) }
+}
+
 pub type State {
   pub institutions: store.Table<Text, Institution> = store.Table(),  // by name
   // by account
   pub careers: store.Table<Text, Career, store.InMemory, CareerIndexes> = store.Table(),
   pub projects: store.Table<(Text, Text), Project> = store.Table(),  // by account and name
   pub exposures: store.Table<Text, CatalogEntry, store.InMemory, TileIndexes> = store.Table(),
+  pub stacks: store.Table<Text, Stack, store.InMemory, TileIndexes> = store.Table(),
 }
 
 pub State is store.Tables
@@ -67,6 +72,15 @@ pub fn State.rights(self, person: Str, project: Str?, today: Day) -> Rights {
   }
 
   Rights(Applicant { career: @career(person), declared_on }, today)
+}
+
+// Whether each ingredient is a registered exposure of the stack's tile, with the same facts.
+pub fn State.matches_catalog(self, stack: Stack) -> Bool {
+  stack.ingredients.value.all(each => {
+    @exposures.get(each.id) is some(entry)
+      and entry.tile == stack.tile
+      and entry.exposure == each.exposure
+  })
 }
 
 fn State.first_overfull_day(self, institution: Str, today: Day) -> Day? {
@@ -107,12 +121,13 @@ pub State is saved_state.Stored {
 
   fn rules(before: State, after: State, edit tx: Tx) {
     // A new table won't compile until it's listed here, and should be given a rule.
-    State { institutions, careers, projects, exposures } = after
+    State { institutions, careers, projects, exposures, stacks } = after
     (is_admin, today) = (tx.role >= admin_role, day_of(tx.now))
 
     by_admin = institutions.all_changes(before.institutions, (_, _, _) => is_admin)
       and careers.all_changes(before.careers, (_, _, _) => is_admin)
       and exposures.all_changes(before.exposures, (_, _, _) => is_admin)
+      and stacks.all_changes(before.stacks, (_, _, _) => is_admin)
     tx.guard_rule("only an administrator changes the survey's records", by_admin)
 
     has_places = touched_institutions(before, after)
@@ -136,6 +151,13 @@ pub State is saved_state.Stored {
     tx.guard_rule("a member declares their own project, today and for good", declared_fairly)
 
     catalog_stands = exposures.all_old_rows(before.exposures, _ => false)
+      and stacks.all_old_rows(before.stacks, _ => false)
     tx.guard_rule("the catalog is only added to", catalog_stands)
+
+    true_ingredients = stacks.all_changes(before.stacks, (_, _, now) => {
+      if now is some(stack) { after.matches_catalog(stack) } else { true }
+    })
+
+    tx.guard_rule("a stack is made of its tile's registered exposures", true_ingredients)
   }
 }

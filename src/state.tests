@@ -1,6 +1,7 @@
 // These tests break each rule in `State.rules` on purpose. The routes never do, so nothing else
 // would notice if a rule were weakened.
 import ./career { Move }
+import ./sky { Ingredient }
 
 const today: Day = 100
 
@@ -19,6 +20,11 @@ fn State.observe(edit self, id: Str, taken_on: Day) {
   })
 }
 
+fn stack_of(tile: Str, id: Str, taken_on: Day) -> Stack {
+  exposure = Exposure { taken_on, public_on: 400, seconds: 30 }
+  Stack { tile, ingredients: Frozen.of([Ingredient { id, exposure }]) }
+}
+
 // Ann has had Kavli's only place since day 10, and has one project.
 fn survey() -> State {
   var state = State {}
@@ -26,6 +32,7 @@ fn survey() -> State {
   state.move("ann", 10, "kavli")
   state.declare("ann", "lensing", 20)
   state.observe("e1", 30)
+  state.stacks.put("s1", stack_of("t1", "e1", 30))
   state
 }
 
@@ -47,6 +54,7 @@ test "only an administrator changes the survey's records" {
     == expected
   expect broken_rule(user, state => state.move("ann", 200, none)) == expected
   expect broken_rule(user, state => state.observe("e2", 30)) == expected
+  expect broken_rule(user, state => state.stacks.put("s2", stack_of("t1", "e1", 30))) == expected
 }
 
 test "no institution has more members than places" {
@@ -82,4 +90,11 @@ test "the catalog is only added to" {
   rule = "the catalog is only added to"
   expect broken_rule("admin", state => state.observe("e1", 29)) == rule
   expect broken_rule("admin", state => state.exposures.remove("e1")) == rule
+  expect broken_rule("admin", state => state.stacks.remove("s1")) == rule
+}
+
+test "a stack is made of its tile's registered exposures" {
+  stack = each(stack_of("t2", "e1", 30), stack_of("t1", "e2", 30), stack_of("t1", "e1", 29))
+  expect broken_rule("admin", state => state.stacks.put("s2", stack))
+    == "a stack is made of its tile's registered exposures"
 }

@@ -57,3 +57,10 @@ pub fn post_exposures(caller: TestClient, exposures: [Text]) -> Reply {
 pub fn observe(admin: TestClient, exposures: [Text]) {
   expect post_exposures(admin, exposures).status() == 204
 }
+
+pub fn add_stack(caller: TestClient, id: Str, exposures: List<Text>, tile: Str = "t1") -> Reply {
+  caller.post(
+    "/stacks",
+    json.object().put("id", id).put("tile", tile).put("exposures", exposures).finish(),
+  )
+}
