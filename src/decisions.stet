@@ -16,6 +16,7 @@ pub fn add_routes(edit router: http.Router<Text>) {
   router.read("GET /exposures/:id", show_exposure)
   router.read("GET /tiles/:tile/exposures", list_exposures)
   router.read("GET /stacks/:id", show_stack)
+  router.read("GET /tiles/:tile/best-stack", best_stack)
 }
 
 // `person` is the caller if it's left out. An empty one is an unknown id, or an archive that lost
@@ -122,4 +123,41 @@ fn show_stack(caller: SignedIn<Text>, request: Request, id: Name, asking: Asking
   decide(caller, request, asking, (state, rights) => {
     stack_view(rights, id, error.found(state.stacks.get(id)))
   })
+}
+
+data BestView { id: Text, seconds: Int }
+data BetterView { id: Text, seconds: Int, opens_on: Date }
+data ChoiceView { today: Date, stack: BestView?, better: BetterView? }
+ChoiceView is Json { writes_null = true }
+
+fn choice_view(state: State, rights: Rights, tile: Str) -> ChoiceView {
+  // The harm that must never happen, stated of what's sent and without the policy: someone who has
+  // left is offered a private exposure from after they left, or for a project from after they left.
+  claim if result.stack is some(offered) {
+    state.stacks.row(offered.id) is some(stack) and every left: Int {
+      if rights.has_been_gone_since(left) {
+        every each in stack.ingredients.value {
+          each.exposure.public_on <= rights.today
+            or (each.exposure.taken_on < left
+              and rights.applicant.declared_on is some(declared)
+              and declared < left)
+        }
+      }
+    }
+  }
+
+  choice = state.choose(rights, tile)
+  ChoiceView {
+    today: Date.from_day_number(rights.today),
+    stack: choice.best.map(best => BestView { id: best.id, seconds: best.depth }),
+    better: choice.better.map(better => BetterView {
+      id: better.id,
+      seconds: better.depth,
+      opens_on: Date.from_day_number(better.opens_on),
+    }),
+  }
+}
+
+fn best_stack(caller: SignedIn<Text>, request: Request, tile: Name, asking: Asking) -> ChoiceView {
+  decide(caller, request, asking, (state, rights) => choice_view(state, rights, tile))
 }

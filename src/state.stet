@@ -3,6 +3,7 @@ import time { Date }
 import server/saved_state { Tx }
 import server/store
 import ./career { Career, Day, day_of }
+import ./choice { Choice }
 import ./places
 import ./refusal
 import ./rights { Applicant, Rights }
@@ -72,6 +73,32 @@ pub fn State.rights(self, person: Str, project: Str?, today: Day) -> Rights {
   }
 
   Rights(Applicant { career: @career(person), declared_on }, today)
+}
+
+// Chooses among all of the tile's stacks. A tie goes to the id that sorts first.
+pub fn State.choose(self, rights: Rights, tile: Str) -> Choice {
+  claim if result.best is some(best) {
+    @stacks.row(best.id) == best.stack
+      and best.stack.tile == tile
+      and best.is_true(rights)
+      and best.opens_on == rights.today
+  }
+
+  claim if result.better is some(better) {
+    @stacks.row(better.id) == better.stack
+      and better.stack.tile == tile
+      and better.is_true(rights)
+      and better.opens_on > rights.today
+      and choice.beats(better.stack, result.best)
+  }
+
+  claim every id: Text {
+    if @stacks.row(id) is some(stack) and stack.tile == tile {
+      result.stands_against(stack, rights)
+    }
+  }
+
+  choice.choose(rights, @stacks.all_with_key(it => it.tile, tile).to_list())
 }
 
 // Whether each ingredient is a registered exposure of the stack's tile, with the same facts.

@@ -1,5 +1,8 @@
 import server/scenarios { TestClient, day, move_clock }
-import ./steps { add_stack, exposure, log_in_as_admin, observe, sign_up, with_server }
+import ./steps {
+  add_stack, declare, exposure, log_in_as_admin, move, observe, record, set_places, sign_up,
+  with_server,
+}
 
 with scenarios
 
@@ -52,5 +55,32 @@ test "a stack's id can't be used again" {
     expect add_stack(admin, "s1", ["new"]).status() == 204
     expect add_stack(admin, "s1", ["old"]).status() == 409
     expect admin.get("/stacks/s1").text_at("exposures.0.id") == "new"
+  })
+}
+
+test "a member, a leaver and an outsider are each given their own deepest stack" {
+  with_exposures(admin => {
+    (ann, bo, cy) = (sign_up("ann"), sign_up("bo"), sign_up("cy"))
+    expect set_places(admin, "kavli", 2).status() == 200
+    record(admin, [move(ann, "kavli", "2027-03-01"), move(bo, "kavli", "2027-03-01")])
+    record(admin, [move(ann, none, "2027-03-02")])
+    expect declare(ann, "lensing").status() == 201
+    move_clock(day)
+    observe(admin, [exposure("newest", "2027-03-02", 10)])
+    expect add_stack(admin, "shallow", ["old"]).status() == 204
+    expect add_stack(admin, "middle", ["old", "new"]).status() == 204
+    expect add_stack(admin, "deep", ["old", "newest", "new"]).status() == 204
+
+    path = "/tiles/t1/best-stack?project=lensing"
+    expect bo.client.get(path).body
+      == `{"today":"2027-03-02","stack":{"id":"deep","seconds":100},"better":null}`
+    for_ann = ann.client.get(path)
+    expect for_ann.text_at("stack.id") == "middle"
+    expect for_ann.json_at("better") == `{"id":"deep","seconds":100,"opens_on":"2028-03-01"}`
+    for_cy = cy.client.get(path)
+    expect for_cy.text_at("stack.id") == "shallow"
+    expect for_cy.json_at("better") == `{"id":"middle","seconds":90,"opens_on":"2027-03-03"}`
+    expect ann.client.get("/tiles/t1/best-stack?project=other").body == for_cy.body
+    expect bo.client.get("/tiles/t2/best-stack").body.ends_with(`"stack":null,"better":null}`)
   })
 }
