@@ -32,7 +32,7 @@ fn set_up_customer(name: Str) -> Customer {
   Customer {
     people: [person.client],
     staff: [admin],
-    staff_only: ["/institutions/*", "/moves", "POST /exposures", "POST /stacks"],
+    staff_only: ["/institutions/*", "/moves", "GET /people", "POST /exposures", "POST /stacks"],
     leavers: [(spare, spare.new_request("POST", "/logout", ""))],
   }
 }

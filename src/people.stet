@@ -8,12 +8,24 @@ import server/verbs { Verbs }
 import ./access
 import ./career { Day, Move, day_of }
 import ./name { Name }
+import ./paging { Page, Wanted }
 import ./refusal
 import ./state { database, State }
 
 pub fn add_routes(edit router: http.Router<Text>) {
+  router.read("GET /people", list)
   router.read("GET /people/:id", show)
   router.write("POST /moves", record_moves)
+}
+
+data AccountView is Json { id: Text, name: Text }
+
+fn list(_: Staff<Text>, wanted: Wanted) -> Page<AccountView> {
+  page = database.members().list(wanted.from, wanted.limit)
+  Page {
+    items: page.items.map(each => AccountView { id: each.id, name: each.name }),
+    next: page.next,
+  }
 }
 
 data MoveView { on: Date, to: Text? }

@@ -1,3 +1,4 @@
+import json
 import tasks
 import server/scenarios { TestClient, anonymous, day, move_clock }
 import ./steps {
@@ -117,5 +118,30 @@ test "a past departure can be made earlier, but not later" {
     expect admin.get("/people/{ann.id}").text_at("moves.1.on") == "2027-03-05"
     record(admin, [move(ann, none, "2027-03-03", replace: true)])
     expect admin.get("/people/{ann.id}").text_at("moves.1.on") == "2027-03-03"
+  })
+}
+
+test "an administrator sees who has each institution's places today" {
+  with_two_places((admin, ann, bo) => {
+    record(admin, [move(ann, "leiden", "2027-03-02"), move(bo, "kavli", "2027-03-02")])
+    expect admin.get("/institutions/kavli").json_at("members") == json.encode([ann.id])
+    move_clock(day)
+    listed = admin.get("/institutions")
+    expect listed.json_at("items.0.members") == json.encode([bo.id])
+    expect listed.json_at("items.1.members") == json.encode([ann.id])
+    expect admin.get("/institutions/nowhere").status() == 404
+  })
+}
+
+test "an administrator can page through the accounts" {
+  with_two_places((admin, _, _) => {
+    first = admin.get("/people?limit=2")
+    rest = admin.get("/people?from={first.text_at("next")}")
+    names = [
+      first.text_at("items.0.name"),
+      first.text_at("items.1.name"),
+      rest.text_at("items.0.name"),
+    ]
+    expect names.sorted().join(" ") == "admin ann bo" and rest.json_at("next") == "null"
   })
 }
