@@ -4,8 +4,14 @@ import json
 import server/scenarios { Reply, TestClient, anonymous, as_user }
 import /src/main
 
-pub fn with_server(scene: fn()) {
-  scenarios.run(main.main, settings: ["ADMIN_NAME=admin", "ADMIN_PASSWORD=admin password"], scene)
+pub fn with_server(scene: fn()) { with_settings([], scene) }
+
+pub fn with_settings(take settings: List<Text>, scene: fn()) {
+  scenarios.run(
+    main.main,
+    settings: settings + ["ADMIN_NAME=admin", "ADMIN_PASSWORD=admin password"],
+    scene,
+  )
 }
 
 pub data Person { id: Text, client: TestClient }

@@ -1,0 +1,24 @@
+import server/scenarios
+import ./steps { log_in_as_admin, move, post_moves, record, set_places, sign_up, with_server }
+
+with scenarios
+
+// Each run has a different fault: a crash, a power loss, a full disk or a failed sync.
+test "whatever fails, a handover is saved whole or not at all, and can be sent again" {
+  with_server(() => {
+    (admin, ann, bo) = (log_in_as_admin(), sign_up("ann"), sign_up("bo"))
+    expect set_places(admin, "kavli", 1).status() == 200
+    record(admin, [move(ann, "kavli", "2027-03-01")])
+    sender = admin.with_header("idempotency-key", "handover")
+    handover = [move(bo, "kavli", "2027-06-01"), move(ann, none, "2027-06-01")]
+    reply = simulate(() => post_moves(sender, handover))
+
+    has_left = admin.get("/people/{ann.id}").contains("2027-06-01")
+    expect admin.get("/people/{bo.id}").contains("2027-06-01") == has_left
+    if reply.end is :status(204) { expect has_left }
+
+    record(sender, handover)
+    expect admin.get("/people/{ann.id}").int_at("moves.size") == 2
+    expect admin.get("/people/{bo.id}").int_at("moves.size") == 1
+  })
+}
