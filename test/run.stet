@@ -1,0 +1,106 @@
+// Sends the built server the largest request that each route allows, and kills it to see that they
+// were saved. It's run in an empty folder, with the program in PROGRAM and its address in URL.
+import exec
+import json { Json }
+import settings
+import time { Date }
+import web
+
+data Login is Json { name: Text, password: Text }
+data Session is Json { id: Text, token: Text }
+data Places is Json { places: Int }
+data Move is Json { person: Text, to: Text, on: Date }
+data Moves is Json { moves: List<Move> }
+data Exposure is Json { id: Text, tile: Text, taken_on: Date, seconds: Int }
+data Exposures is Json { exposures: List<Exposure> }
+data Stack is Json { id: Text, tile: Text, exposures: List<Text> }
+data StackView is Json { exposures: List<Exposure> }
+data Best is Json { id: Text, seconds: Int }
+data Better is Json { id: Text, opens_on: Date }
+data Choice is Json { stack: Best, better: Better }
+
+const password = "a long password"
+
+// Starts the server, and waits until it says that it's ready.
+fn start() -> exec.Child {
+  program = settings.program("PROGRAM") else panic("PROGRAM isn't set")
+  options = exec.Start {
+    output: :pipe,
+    error: :inherit,
+    overrides: exec.any_environment(),
+    env: [
+      exec.Variable { name: "ADMIN_NAME", value: "admin" },
+      exec.Variable { name: "ADMIN_PASSWORD", value: password },
+    ],
+  }
+
+  :started(server) = exec.start(program, options) else panic("the server didn't start")
+  if Exec.stream(server, :output)?.next() is none { panic("the server didn't start") }
+  server
+}
+
+fn long_name(number: Int) -> Text { number.zero_pad(64) }
+fn later(day: Date, days: Int) -> Date { day.plus_days(days) else panic("the date is in range") }
+
+fn post<T: Json>(api: web.Client, path: Url, body: T) {
+  _ = api.post(path, :json(json.encode(body)))
+}
+
+// The person moves back and forth between two institutions, every day from `first` on.
+fn plan_moves(api: web.Client, person: Str, first: Date) {
+  for number in 0..2 {
+    body = web.Body.json(json.encode(Places { places: 1 }))
+    _ = api.request("/institutions/{long_name(number)}", web.Request { method: "PUT", body })
+  }
+
+  moves = List.filled_by(1000, i => Move { person, to: long_name(i % 2), on: later(first, i) })
+  post(api, "/moves", Moves { moves })
+}
+
+// Adds 10,000 exposures, of which only the last 1,000 are private, and 200 stacks of 1,000 beside
+// the two that matter.
+fn fill_tile(api: web.Client, today: Date) {
+  tile = long_name(0)
+  for batch in 0..10 {
+    taken_on = if batch == 9 { today } else { later(today, -1000) }
+    exposures = List.filled_by(1000, i => {
+      Exposure { id: long_name(batch * 1000 + i), tile, taken_on, seconds: 1_000_000 }
+    })
+
+    post(api, "/exposures", Exposures { exposures })
+  }
+
+  ids = List.filled_by(10_000, i => long_name(i))
+  post(api, "/stacks", Stack { id: "all", tile, exposures: ids })
+  post(api, "/stacks", Stack { id: "public", tile, exposures: copy ids[..9000] })
+  for i in 0..200 {
+    post(api, "/stacks", Stack { id: "s{i}", tile, exposures: copy ids[i * 45..i * 45 + 1000] })
+  }
+}
+
+fn main() {
+  url = settings.url("URL") else panic("URL isn't set")
+  var api = web.Client { site: web.site(url) }, server = start()
+  ann = api.post_json<Session>("/join", json.encode(Login { name: "ann", password }))
+  admin = api.post_json<Session>("/login", json.encode(Login { name: "admin", password }))
+  api.auth = web.bearer_from_secret(copy admin.token, url)
+  today = time.date(Clock.now())
+  arrival = later(today, 30)
+  plan_moves(api, ann.id, arrival)
+  fill_tile(api, today)
+
+  _ = exec.stop(server, :kill, 0s)
+  server = start()
+  api.auth = web.bearer_from_secret(copy ann.token, url)
+  expected = Choice {
+    stack: Best { id: "public", seconds: 9_000_000_000 },
+    better: Better { id: "all", opens_on: arrival },
+  }
+
+  if api.get_json<Choice>("/tiles/{long_name(0)}/best-stack") != expected {
+    panic("the wrong stacks were offered")
+  }
+
+  if api.get_json<StackView>("/stacks/all").exposures.size != 10_000 { panic("exposures are lost") }
+  if exec.stop(server, :term, 10s) is not :exited(0) { panic("the server didn't stop cleanly") }
+}
