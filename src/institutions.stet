@@ -19,8 +19,8 @@ data InstitutionView is Json { name: Text, places: Int, members: List<Text> }
 
 fn view(state: State, name: Str, today: Day) -> InstitutionView {
   places = error.found(state.institutions.get(name)).places
-  members = state.careers.all_with_key(it => it.institution, name).filter_map(row => {
-    if row.value().institution_on(today) == name { row.key() } else { none }
+  members = state.roster(name).filter_map(((person, career)) => {
+    if career.institution_on(today) == name { copy person } else { none }
   })
 
   InstitutionView { name, places, members }

@@ -24,6 +24,11 @@ pub data CareerIndexes { institution: store.Index<Text> }
 
 pub CareerIndexes is store.Indexes<Text, Career> {
   fn add_keys(edit self, _person: Text, career: Career) {
+    claim every name: Text {
+      @institution.has(name)
+        == ((old @institution).has(name) or career.moves.any(move => move.to == name))
+    }
+
     for move in career.moves {
       if move.to is some(institution) { @institution.add(institution) }
     }
@@ -110,8 +115,19 @@ pub fn State.matches_catalog(self, stack: Stack) -> Bool {
   })
 }
 
+// Everyone who has ever had or planned a place at the institution, with their ids.
+pub fn State.roster(self, institution: Str) -> List<(Text, Career)> {
+  claim every person: Text, day: Int {
+    if @careers.row(person) is some(career) and career.institution_on(day) == institution {
+      result.has((person, career))
+    }
+  }
+
+  @careers.all_with_key(it => it.institution, institution).to_list()
+}
+
 fn State.first_overfull_day(self, institution: Str, today: Day) -> Day? {
-  careers = @careers.all_with_key(it => it.institution, institution).values()
+  careers = @roster(institution).map(((_, career)) => career)
   paid_for = @institutions.get(institution)?.places else 0
   places.first_overfull_day(careers, institution, paid_for, today)
 }
@@ -166,7 +182,9 @@ pub State is saved_state.Stored {
       after.career(person).adds_no_past_day(before.career(person), today)
     })
 
-    tx.guard_rule("nobody is given a place on a day that has passed", past_stands)
+    kept_past_stands =
+      tx.keeps_rule("nobody is given a place on a day that has passed", past_stands)
+    proved require kept_past_stands
 
     declared_fairly = projects.all_changes(before.projects, ((person, _), was, now) => {
       was is none
@@ -175,16 +193,21 @@ pub State is saved_state.Stored {
         and before.career(person).is_member_on(today)
     })
 
-    tx.guard_rule("a member declares their own project, today and for good", declared_fairly)
+    kept_declared_fairly =
+      tx.keeps_rule("a member declares their own project, today and for good", declared_fairly)
+    proved require kept_declared_fairly
 
     catalog_stands = exposures.all_old_rows(before.exposures, _ => false)
       and stacks.all_old_rows(before.stacks, _ => false)
-    tx.guard_rule("the catalog is only added to", catalog_stands)
+    kept_catalog_stands = tx.keeps_rule("the catalog is only added to", catalog_stands)
+    proved require kept_catalog_stands
 
     true_ingredients = stacks.all_changes(before.stacks, (_, _, now) => {
       if now is some(stack) { after.matches_catalog(stack) } else { true }
     })
 
-    tx.guard_rule("a stack is made of its tile's registered exposures", true_ingredients)
+    kept_true_ingredients =
+      tx.keeps_rule("a stack is made of its tile's registered exposures", true_ingredients)
+    proved require kept_true_ingredients
   }
 }
