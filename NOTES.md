@@ -24,3 +24,27 @@
    exposure's dates or a stack's ingredients.
 7. Only an administrator changes places, members or the catalog, and no other astronomer sees my
    record.
+
+## Other rules
+- Days are in UTC, by the server's clock, which is trusted. A move takes effect at the start of its
+  day, so a leaver keeps neither an exposure taken, nor a project declared, on the day they leave.
+- A transfer isn't a departure. Someone who returns and leaves again is judged by the later
+  departure, for all of their projects.
+- A late departure withdraws rights from its own day on, including projects declared since.
+- An institution has one number of places, which holds from today on. It can't be cut below the
+  members that it has or is due to have, and an institution can't be removed.
+- Declarations are personal: a colleague's project of the same name gives no rights. Each person
+  may have 1,000, with a summary of up to 4,000 bytes.
+- Asking with no project, or an undeclared one, isn't an error. A leaver then gets public data only.
+- The date on which something opens counts the person's planned arrival, and assumes that plans and
+  the catalog stay as they are.
+- The better stack is the first strictly deeper one to open, and the deepest of those that open that
+  day. Among equals, the id that sorts first wins.
+- A tile that has no stacks or exposures gets an empty answer, and not 404.
+- An exposure lasts 1 to 1,000,000 whole seconds, and can't be dated in the future. A stack lists
+  each exposure once. Neither can be corrected or removed once it's registered.
+- Anyone may sign up, and see the ids, dates and depths of private data. An account's name isn't
+  verified, so an administrator should get a new member's id from that person.
+- Accounts can't be deleted, and passwords can't be changed or reset.
+- The names of institutions, projects, tiles, exposures and stacks are case-sensitive. They have 1
+  to 64 ASCII letters, digits or `-_.+:`, and don't begin with a dot. In a query, send `+` as `%2B`.

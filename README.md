@@ -1,3 +1,105 @@
 # Sky Survey Data Rights
 
-An HTTP service that decides which exposures and stacks each astronomer in a sky survey may use.
+An HTTP service that decides which exposures and stacks each astronomer in a sky survey may use. It
+holds the decisions' facts, and no images.
+
+- An exposure is open to everyone once its private period ends.
+- Until then it's open to members, who are the people with a place at an institution.
+- A leaver keeps the exposures taken before they left, for the projects that they had declared.
+- A stack is open only if all of its exposures are.
+
+[NOTES.md](NOTES.md) has the open questions, and the finer rules.
+
+## Running it
+
+    stet build
+    ADMIN_NAME=admin ADMIN_PASSWORD='a long password' tmp/main
+
+| Setting | Default | Meaning |
+|-|-|-|
+| `ADMIN_NAME`, `ADMIN_PASSWORD` | | Adds an administrator, the first time that the name is given |
+| `PRIVATE_DAYS` | 365 | The private period of exposures that are registered from now on |
+| `HOST`, `PORT` | 127.0.0.1, 8080 | Where it listens |
+| `DATA` | data | The folder for its data |
+
+In another shell, register two exposures and two stacks, and ask on behalf of Ann:
+
+```sh
+api=127.0.0.1:8080
+field() { python3 -c "import json, sys; print(json.load(sys.stdin)['$1'])"; }
+ann=$(curl -s $api/join --json '{"name": "ann", "password": "her long password"}' | field id)
+token=$(curl -s $api/login --json '{"name": "admin", "password": "a long password"}' | field token)
+admin() { curl -s -H "Authorization: Bearer $token" "$@"; }
+
+admin $api/exposures --json '{"exposures": [
+  {"id": "e1", "tile": "t1", "taken_on": "2020-01-01", "seconds": 30},
+  {"id": "e2", "tile": "t1", "taken_on": "'$(date -u +%F)'", "seconds": 60}]}'
+admin $api/stacks --json '{"id": "shallow", "tile": "t1", "exposures": ["e1"]}'
+admin $api/stacks --json '{"id": "deep", "tile": "t1", "exposures": ["e1", "e2"]}'
+admin "$api/tiles/t1/best-stack?person=$ann"
+```
+
+On 2027-01-08, that prints:
+
+    {"today":"2027-01-08","stack":{"id":"shallow","seconds":30},"better":{"id":"deep","seconds":90,"opens_on":"2028-01-08"}}
+
+Once she has a place, she gets the deep stack, and `better` is null:
+
+```sh
+admin -X PUT $api/institutions/kavli --json '{"places": 1}'
+admin $api/moves --json '{"moves": [{"person": "'$ann'", "to": "kavli"}]}'
+admin "$api/tiles/t1/best-stack?person=$ann"
+```
+
+## Routes
+
+`POST /join` and `POST /login` take `{name, password}`, and return the account's `id` and a bearer
+`token`. `GET /healthz` is public too. Every other route needs the token.
+
+| For any astronomer | |
+|-|-|
+| `GET /tiles/:tile/best-stack` | The deepest available `stack`, and the `better` one that opens next. Either may be null |
+| `GET /stacks/:id` | Whether it's `available`, or else when it `opens_on`, and the same for each of its exposures |
+| `GET /exposures/:id`, `GET /tiles/:tile/exposures` | The same for an exposure, or for each of a tile's |
+| `POST /projects` | Declares `{name, summary}`, if the caller is a member |
+| `GET /people/:id`, `GET /people/:id/projects` | The caller's moves and projects, or for an administrator anyone's |
+| `POST /logout` | Ends the session |
+
+The first three rows take `?project=NAME`, and an administrator may add `person=ID`.
+
+| For administrators | |
+|-|-|
+| `PUT /institutions/:name` | Adds one, or changes its `{places}` |
+| `GET /institutions`, `GET /institutions/:name` | Places, and today's members |
+| `GET /people` | Each account's id and name |
+| `POST /moves` | Makes up to 1,000 `{moves: [{person, to, on, replace}]}`, all or none |
+| `POST /exposures` | Registers up to 1,000 `{exposures: [{id, tile, taken_on, seconds}]}`, all or none |
+| `POST /stacks` | Registers `{id, tile, exposures}`, with up to 10,000 exposure ids |
+
+In a move, `to` is an institution, or null for a departure, and `on` is today if it's left out. A
+move is refused if the person has another on that day or later, unless `replace` is true, which
+drops those. So to cancel a plan, replace it with a move to where they already are.
+
+A list is `{items, next}`, and takes `?limit=N&from=NEXT`. An error is `{error, message}`, with
+details such as the `field` at fault, or for `no_place` the `institution` and the day it's short `on`.
+
+## What's proved, and what isn't
+
+**Proved,** from the stored rows, for any day:
+- An exposure is called available exactly when the policy above allows it, and a stack exactly when
+  that's so of every exposure in it, for that person and project.
+- No stack offered to a leaver has a private exposure from after they left, or any private exposure
+  if they hadn't declared the project by then. They do keep the older ones for a declared project.
+- No stack of the tile that's available is deeper than the one that's chosen. The better one is
+  deeper, and is available on its date. No deeper stack opens sooner, and none is missed.
+- No route can give someone a place on a past day, backdate or change a declaration, change a
+  registered exposure or stack, or save a stack that disagrees with its tile's exposures.
+
+**Checked on every change,** which isn't saved if it fails:
+- No institution has more members than places, today or on any later day. It's proved that the
+  check misses no member and no day. Picking the institutions to check is only tested.
+- Only an administrator changes places, members or the catalog.
+
+**Only tested:** who may see whose record, adding up a stack's depth, dating the end of a private
+period, breaking ties, reading requests and the clock, writing replies, and surviving races and
+crashes. One test compares the server with a separate day-by-day model over random histories.
