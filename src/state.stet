@@ -1,4 +1,6 @@
 // The stored data, and the rules that every change to it has to follow.
+part proofs/state
+
 import time { Date }
 import server/saved_state { Tx }
 import server/store
@@ -115,6 +117,22 @@ pub fn State.matches_catalog(self, stack: Stack) -> Bool {
   })
 }
 
+// How many people have a place at the institution on that day. This counts the whole table, and
+// doesn't rely on its index.
+pub spec fn State.headcount(self, institution: Str, day: Int) -> Int {
+  @careers.entries().count(((_, career)) => career.institution_on(day) == institution)
+}
+
+// An institution that isn't registered has no places.
+pub spec fn State.is_overfull(self, institution: Str, day: Int) -> Bool {
+  @headcount(institution, day) > (@institutions.row(institution)?.places else 0)
+}
+
+// Whether the institution has a place for each of its members, today and on every later day.
+pub spec fn State.has_places_at(self, institution: Str, today: Day) -> Bool {
+  every day: Int { day < today or not @is_overfull(institution, day) }
+}
+
 // Everyone who has ever had or planned a place at the institution, with their ids.
 pub fn State.roster(self, institution: Str) -> List<(Text, Career)> {
   claim every person: Text, day: Int {
@@ -123,17 +141,35 @@ pub fn State.roster(self, institution: Str) -> List<(Text, Career)> {
     }
   }
 
+  claim every (person, career) in result { @careers.row(person) == career }
+  claim result.all_distinct(row => row.0)
+
   @careers.all_with_key(it => it.institution, institution).to_list()
 }
 
 fn State.first_overfull_day(self, institution: Str, today: Day) -> Day? {
-  careers = @roster(institution).map(((_, career)) => career)
+  claim if result is some(first) { today <= first and @is_overfull(institution, first) }
+  claim every day: Int {
+    if today <= day and @is_overfull(institution, day) { result is some(first) and first <= day }
+  }
+
+  roster = @roster(institution)
+  careers = roster.map(((_, career)) => career)
+  prove every day: Int {
+    places.headcount(careers, institution, day) == @headcount(institution, day)
+  } by {
+    no_more_members(roster, @careers.entries(), institution, day)
+    no_more_members(@careers.entries(), roster, institution, day)
+  }
+
   paid_for = @institutions.get(institution)?.places else 0
   places.first_overfull_day(careers, institution, paid_for, today)
 }
 
 // Refuses a change that has left the institution short of places.
 pub fn State.check_places(self, institution: Str, today: Day) {
+  claim succeeds == @has_places_at(institution, today)
+
   if @first_overfull_day(institution, today) is some(day) {
     details: List<(Text, Text)> = [
       ("institution", institution),
