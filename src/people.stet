@@ -10,7 +10,7 @@ import ./career { Day, Move, day_of }
 import ./name { Name }
 import ./paging { Page, Wanted }
 import ./refusal
-import ./state { database, State }
+import ./state { database, headcount_needs_arrival, State }
 
 pub fn add_routes(edit router: http.Router<Text>) {
   router.read("GET /people", list)
@@ -51,20 +51,68 @@ data NewMove is Json { person: Text, to: Name??, on: Date? = none, replace: Bool
 type Batch = List<NewMove> where 1 <= it.size <= 1000
 data NewMoves is Json { moves: Batch }
 
-// Makes all of the moves or none. Places are counted at the end, so that members can swap.
+// Makes all of the moves or none.
 fn record_moves(caller: Staff<Text>, request: Request, new: NewMoves) -> Response {
   database.write(request, caller, (state, tx) => {
-    for at, move in new.moves { record_move(edit state, tx, move, "moves[{at}]") }
-    for institution in Set.of(new.moves.filter_map(move => try move.to)) {
-      state.check_places(institution, day_of(tx.now))
-    }
-
+    make_moves(edit state, tx, new.moves)
     http.empty(204)
   })
 }
 
+// Places are counted at the end, so that members can swap.
+fn make_moves(edit state: State, tx: Tx, moves: [NewMove]) {
+  spec today = day_of(tx.now)
+
+  // Moves that are each valid are accepted exactly when they leave everyone a place.
+  claim if succeeds and (old state).has_places(today) { state.has_places(today) }
+  claim if record_move never failed and state.has_places(today) { succeeds }
+  claim if succeeds {
+    every person: Text {
+      state.career(person).adds_no_past_day((old state).career(person), today)
+    }
+  }
+
+  destinations = Set.of(moves.filter_map(move => try move.to))
+  for at, move in moves {
+    invariant every person: Text, day: Int {
+      if state.career(person).institution_on(day) is some(name) {
+        (destinations.has(name) and day >= today)
+          or (old state).career(person).institution_on(day) == name
+      }
+    }
+
+    record_move(edit state, tx, move, "moves[{at}]")
+  }
+
+  for institution in destinations { state.check_places(institution, day_of(tx.now)) }
+  prove every name: Text, day: Int {
+    if not destinations.has(name) {
+      state.headcount(name, day) <= (old state).headcount(name, day)
+    }
+  } by {
+    headcount_needs_arrival(old state, state, name, day)
+  }
+}
+
 // `field` is where the move is in the request, for errors.
 fn record_move(edit state: State, tx: Tx, new: NewMove, field: Str) {
+  spec on = new.on?.day_number() else day_of(tx.now)
+
+  // The person is where the request says from its day on, and nothing else about anyone changes.
+  claim if succeeds {
+    new.to is some(to) and every person: Text, day: Int {
+      state.career(person).institution_on(day)
+        == if person == new.person and day >= on {
+          to
+        } else {
+          (old state).career(person).institution_on(day)
+        }
+    }
+  }
+
+  // Only a departure is backdated.
+  claim if succeeds and on < day_of(tx.now) { new.to is some(none) }
+
   today = day_of(tx.now)
   to = error.check_field("{field}.to", new.to, "is needed, and is null for a departure")
   move = Move { on: new.on?.day_number() else today, to }

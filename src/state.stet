@@ -133,6 +133,17 @@ pub spec fn State.has_places_at(self, institution: Str, today: Day) -> Bool {
   every day: Int { day < today or not @is_overfull(institution, day) }
 }
 
+pub spec fn State.has_places(self, today: Day) -> Bool {
+  every institution: Text { @has_places_at(institution, today) }
+}
+
+// A new server is within its places, and stays so as days pass. `State.rules` shows the same of
+// each change.
+pub proof fn places_hold_between_changes(state: State, today: Day, later: Day) {
+  claim State {}.has_places(today)
+  claim if state.has_places(today) and today <= later { state.has_places(later) }
+}
+
 // Everyone who has ever had or planned a place at the institution, with their ids.
 pub fn State.roster(self, institution: Str) -> List<(Text, Career)> {
   claim every person: Text, day: Int {
@@ -195,6 +206,38 @@ fn touched_institutions(before: State, after: State) -> Set<Text> {
   touched
 }
 
+// Whether a change leaves every institution within its places, given that they all were before.
+fn keeps_places(before: State, after: State, today: Day) -> Bool {
+  claim if result
+      and before.has_places(today)
+      and after.institutions.has_same_origin(before.institutions)
+      and after.careers.has_same_origin(before.careers) {
+    after.has_places(today)
+  }
+
+  // Each institution is counted once. If `touched_institutions` missed one, the change is refused.
+  var counted = touched_institutions(before, after)
+  counted.retain(institution => after.first_overfull_day(institution, today) is none)
+  all_counted = after.institutions.all_changes(
+    before.institutions,
+    (name, _, _) => counted.has(name),
+  )
+    and after.careers.all_changes(before.careers, (_, _, new) => {
+      career = new else return true
+      career.moves.all(move => if move.to is some(name) { counted.has(name) } else { true })
+    })
+
+  prove every name: Text, day: Int {
+    if all_counted and after.careers.has_same_origin(before.careers) and not counted.has(name) {
+      after.headcount(name, day) <= before.headcount(name, day)
+    }
+  } by {
+    headcount_needs_arrival(before, after, name, day)
+  }
+
+  all_counted
+}
+
 pub State is saved_state.Stored {
   keeps_members = true
 
@@ -209,9 +252,12 @@ pub State is saved_state.Stored {
       and stacks.all_changes(before.stacks, (_, _, _) => is_admin)
     tx.guard_rule("only an administrator changes the survey's records", by_admin)
 
-    has_places = touched_institutions(before, after)
-      .all(institution => after.first_overfull_day(institution, today) is none)
-    tx.guard_rule("no institution has more members than places", has_places)
+    tx.guard_rule("no institution has more members than places", keeps_places(before, after, today))
+
+    // No route relies on that guard: each refuses such a change itself.
+    if not tx.skips_proof {
+      proved require if before.has_places(today) { after.has_places(today) }
+    }
 
     // A day as a member is what earns a leaver's rights, so one can't be added after the fact.
     past_stands = careers.all_changes(before.careers, (person, _, _) => {

@@ -66,6 +66,19 @@ test "no institution has more members than places" {
     == rule
 }
 
+test "a place can change hands, or go with its member, in one change" {
+  expect broken_rule("admin", state => {
+    state.move("bo", 200, "kavli")
+    state.move("ann", 200, none)
+  }) == ""
+
+  expect broken_rule("admin", state => {
+    state.institutions.put("kavli", Institution { places: 0 })
+    state.institutions.put("mit", Institution { places: 1 })
+    state.move("ann", today, "mit")
+  }) == ""
+}
+
 test "nobody is given a place on a day that has passed" {
   rule = "nobody is given a place on a day that has passed"
   expect broken_rule("admin", state => state.move("ann", 9, "kavli")) == rule

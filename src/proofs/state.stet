@@ -25,3 +25,16 @@ proof fn no_more_members(
   others = many.filter(((_, career)) => career.institution_on(day) == institution)
   pigeonhole(members, ((person, _)) => person, others.map(((person, _)) => person))
 }
+
+// A change that gives nobody a new place at an institution can't raise its headcount.
+pub proof fn headcount_needs_arrival(before: State, after: State, institution: Str, day: Int) {
+  require every person: Text {
+    if after.career(person).institution_on(day) == institution {
+      before.career(person).institution_on(day) == institution
+    }
+  }
+
+  claim after.headcount(institution, day) <= before.headcount(institution, day)
+
+  no_more_members(after.careers.entries(), before.careers.entries(), institution, day)
+}
