@@ -250,7 +250,8 @@ pub State is saved_state.Stored {
       and careers.all_changes(before.careers, (_, _, _) => is_admin)
       and exposures.all_changes(before.exposures, (_, _, _) => is_admin)
       and stacks.all_changes(before.stacks, (_, _, _) => is_admin)
-    tx.guard_rule("only an administrator changes the survey's records", by_admin)
+    kept_by_admin = tx.keeps_rule("only an administrator changes the survey's records", by_admin)
+    proved require kept_by_admin
 
     tx.guard_rule("no institution has more members than places", keeps_places(before, after, today))
 
