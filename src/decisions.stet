@@ -48,8 +48,21 @@ data ExposureView {
 
 ExposureView is Json { writes_null = true }
 
+// Whether the view has the exposure's own facts, and the first day on which it may be used.
+spec fn ExposureView.is_true(self, rights: Rights, exposure: Exposure) -> Bool {
+  opens = @opens_on?.day_number() else rights.today
+  @taken_on.day_number() == exposure.taken_on
+    and @public_on.day_number() == exposure.public_on
+    and @seconds == exposure.seconds
+    and @available == rights.applicant.may_use(exposure, rights.today)
+    and @available == (@opens_on is none)
+    and rights.today <= opens
+    and rights.applicant.may_use(exposure, opens)
+    and every day in rights.today..opens { not rights.applicant.may_use(exposure, day) }
+}
+
 fn exposure_view(rights: Rights, id: Str, tile: Str, exposure: Exposure) -> ExposureView {
-  claim result.available == rights.applicant.may_use(exposure, rights.today)
+  claim result.id == id and result.tile == tile and result.is_true(rights, exposure)
 
   opens = rights.exposure_opens(exposure)
   ExposureView {
@@ -105,6 +118,18 @@ StackView is Json { writes_null = true }
 
 fn stack_view(rights: Rights, id: Str, stack: Stack) -> StackView {
   claim result.available == rights.applicant.may_use_stack(stack, rights.today)
+  claim result.available == (result.opens_on is none)
+  claim if result.opens_on?.day_number() is some(first) {
+    rights.today < first
+      and rights.applicant.may_use_stack(stack, first)
+      and every day in rights.today..first { not rights.applicant.may_use_stack(stack, day) }
+  }
+
+  claim result.id == id and result.tile == stack.tile and result.seconds == stack.depth()
+  claim result.exposures.size == stack.ingredients.value.size
+    and every at, each in stack.ingredients.value {
+      result.exposures[at].id == each.id and result.exposures[at].is_true(rights, each.exposure)
+    }
 
   opens = rights.stack_opens(stack)
   StackView {
@@ -130,7 +155,43 @@ data BetterView { id: Text, seconds: Int, opens_on: Date }
 data ChoiceView { today: Date, stack: BestView?, better: BetterView? }
 ChoiceView is Json { writes_null = true }
 
+// Whether `stack` is deeper than the one that's offered for today. Any stack is better than none.
+spec fn ChoiceView.is_beaten_by(self, stack: Stack) -> Bool {
+  if @stack is some(offered) { stack.depth() > offered.seconds } else { true }
+}
+
 fn choice_view(state: State, rights: Rights, tile: Str) -> ChoiceView {
+  claim result.today.day_number() == rights.today
+
+  // Each stack that's named is the tile's, has that depth, and may be used on its day.
+  claim if result.stack is some(offered) {
+    state.stacks.row(offered.id) is some(stack)
+      and stack.tile == tile
+      and offered.seconds == stack.depth()
+      and rights.applicant.may_use_stack(stack, rights.today)
+  }
+
+  claim if result.better is some(better) {
+    state.stacks.row(better.id) is some(stack)
+      and stack.tile == tile
+      and better.seconds == stack.depth()
+      and result.is_beaten_by(stack)
+      and better.opens_on.day_number() > rights.today
+      and rights.applicant.may_use_stack(stack, better.opens_on.day_number())
+  }
+
+  // No deeper stack may be used today or before the better one's day, when that's the deepest.
+  claim every id: Text {
+    if state.stacks.row(id) is some(stack) and stack.tile == tile and result.is_beaten_by(stack) {
+      result.better is some(better)
+        and (every day in rights.today..better.opens_on.day_number() {
+          not rights.applicant.may_use_stack(stack, day)
+        })
+        and (stack.depth() <= better.seconds
+          or not rights.applicant.may_use_stack(stack, better.opens_on.day_number()))
+    }
+  }
+
   // The harm that must never happen, stated of what's sent and without the policy: someone who has
   // left is offered a private exposure from after they left, or for a project from after they left.
   claim if result.stack is some(offered) {
