@@ -5,7 +5,7 @@ import settings
 import time { Date }
 import server/http { Request, Response, Staff }
 import server/verbs { Verbs }
-import ./career { day_of }
+import ./career { Day, day_of }
 import ./name { Name }
 import ./refusal
 import ./sky { Ingredient, PrivatePeriod, Seconds, Stack }
@@ -25,22 +25,41 @@ fn add_exposures(caller: Staff<Text>, request: Request, batch: NewExposures) -> 
   period = settings.Given<PrivatePeriod>.get()
   database.write(request, caller, (state, tx) => {
     for at, new in batch.exposures {
-      taken_on = new.taken_on.day_number()
-      if taken_on > day_of(tx.now) {
-        fail error.with_field(error.bad_request("is in the future"), "exposures[{at}].taken_on")
-      }
-
-      if state.exposures.has(new.id) {
-        details: List<(Text, Text)> = [("exposure", new.id)]
-        fail refusal.conflict("already_registered", "that exposure's id is in use", details)
-      }
-
-      exposure = period.exposure(taken_on, new.seconds)
-      state.exposures.insert(new.id, CatalogEntry { tile: new.tile, exposure })
+      entry = entry_for(state, new, at, period, day_of(tx.now))
+      state.exposures.insert(new.id, entry)
     }
 
     http.empty(204)
   })
+}
+
+// `at` is where the exposure is in the request, for errors.
+fn entry_for(
+  state: State,
+  new: NewExposure,
+  at: Int,
+  period: PrivatePeriod,
+  today: Day,
+) -> CatalogEntry {
+  claim succeeds == (new.taken_on.day_number() <= today and state.exposures.row(new.id) is none)
+  claim if succeeds {
+    result.tile == new.tile
+      and result.exposure.seconds == new.seconds
+      and result.exposure.taken_on == new.taken_on.day_number()
+      and result.exposure.public_on - result.exposure.taken_on == period.days
+  }
+
+  taken_on = new.taken_on.day_number()
+  if taken_on > today {
+    fail error.with_field(error.bad_request("is in the future"), "exposures[{at}].taken_on")
+  }
+
+  if state.exposures.has(new.id) {
+    details: List<(Text, Text)> = [("exposure", new.id)]
+    fail refusal.conflict("already_registered", "that exposure's id is in use", details)
+  }
+
+  CatalogEntry { tile: new.tile, exposure: period.exposure(taken_on, new.seconds) }
 }
 
 type ExposureIds = List<Name> where 1 <= it.size <= 10_000
@@ -59,6 +78,10 @@ fn add_stack(caller: Staff<Text>, request: Request, new: NewStack) -> Response {
 }
 
 fn assemble(state: State, new: NewStack) -> Stack {
+  // An exposure that was listed twice would make the stack seem deeper than it is.
+  claim succeeds
+    == (new.exposures.all_distinct(id => id)
+      and every id in new.exposures { state.exposures.row(id)?.tile == new.tile })
   claim if succeeds { result.tile == new.tile and state.matches_catalog(result) }
   claim if succeeds {
     result.ingredients.value.map(each => each.id) == new.exposures
@@ -66,6 +89,12 @@ fn assemble(state: State, new: NewStack) -> Stack {
 
   var ingredients = List<Ingredient>(), seen = Set<Text>()
   for at, id in new.exposures {
+    invariant every other: Text {
+      seen.has(other) == any i in 0..at { new.exposures[i] == other }
+    }
+
+    invariant new.exposures[..at].all_distinct(each => each)
+
     entry = state.exposures.get(id) else fail bad_ingredient(at, "isn't a registered exposure")
     if entry.tile != new.tile { fail bad_ingredient(at, "is of another tile") }
     if seen.has(id) { fail bad_ingredient(at, "is listed twice") }

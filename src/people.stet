@@ -110,8 +110,14 @@ fn record_move(edit state: State, tx: Tx, new: NewMove, field: Str) {
     }
   }
 
-  // Only a departure is backdated.
-  claim if succeeds and on < day_of(tx.now) { new.to is some(none) }
+  // Only a departure is backdated, no plan is dropped unasked, and any other move is accepted.
+  claim succeeds
+    == (new.to is some(to)
+      and tx.members.get(new.person) is not none
+      and (new.replace or (old state).career(new.person).moves.all(move => move.on < on))
+      and if to is some(name) {
+        on >= day_of(tx.now) and state.institutions.row(name) is not none
+      })
 
   today = day_of(tx.now)
   to = error.check_field("{field}.to", new.to, "is needed, and is null for a departure")

@@ -21,4 +21,9 @@ pub data Ingredient { id: Text, exposure: Exposure }
 pub data Stack { tile: Text, ingredients: Frozen<List<Ingredient>> }
 
 // The total exposure time, in seconds.
-pub fn Stack.depth(self) -> Int { @ingredients.value.sum(each => each.exposure.seconds) }
+pub fn Stack.depth(self) -> Int {
+  // The claims about which stack is chosen call this too, so they wouldn't notice a slip in it.
+  claim result == @ingredients.value.map(each => each.exposure.seconds).sum()
+
+  @ingredients.value.sum(each => each.exposure.seconds)
+}
