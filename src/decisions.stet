@@ -10,7 +10,7 @@ import ./name { Name }
 import ./paging { Page, Wanted }
 import ./rights { Rights }
 import ./sky { Exposure, Stack }
-import ./state { database, State }
+import ./state { admin_role, database, State }
 
 pub fn add_routes(edit router: http.Router<Text>) {
   router.read("GET /exposures/:id", show_exposure)
@@ -31,12 +31,19 @@ fn decide<T: Owned + Copy>(
   asking: Asking,
   answer: pure fn(State, Rights) -> T fails error.Error,
 ) -> T {
+  // The rights are those that were asked about, and an astronomer can only ask about their own.
+  claim before State.rights(_, id, project, _) {
+    id == (asking.person else caller.id)
+      and project == asking.project
+      and (id == caller.id or caller.role >= admin_role)
+  }
+
   (person, today) = (access.subject(caller, asking.person else caller.id), day_of(Clock.now()))
   database.read(request, state => answer(state, state.rights(person.id, asking.project, today)))
 }
 
 // `opens_on` is null for what's available today.
-data ExposureView {
+pub data ExposureView {
   id: Text,
   tile: Text,
   taken_on: Date,
@@ -82,10 +89,18 @@ fn show_exposure(
   id: Name,
   asking: Asking,
 ) -> ExposureView {
-  decide(caller, request, asking, (state, rights) => {
-    entry = error.found(state.exposures.get(id))
-    exposure_view(rights, id, entry.tile, entry.exposure)
-  })
+  decide(caller, request, asking, (state, rights) => find_exposure(state, rights, id))
+}
+
+pub fn find_exposure(state: State, rights: Rights, id: Str) -> ExposureView {
+  claim if state.exposures.row(id) is some(entry) {
+    succeeds and result.is_true(rights, entry.exposure)
+  } else {
+    fails
+  }
+
+  entry = error.found(state.exposures.get(id))
+  exposure_view(rights, id, entry.tile, entry.exposure)
 }
 
 fn list_exposures(
@@ -95,17 +110,28 @@ fn list_exposures(
   asking: Asking,
   wanted: Wanted,
 ) -> Page<ExposureView> {
-  decide(caller, request, asking, (state, rights) => {
-    rows = state.exposures.all_with_key(it => it.tile, tile)
-    page = rows.page(wanted.from, wanted.limit, (id, entry) => {
-      exposure_view(rights, id, tile, entry.exposure)
-    })
-
-    Page { items: page.items, next: page.next }
-  })
+  decide(caller, request, asking, (state, rights) => exposure_page(state, rights, tile, wanted))
 }
 
-data StackView {
+pub fn exposure_page(
+  state: State,
+  rights: Rights,
+  tile: Str,
+  wanted: Wanted,
+) -> Page<ExposureView> {
+  claim every item in result.items {
+    state.exposures.row(item.id) is some(entry) and item.is_true(rights, entry.exposure)
+  }
+
+  rows = state.exposures.all_with_key(it => it.tile, tile)
+  page = rows.page(wanted.from, wanted.limit, (id, entry) => {
+    exposure_view(rights, id, tile, entry.exposure)
+  })
+
+  Page { items: page.items, next: page.next }
+}
+
+pub data StackView {
   id: Text,
   tile: Text,
   seconds: Int,
@@ -145,14 +171,22 @@ fn stack_view(rights: Rights, id: Str, stack: Stack) -> StackView {
 }
 
 fn show_stack(caller: SignedIn<Text>, request: Request, id: Name, asking: Asking) -> StackView {
-  decide(caller, request, asking, (state, rights) => {
-    stack_view(rights, id, error.found(state.stacks.get(id)))
-  })
+  decide(caller, request, asking, (state, rights) => find_stack(state, rights, id))
 }
 
-data BestView { id: Text, seconds: Int }
-data BetterView { id: Text, seconds: Int, opens_on: Date }
-data ChoiceView { today: Date, stack: BestView?, better: BetterView? }
+pub fn find_stack(state: State, rights: Rights, id: Str) -> StackView {
+  claim if state.stacks.row(id) is some(stack) {
+    succeeds and result == stack_view(rights, id, stack)
+  } else {
+    fails
+  }
+
+  stack_view(rights, id, error.found(state.stacks.get(id)))
+}
+
+pub data BestView { id: Text, seconds: Int }
+pub data BetterView { id: Text, seconds: Int, opens_on: Date }
+pub data ChoiceView { today: Date, stack: BestView?, better: BetterView? }
 ChoiceView is Json { writes_null = true }
 
 // Whether `stack` is deeper than the one that's offered for today. Any stack is better than none.
@@ -160,7 +194,7 @@ spec fn ChoiceView.is_beaten_by(self, stack: Stack) -> Bool {
   if @stack is some(offered) { stack.depth() > offered.seconds } else { true }
 }
 
-fn choice_view(state: State, rights: Rights, tile: Str) -> ChoiceView {
+pub fn choice_view(state: State, rights: Rights, tile: Str) -> ChoiceView {
   claim result.today.day_number() == rights.today
 
   // Each stack that's named is the tile's, has that depth, and may be used on its day.

@@ -13,6 +13,7 @@ import ./catalog
 import ./decisions
 import ./institutions
 import ./people
+import ./privacy
 import ./projects
 import ./refusal
 import ./sky { PrivatePeriod }

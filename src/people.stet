@@ -5,7 +5,7 @@ import time { Date }
 import server/http { Request, Response, SignedIn, Staff }
 import server/saved_state { Tx }
 import server/verbs { Verbs }
-import ./access
+import ./access { Subject }
 import ./career { Day, Move, day_of }
 import ./name { Name }
 import ./paging { Page, Wanted }
@@ -28,22 +28,24 @@ fn list(_: Staff<Text>, wanted: Wanted) -> Page<AccountView> {
   }
 }
 
-data MoveView { on: Date, to: Text? }
-data PersonView { id: Text, name: Text, institution: Text?, moves: List<MoveView> }
+pub data MoveView { on: Date, to: Text? }
+pub data PersonView { id: Text, name: Text, institution: Text?, moves: List<MoveView> }
 MoveView is Json { writes_null = true }
 PersonView is Json { writes_null = true }
 
 fn show(caller: SignedIn<Text>, request: Request, id: Str) -> PersonView {
   (person, today) = (access.subject(caller, id), day_of(Clock.now()))
-  database.read(request, state => {
-    career = state.career(person.id)
-    PersonView {
-      id: person.id,
-      name: person.name,
-      institution: career.institution_on(today),
-      moves: career.moves.map(move => MoveView { on: Date.from_day_number(move.on), to: move.to }),
-    }
-  })
+  database.read(request, state => person_view(state, person, today))
+}
+
+pub fn person_view(state: State, person: Subject, today: Day) -> PersonView {
+  career = state.career(person.id)
+  PersonView {
+    id: person.id,
+    name: person.name,
+    institution: career.institution_on(today),
+    moves: career.moves.map(move => MoveView { on: Date.from_day_number(move.on), to: move.to }),
+  }
 }
 
 // `to` is null for a departure. It has to be sent, so that nobody leaves by an oversight.

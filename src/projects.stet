@@ -4,11 +4,11 @@ import json { Json }
 import time { Date }
 import server/http { Created, Reply, Request, Response, SignedIn }
 import server/verbs { Verbs }
-import ./access
-import ./career { day_of }
+import ./access { Subject }
+import ./career { Day, day_of }
 import ./name { Name }
 import ./paging { Page, Wanted }
-import ./state { database, Project, Summary }
+import ./state { database, Project, State, Summary }
 
 pub fn add_routes(edit router: http.Router<Text>) {
   router.write("POST /projects", declare)
@@ -17,8 +17,8 @@ pub fn add_routes(edit router: http.Router<Text>) {
 
 const max_projects = 1000
 
-data NewProject is Json { name: Name, summary: Summary }
-data ProjectView is Json { name: Text, summary: Text, declared_on: Date }
+pub data NewProject is Json { name: Name, summary: Summary }
+pub data ProjectView is Json { name: Text, summary: Text, declared_on: Date }
 
 fn view(name: Str, project: Project) -> ProjectView {
   declared_on = Date.from_day_number(project.declared_on)
@@ -27,30 +27,39 @@ fn view(name: Str, project: Project) -> ProjectView {
 
 fn declare(caller: SignedIn<Text>, request: Request, new: NewProject) -> Response {
   database.write(request, caller, (state, tx) => {
-    today = day_of(tx.now)
-    if not state.career(tx.user_id).is_member_on(today) {
-      fail error.forbidden("only a member can declare a project", code: "no_membership")
-    }
-
-    if state.projects.has((tx.user_id, new.name)) {
-      fail error.conflict("you have already declared that project", code: "already_declared")
-    }
-
-    if state.projects.count_under(tx.user_id) >= max_projects {
-      fail error.conflict("you can have {max_projects} projects", code: "too_many_projects")
-    }
-
-    project = Project { declared_on: today, summary: new.summary }
+    project = project_for(state, tx.user_id, new, day_of(tx.now))
     state.projects.insert((tx.user_id, new.name), project)
     Created(view(new.name, project)).respond()
   })
 }
 
+pub fn project_for(state: State, person: Str, new: NewProject, today: Day) -> Project {
+  if not state.career(person).is_member_on(today) {
+    fail error.forbidden("only a member can declare a project", code: "no_membership")
+  }
+
+  if state.projects.has((person, new.name)) {
+    fail error.conflict("you have already declared that project", code: "already_declared")
+  }
+
+  if state.projects.count_under(person) >= max_projects {
+    fail error.conflict("you can have {max_projects} projects", code: "too_many_projects")
+  }
+
+  Project { declared_on: today, summary: new.summary }
+}
+
 fn list(caller: SignedIn<Text>, request: Request, id: Str, wanted: Wanted) -> Page<ProjectView> {
   person = access.subject(caller, id)
-  database.read(request, state => {
-    rows = state.projects.all().under(person.id)
-    page = rows.page(wanted.from, wanted.limit, ((_, name), project) => view(name, project))
-    Page { items: page.items, next: page.next }
-  })
+  database.read(request, state => project_page(state, person, wanted))
+}
+
+pub fn project_page(state: State, person: Subject, wanted: Wanted) -> Page<ProjectView> {
+  claim every item in result.items {
+    state.projects.row((person.id, item.name)) is some(project) and item == view(item.name, project)
+  }
+
+  rows = state.projects.all().under(person.id)
+  page = rows.page(wanted.from, wanted.limit, ((_, name), project) => view(name, project))
+  Page { items: page.items, next: page.next }
 }

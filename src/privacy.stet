@@ -1,0 +1,86 @@
+// Proves that what an astronomer is told doesn't depend on anyone else's moves or projects. Nothing
+// calls this code.
+import error
+import ./access { Subject }
+import ./career { Career, Day }
+import ./decisions { ChoiceView, ExposureView, StackView }
+import ./name { Name }
+import ./paging { Page, Wanted }
+import ./people { PersonView }
+import ./projects { NewProject, ProjectView }
+import ./state { Project, State }
+
+// Each route that reads the stored data for an astronomer. Add a case for each new one.
+pub type Route =
+  | exposure(id: Name)
+  | exposures(tile: Name, wanted: Wanted)
+  | stack(id: Name)
+  | best_stack(tile: Name)
+  | person
+  | projects(Wanted)
+  | declare(NewProject)
+
+// `access.subject` only gives an astronomer the Subject for themselves.
+pub data Question { route: Route, viewer: Subject, project: Name?, today: Day }
+
+type Outcome =
+  | exposure(ExposureView)
+  | exposures(Page<ExposureView>)
+  | stack(StackView)
+  | best_stack(ChoiceView)
+  | person(PersonView)
+  | projects(Page<ProjectView>)
+  | declared(Project)
+  | refused(error.Error)
+
+fn reply_to(state: State, question: Question) -> Outcome {
+  Question { route, viewer, project, today } = question
+  rights = state.rights(viewer.id, project, today)
+  match route {
+    :exposure(id) => :exposure(decisions.find_exposure(state, rights, id))
+    :exposures(tile, wanted) => :exposures(decisions.exposure_page(state, rights, tile, wanted))
+    :stack(id) => :stack(decisions.find_stack(state, rights, id))
+    :best_stack(tile) => :best_stack(decisions.choice_view(state, rights, tile))
+    :person => :person(people.person_view(state, viewer, today))
+    :projects(wanted) => :projects(projects.project_page(state, viewer, wanted))
+    :declare(new) => :declared(projects.project_for(state, viewer.id, new, today))
+  }
+}
+
+fn outcome_of(state: State, question: Question) -> Outcome {
+  reply_to(state, question) catch refusal { :refused(refusal) }
+}
+
+// Giving someone else any career at all changes no reply and no refusal.
+pub fn hides_moves(
+  edit state: State,
+  question: Question,
+  other: Str,
+  career: Career,
+) -> ProofOnly<Bool> fails nothing {
+  claim result
+
+  if other == question.viewer.id { return proof_only(true) }
+  before = outcome_of(state, question)
+  state.careers.put(other, career)
+  after = outcome_of(state, question)
+  proof_only(identical(before, after))
+}
+
+// Nor does someone else's declaration. This leaves out the list of projects, since a proof doesn't
+// know where a page ends. `project_page` claims that its items are the viewer's own.
+pub fn hides_projects(
+  edit state: State,
+  question: Question,
+  other: Str,
+  name: Str,
+  project: Project,
+) -> ProofOnly<Bool> fails nothing {
+  claim result
+
+  if other == question.viewer.id or question.route is :projects(_) { return proof_only(true) }
+  before = outcome_of(state, question)
+  state.projects.put((other, name), project)
+  after = outcome_of(state, question)
+  proof_only(identical(before, after))
+}
