@@ -3,10 +3,10 @@
 import json
 import random { Rng }
 import time { Date }
-import server/scenarios { TestClient, day, kill, move_clock, start }
+import server/scenarios { Reply, TestClient, day, kill, move_clock, start }
 import ./steps {
-  Person, add_stack, declare, exposure, log_in_as_admin, move, observe, post_moves, set_places,
-  sign_up, with_settings,
+  Person, add_stack, declare, exposure, log_in, move, observe, post_moves, set_places, sign_up,
+  with_settings,
 }
 
 with scenarios
@@ -16,8 +16,9 @@ const step_count = 80
 const calendar_days = step_count + 20  // further than any run can get or plan
 const institutions: List<Text> = ["kavli", "leiden"]
 const projects: List<Text> = ["lensing", "quasars"]
+const tiles: List<Text> = ["t1", "t10"]  // One name begins with the other.
 
-data Shot { taken: Int, seconds: Int }
+data Shot { tile: Text, taken: Int, seconds: Int }
 
 data Model {
   today: Int = 0,
@@ -32,14 +33,27 @@ fn date(number: Int) -> Text {
   "{Date { year: 2027, month: 3, day: 1 }.plus_days(number) else panic("it's near 2027")}"
 }
 
-fn Model.has_enough_places(self) -> Bool {
+fn Model.first_short_day(self, institution: Str) -> Int? {
+  paid_for = @places.get(institution) else 0
   for on in @today..calendar_days {
-    for name, paid_for in @places {
-      if @calendars.count(calendar => calendar[on] == name) > paid_for { return false }
-    }
+    if @calendars.count(calendar => calendar[on] == institution) > paid_for { return on }
   }
 
-  true
+  none
+}
+
+fn Model.has_enough_places(self) -> Bool {
+  institutions.all(name => @first_short_day(name) is none)
+}
+
+// The days on which the person is somewhere other than they were the day before.
+fn Model.move_days(self, who: Int) -> List<Int> {
+  var days = List<Int>()
+  for on, place in @calendars[who] {
+    if place != (if on == 0 { none } else { @calendars[who][on - 1] }) { days.push(on) }
+  }
+
+  days
 }
 
 fn Model.may_use(self, who: Int, project: Str, shot: Shot, on: Int) -> Bool {
@@ -51,9 +65,10 @@ fn Model.may_use(self, who: Int, project: Str, shot: Shot, on: Int) -> Bool {
 
 fn Model.depth(self, stack: Int) -> Int { @stacks[stack].sum(shot => @shots[shot].seconds) }
 
-fn Model.deepest(self, who: Int, project: Str, on: Int) -> Int? {
+fn Model.deepest(self, who: Int, project: Str, tile: Str, on: Int) -> Int? {
   var found: Int? = none
   for at, shots in @stacks {
+    if @shots[shots[0]].tile != tile { continue }
     if not shots.all(shot => @may_use(who, project, @shots[shot], on)) { continue }
     if found is some(other) and @depth(other) >= @depth(at) { continue }
     found = at
@@ -62,16 +77,17 @@ fn Model.deepest(self, who: Int, project: Str, on: Int) -> Int? {
   found
 }
 
+fn shot_id(at: Int) -> Text { "e{at.zero_pad(3)}" }
 fn stack_id(at: Int) -> Text { "s{at.zero_pad(3)}" }
 
 // Lives through the days ahead, until a deeper stack is available.
-fn Model.answer(self, who: Int, project: Str) -> (Text, Text) {
-  best = @deepest(who, project, @today)
+fn Model.answer(self, who: Int, project: Str, tile: Str) -> (Text, Text) {
+  best = @deepest(who, project, tile, @today)
   depth = best.map(at => @depth(at)) else 0
   now: Text =
     best.map(at => json.object().put("id", stack_id(at)).put("seconds", depth).finish()) else "null"
   for on in @today..calendar_days {
-    if @deepest(who, project, on) is some(at) and @depth(at) > depth {
+    if @deepest(who, project, tile, on) is some(at) and @depth(at) > depth {
       better = json.object().put("id", stack_id(at)).put("seconds", @depth(at))
       return (now, better.put("opens_on", date(on)).finish())
     }
@@ -80,28 +96,43 @@ fn Model.answer(self, who: Int, project: Str) -> (Text, Text) {
   (now, "null")
 }
 
-// Sends one or two moves together, some of them backdated.
+// Expects a change to be made if it leaves enough places, and otherwise to be told where it
+// doesn't.
+fn settle(edit model: Model, take after: Model, reply: Reply, status_if_made: Int) {
+  if after.has_enough_places() {
+    expect reply.status() == status_if_made
+    model = after
+  } else {
+    expect reply.status() == 409 and reply.text_at("error") == "no_place"
+    expect after.first_short_day(reply.text_at("institution")).map(on => date(on))
+      == reply.text_at("on")
+  }
+}
+
+// Sends one or two moves together. Some are backdated, and some clash with a recorded move.
 fn try_moves(edit model: Model, edit rng: Rng, admin: TestClient, people: [Person]) {
-  var after = copy model, moves = List<Text>(), is_backdated_arrival = false
+  var after = copy model, moves = List<Text>(), refusals = List<Int>()
   for _ in 0..1 + rng.below(2) {
     (who, on) = (rng.below(people.size), max(model.today + rng.below(5) - 1, 0))
     to: Text? = institutions.get(rng.below(3))
-    moves.push(move(people[who], to, date(on), replace: true))
+    sent_on: Text? = if on == model.today and rng.below(2) == 0 { none } else { date(on) }
+    replaces = rng.below(2) == 0
+    moves.push(move(people[who], to, sent_on, replace: replaces))
+    if on < model.today and to is not none { refusals.push(400) }
+    if not replaces and after.move_days(who).any(other => other >= on) { refusals.push(409) }
     for later in on..calendar_days { after.calendars[who][later] = to }
-    if on < model.today and to is not none { is_backdated_arrival = true }
   }
 
-  expected = if is_backdated_arrival { 400 } else if after.has_enough_places() { 204 } else { 409 }
-  expect post_moves(admin, moves).status() == expected
-  if expected == 204 { model = after }
+  reply = post_moves(admin, moves)
+  status = refusals.first() else return settle(edit model, after, reply, 204)
+  expect reply.status() == status
+  if status == 409 { expect reply.text_at("error") == "later_move" }
 }
 
 fn try_places(edit model: Model, admin: TestClient, name: Str, places: Int) {
   var after = copy model
   after.places[name] = places
-  expect set_places(admin, name, places).status()
-    == if after.has_enough_places() { 200 } else { 409 }
-  if after.has_enough_places() { model = after }
+  settle(edit model, after, set_places(admin, name, places), 200)
 }
 
 fn try_declaring(edit model: Model, people: [Person], who: Int, project: Str) {
@@ -118,25 +149,55 @@ fn try_declaring(edit model: Model, people: [Person], who: Int, project: Str) {
   if expected == 201 { model.declared[(who, project)] = model.today }
 }
 
-// Adds an exposure, and a stack of it and some of the others.
+// Adds an exposure, and a stack of it and some of its tile's others.
 fn add_data(edit model: Model, edit rng: Rng, admin: TestClient) {
-  shot = Shot { taken: model.today - rng.below(4), seconds: 1 + rng.below(3) }
-  observe(admin, [exposure("e{model.shots.size}", date(shot.taken), shot.seconds)])
+  tile = tiles[rng.below(2)]
+  shot = Shot { tile, taken: model.today - rng.below(4), seconds: 1 + rng.below(3) }
+  observe(admin, [exposure(shot_id(model.shots.size), date(shot.taken), shot.seconds, tile)])
   var shots: List<Int> = [model.shots.size]
-  for at in 0..model.shots.size {
-    if rng.below(4) > 0 { shots.push(at) }
+  for at, other in model.shots {
+    if other.tile == tile and rng.below(4) > 0 { shots.push(at) }
   }
 
   rng.shuffle(edit shots)
   model.shots.push(shot)
-  expect add_stack(admin, stack_id(model.stacks.size), shots.map(at => "e{at}")).status() == 204
+  expect add_stack(admin, stack_id(model.stacks.size), shots.map(at => shot_id(at)), tile).status()
+    == 204
   model.stacks.push(shots)
+}
+
+// Someone's rights, as they ask about them or as an archive does. `project` is "" if none is named.
+data Asker { who: Int, project: Text, client: TestClient, query: Text }
+
+fn pick_asker(edit rng: Rng, admin: TestClient, who: Int, person: Person) -> Asker {
+  project: Text = projects.get(rng.below(5) / 2) else ""
+  is_archive = rng.below(2) == 0
+  var fields = List<Text>()
+  if project != "" { fields.push("project={project}") }
+  if is_archive { fields.push("person={person.id}") }
+  Asker {
+    who,
+    project,
+    client: if is_archive { admin } else { person.client },
+    query: fields.join("&"),
+  }
+}
+
+fn Asker.get(self, path: Str) -> Reply { @client.get("{path}?{@query}") }
+
+fn compare_best_stack(model: Model, asker: Asker, tile: Str) {
+  reply = asker.get("/tiles/{tile}/best-stack")
+  expect reply.text_at("today") == date(model.today)
+  expect (reply.json_at("stack"), reply.json_at("better"))
+    == model.answer(asker.who, asker.project, tile)
 }
 
 test "the server agrees with a calendar" (seed: u32) {
   set_time_limit(5m)
   with_settings(["PRIVATE_DAYS={private_days}"], () => {
-    (admin, people) = (log_in_as_admin(), ["ann", "bo", "cy"].map(name => sign_up(name)))
+    // The administrator has a career too, which mustn't affect what they're told about others.
+    people = [log_in("admin"), sign_up("ann"), sign_up("bo"), sign_up("cy")]
+    admin = people[0].client
     var rng = random.new(seed)
     var model = Model {
       calendars: List.filled(people.size, List<Text?>.filled(calendar_days, none)),
@@ -161,9 +222,8 @@ test "the server agrees with a calendar" (seed: u32) {
       }
 
       for who, person in people {
-        project = projects[rng.below(2)]
-        reply = person.client.get("/tiles/t1/best-stack?project={project}")
-        expect (reply.json_at("stack"), reply.json_at("better")) == model.answer(who, project)
+        asker = pick_asker(edit rng, admin, who, person)
+        for tile in tiles { compare_best_stack(model, asker, tile) }
       }
     }
   })

@@ -29,10 +29,13 @@ pub fn set_places(caller: TestClient, institution: Str, places: Int) -> Reply {
   caller.put("/institutions/{institution}", json.object().put("places", places).finish())
 }
 
-// One move's JSON. It's a departure if `to` is none.
-pub fn move(person: Person, to: Str?, on: Str, replace: Bool = false) -> Text {
+// One move's JSON. It's a departure if `to` is none. A field that has its default is left out.
+pub fn move(person: Person, to: Str?, on: Str?, replace: Bool = false) -> Text {
   destination = if to is some(institution) { json.quote(institution) } else { "null" }
-  "\{\"person\":\"{person.id}\",\"to\":{destination},\"on\":\"{on}\",\"replace\":{replace}}"
+  var fields = "\"person\":\"{person.id}\",\"to\":{destination}"
+  if on is some(date) { fields.add(",\"on\":\"{date}\"") }
+  if replace { fields.add(`,"replace":true`) }
+  "\{{fields}}"
 }
 
 pub fn post_moves(caller: TestClient, moves: [Text]) -> Reply {
