@@ -192,6 +192,56 @@ fn compare_best_stack(model: Model, asker: Asker, tile: Str) {
     == model.answer(asker.who, asker.project, tile)
 }
 
+// Compares the fields under `prefix` with the first day on which all of `shots` may be used.
+fn compare_opening(model: Model, asker: Asker, shots: [Int], reply: Reply, prefix: Str) {
+  var on = model.today
+  while not shots.all(at => model.may_use(asker.who, asker.project, model.shots[at], on)) {
+    on += 1
+  }
+
+  expect reply.json_at("{prefix}available") == "{on == model.today}"
+  expect reply.json_at("{prefix}opens_on")
+    == if on == model.today { "null" } else { json.quote(date(on)) }
+}
+
+fn compare_exposure(model: Model, asker: Asker, at: Int, reply: Reply, prefix: Str) {
+  shot = model.shots[at]
+  expect reply.text_at("{prefix}id") == shot_id(at) and reply.text_at("{prefix}tile") == shot.tile
+  expect reply.text_at("{prefix}public_on") == date(shot.taken + private_days)
+  compare_opening(model, asker, [at], reply, prefix)
+}
+
+// Asks about a stack, its first exposure, and all of its tile's.
+fn compare_catalog(model: Model, asker: Asker, stack: Int) {
+  (shots, shown) = (model.stacks[stack], asker.get("/stacks/{stack_id(stack)}"))
+  expect shown.int_at("seconds") == model.depth(stack)
+  compare_opening(model, asker, shots, shown, "")
+  for i, at in shots { compare_exposure(model, asker, at, shown, "exposures.{i}.") }
+  compare_exposure(model, asker, shots[0], asker.get("/exposures/{shot_id(shots[0])}"), "")
+
+  tile = model.shots[shots[0]].tile
+  listed = asker.get("/tiles/{tile}/exposures")
+  var count = 0
+  for at, shot in model.shots {
+    if shot.tile != tile { continue }
+    compare_exposure(model, asker, at, listed, "items.{count}.")
+    count += 1
+  }
+
+  expect listed.int_at("items.size") == count
+}
+
+fn compare_moves(model: Model, asker: Asker, person: Person) {
+  (calendar, days) = (model.calendars[asker.who], model.move_days(asker.who))
+  shown = asker.client.get("/people/{person.id}")
+  expect shown.json_at("institution") == json.encode(calendar[model.today])
+  expect shown.int_at("moves.size") == days.size
+  for i, on in days {
+    expect shown.text_at("moves.{i}.on") == date(on)
+    expect shown.json_at("moves.{i}.to") == json.encode(calendar[on])
+  }
+}
+
 test "the server agrees with a calendar" (seed: u32) {
   set_time_limit(5m)
   with_settings(["PRIVATE_DAYS={private_days}"], () => {
@@ -224,6 +274,13 @@ test "the server agrees with a calendar" (seed: u32) {
       for who, person in people {
         asker = pick_asker(edit rng, admin, who, person)
         for tile in tiles { compare_best_stack(model, asker, tile) }
+
+        // The other routes are compared for one person at each step.
+        if who != step % people.size { continue }
+        compare_moves(model, asker, person)
+        if not model.stacks.is_empty() {
+          compare_catalog(model, asker, rng.below(model.stacks.size))
+        }
       }
     }
   })
