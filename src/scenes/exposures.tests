@@ -1,3 +1,4 @@
+import tasks
 import server/scenarios { anonymous, day, move_clock, send_sigterm, start }
 import ./steps {
   declare, exposure, log_in_as_admin, move, observe, post_exposures, record, set_places, sign_up,
@@ -67,5 +68,35 @@ test "a new private period applies only to exposures that are registered afterwa
     observe(admin, [exposure("e2", "2027-03-01", 30)])
     expect admin.get("/exposures/e1").text_at("public_on") == "2028-02-29"
     expect admin.get("/exposures/e2").text_at("public_on") == "2027-03-11"
+  })
+}
+
+test "a tile's exposures are listed in pages, without another tile's" {
+  with_server(() => {
+    admin = log_in_as_admin()
+    for (id, tile) in [("a", "t1"), ("b", "t10"), ("c", "t1"), ("d", "t1"), ("e", "t10")] {
+      observe(admin, [exposure(id, "2027-03-01", 30, tile)])
+    }
+
+    first = admin.get("/tiles/t1/exposures?limit=2")
+    expect first.text_at("items.0.id") == "a" and first.text_at("items.1.id") == "c"
+    rest = admin.get("/tiles/t1/exposures?from={first.text_at("next")}")
+    expect rest.int_at("items.size") == 1 and rest.text_at("items.0.id") == "d"
+    expect rest.json_at("next") == "null"
+  })
+}
+
+test "a request that's under way as its member leaves gets nothing that's taken afterward" {
+  with_server(() => {
+    (admin, ann) = (log_in_as_admin(), sign_up("ann"))
+    expect set_places(admin, "kavli", 1).status() == 200
+    record(admin, [move(ann, "kavli", "2027-03-01"), move(ann, none, "2027-03-02")])
+    _ = simulate(only: [], () => tasks.map_index(2, i => if i == 0 {
+      listed = ann.client.get("/tiles/t1/exposures")
+      expect listed.status() == 200 and not listed.contains(`"available":true`)
+    } else {
+      move_clock(day)
+      observe(admin, [exposure("e1", "2027-03-02", 30)])
+    }))
   })
 }

@@ -1,5 +1,8 @@
-import server/scenarios
-import ./steps { log_in_as_admin, move, post_moves, record, set_places, sign_up, with_server }
+import server/scenarios { day, move_clock }
+import ./steps {
+  declare, exposure, log_in_as_admin, move, observe, post_moves, record, set_places, sign_up,
+  with_server,
+}
 
 with scenarios
 
@@ -20,5 +23,21 @@ test "whatever fails, a handover is saved whole or not at all, and can be sent a
     record(sender, handover)
     expect admin.get("/people/{ann.id}").int_at("moves.size") == 2
     expect admin.get("/people/{bo.id}").int_at("moves.size") == 1
+  })
+}
+
+test "whatever fails, a declaration that was confirmed is kept" {
+  with_server(() => {
+    (admin, ann) = (log_in_as_admin(), sign_up("ann"))
+    expect set_places(admin, "kavli", 1).status() == 200
+    record(admin, [move(ann, "kavli", "2027-03-01"), move(ann, none, "2027-03-03")])
+    observe(admin, [exposure("e1", "2027-03-01", 30)])
+    reply = simulate(() => declare(ann, "lensing"))
+
+    // By now it's too late for her to declare it again.
+    move_clock(day * 2)
+    is_saved = ann.client.get("/people/{ann.id}/projects").contains("lensing")
+    if reply.end is :status(201) { expect is_saved }
+    expect ann.client.get("/exposures/e1?project=lensing").json_at("available") == "{is_saved}"
   })
 }

@@ -1,5 +1,10 @@
+import json
+import tasks
 import server/scenarios { TestClient, day, move_clock }
-import ./steps { Person, declare, log_in_as_admin, move, record, set_places, sign_up, with_server }
+import ./steps {
+  Person, declare, exposure, log_in_as_admin, move, observe, post_moves, record, set_places,
+  sign_up, with_server,
+}
 
 with scenarios
 
@@ -43,5 +48,37 @@ test "projects are listed in pages, for their owner or an administrator" {
     expect rest.text_at("items.0.name") == "c" and rest.json_at("next") == "null"
     expect bo.client.get(path).status() == 404
     expect admin.get("/people/nobody/projects").status() == 404
+  })
+}
+
+test "a summary has 1 to 4,000 bytes" {
+  with_members((_, ann, _) => {
+    (summary, status) = each((" ".repeat(3), 400), ("é".repeat(2000), 201), ("a".repeat(4001), 400))
+    body = json.object().put("name", "lensing").put("summary", summary).finish()
+    expect ann.client.post("/projects", body).status() == status
+  })
+}
+
+test "each member may have 1,000 projects" {
+  set_time_limit(120s)
+  with_members((_, ann, bo) => {
+    for number in 0..1000 { expect declare(ann, "p{number}").status() == 201 }
+    expect declare(ann, "another").text_at("error") == "too_many_projects"
+    expect declare(bo, "another").status() == 201
+  })
+}
+
+test "a declaration that races with its member's departure earns nothing" {
+  with_members((admin, _, bo) => {
+    observe(admin, [exposure("e1", "2027-03-01", 30)])
+    move_clock(day)
+    statuses = simulate(only: [], () => tasks.map_index(2, i => match i {
+      0 => declare(bo, "lensing").status()
+      else => post_moves(admin, [move(bo, none, "2027-03-02")]).status()
+    }))
+
+    is_saved = bo.client.get("/people/{bo.id}/projects").contains("lensing")
+    expect statuses == [if is_saved { 201 } else { 403 }, 204]
+    expect bo.client.get("/exposures/e1?project=lensing").json_at("available") == "false"
   })
 }
