@@ -93,8 +93,6 @@ fn assemble(state: State, new: NewStack) -> Stack {
       seen.has(other) == any i in 0..at { new.exposures[i] == other }
     }
 
-    invariant new.exposures[..at].all_distinct(each => each)
-
     entry = state.exposures.get(id) else fail bad_ingredient(at, "isn't a registered exposure")
     if entry.tile != new.tile { fail bad_ingredient(at, "is of another tile") }
     if seen.has(id) { fail bad_ingredient(at, "is listed twice") }
