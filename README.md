@@ -85,21 +85,45 @@ details such as the `field` at fault, or for `no_place` the `institution` and th
 
 ## What's proved, and what isn't
 
-**Proved,** from the stored rows, for any day:
+**Proved of the answers,** from the stored rows, for any day:
 - An exposure is called available exactly when the policy above allows it, and a stack exactly when
-  that's so of every exposure in it, for that person and project.
+  that's so of every exposure in it, for that person and project. Otherwise, `opens_on` is the first
+  day on which it is.
 - No stack offered to a leaver has a private exposure from after they left, or any private exposure
   if they hadn't declared the project by then. They do keep the older ones for a declared project.
-- No stack of the tile that's available is deeper than the one that's chosen. The better one is
-  deeper, and is available on its date. No deeper stack opens sooner, and none is missed.
+- If any stack of the tile is available, the reply has one, and none that's available is deeper. The
+  better one is deeper, and is available on its date. No deeper stack opens sooner, and none is
+  missed. A stack's depth is the total of its exposures' seconds.
+- Someone else's moves or declarations make no difference to what an astronomer is told about
+  exposures, stacks or their own moves, or to whether they may declare a project. That includes
+  refusals. Their list of projects has only their own. That its pages give nothing away is only
+  tested.
+
+These proofs stop at the record that's sent as JSON, and take today's date and the signed-in caller
+as given. The one on privacy covers the functions that src/privacy.stet lists, and not how long they
+take. That each route sends what its function returns is only tested.
+
+**Proved of every route that saves,** and also checked on every change, which isn't saved if it
+fails:
+- No institution has more members than places, today or on any later day. That holds on a new
+  server, and each change keeps it so. It assumes that the clock isn't set back to an earlier day.
+- Only an administrator changes places, members or the catalog.
 - No route can give someone a place on a past day, backdate or change a declaration, change a
   registered exposure or stack, or save a stack that disagrees with its tile's exposures.
 
-**Checked on every change,** which isn't saved if it fails:
-- No institution has more members than places, today or on any later day. It's proved that the
-  check misses no member and no day. Picking the institutions to check is only tested.
-- Only an administrator changes places, members or the catalog.
+**Proved of one move, exposure or stack:**
+- A valid move is accepted, and puts that person where it says from its day on. Nobody else moves.
+  `no_place` is only given if the institution would be short.
+- A new exposure that isn't in the future is accepted, and is private for just the set period.
+- A stack's exposures are accepted exactly when they're all different, registered and of its tile.
 
-**Only tested:** who may see whose record, adding up a stack's depth, dating the end of a private
-period, breaking ties, reading requests and the clock, writing replies, and surviving races and
-crashes. One test compares the server with a separate day-by-day model over random histories.
+All of the proofs take the store's word for how its tables work.
+
+**Only tested:** signing in, which routes only an administrator may read, reading requests, settings
+and the clock, saving all that an accepted request asked for, breaking ties, which rows are on a
+page, the limits on projects, writing JSON, and surviving races and crashes. The check on places is
+proved to let no bad change through, and it's only tested that it stops no good one.
+
+One test compares the server with a separate day-by-day model over random histories, asking both as
+each astronomer and as an archive would. Others play a scene with and without one person's move or
+project, and compare what every route sends to other astronomers.
