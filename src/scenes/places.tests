@@ -82,6 +82,32 @@ test "a planned move is only replaced on request" {
   })
 }
 
+test "a departure that's sent before its arrival is refused, so that it isn't lost" {
+  with_two_places((admin, _, bo) => {
+    arrival = move(bo, "leiden", "2027-03-01")
+    departure = move(bo, none, "2027-06-01", replace: each(false, true))
+    moves: List<Text> = each([departure, arrival], [departure])
+    refused = post_moves(admin, moves)
+    expect refused.status() == 409 and refused.text_at("error") == "no_change"
+    expect refused.text_at("person") == bo.id and refused.text_at("on") == "2027-06-01"
+    expect moves_of(bo) == "[]"
+
+    record(admin, [arrival, departure])
+    expect moves_of(bo) == `[{"on":"2027-03-01","to":"leiden"},{"on":"2027-06-01","to":null}]`
+  })
+}
+
+test "a return that's sent before its departure is refused, so that it isn't lost" {
+  with_two_places((admin, ann, _) => {
+    (departure, comeback) = (move(ann, none, "2027-06-01"), move(ann, "kavli", "2027-09-01"))
+    refused = post_moves(admin, [comeback, departure])
+    expect refused.status() == 409 and refused.text_at("error") == "no_change"
+
+    record(admin, [departure, comeback])
+    expect ann.client.get("/people/{ann.id}").text_at("moves.2.on") == "2027-09-01"
+  })
+}
+
 test "a bad move is refused, and its field is named" {
   with_two_places((admin, _, bo) => {
     (body, field) = each(
