@@ -53,6 +53,11 @@ data NewMove is Json { person: Text, to: Name??, on: Date? = none, replace: Bool
 type Batch = List<NewMove> where 1 <= it.size <= 1000
 data NewMoves is Json { moves: Batch }
 
+// Whether the move is in its person's career.
+spec fn NewMove.is_recorded(self, state: State, today: Day) -> Bool {
+  @to is some(to) and state.career(@person).moves.has(Move { on: @on?.day_number() else today, to })
+}
+
 // Makes all of the moves or none.
 fn record_moves(caller: Staff<Text>, request: Request, new: NewMoves) -> Response {
   database.write(request, caller, (state, tx) => {
@@ -71,6 +76,13 @@ fn make_moves(edit state: State, tx: Tx, moves: [NewMove]) {
   claim if succeeds {
     every person: Text {
       state.career(person).adds_no_past_day((old state).career(person), today)
+    }
+  }
+
+  // Unless a move asks to replace others, none is lost, from this request or from an earlier one.
+  claim if succeeds and moves.all(move => not move.replace) {
+    (every move in moves { move.is_recorded(state, today) }) and every person: Text {
+      every move in (old state).career(person).moves { state.career(person).moves.has(move) }
     }
   }
 
@@ -110,6 +122,12 @@ fn record_move(edit state: State, tx: Tx, new: NewMove, field: Str) {
           (old state).career(person).institution_on(day)
         }
     }
+  }
+
+  // A move that's accepted is recorded, unless it cancels one that was.
+  claim if succeeds {
+    new.is_recorded(state, day_of(tx.now))
+      or (new.replace and (old state).career(new.person).moves.any(move => move.on >= on))
   }
 
   // Only a departure is backdated, no plan is dropped unasked, and any other move is accepted.
