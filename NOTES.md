@@ -24,6 +24,8 @@
    exposure's dates or a stack's ingredients.
 7. Only an administrator changes places, members or the catalog, and no other astronomer sees my
    record.
+8. A move that was confirmed stands, until one with `replace` drops it. One that only cancels a plan
+   leaves no record.
 
 ## Other rules
 - Days are in UTC, by the server's clock, which is trusted. A move takes effect at the start of its

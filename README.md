@@ -78,7 +78,9 @@ The first three rows take `?project=NAME`, and an administrator may add `person=
 
 In a move, `to` is an institution, or null for a departure, and `on` is today if it's left out. A
 move is refused if the person has another on that day or later, unless `replace` is true, which
-drops those. So to cancel a plan, replace it with a move to where they already are.
+drops those. So to cancel a plan, replace it with a move to where they already are. A move to where
+they'd be anyway that cancels nothing is refused with `no_change`. Moves are read in the order that
+they're sent, so send each person's in order of date.
 
 A list is `{items, next}`, and takes `?limit=N&from=NEXT`. An error is `{error, message}`, with
 details such as the `field` at fault, or for `no_place` the `institution` and the day it's short `on`.
@@ -114,6 +116,8 @@ fails:
 **Proved of one move, exposure or stack:**
 - A valid move is accepted, and puts that person where it says from its day on. Nobody else moves.
   `no_place` is only given if the institution would be short.
+- An accepted move is recorded, unless it cancels one that was. A request without `replace` leaves
+  all of its own moves on record, and all earlier ones.
 - A new exposure that isn't in the future is accepted, and is private for just the set period.
 - A stack's exposures are accepted exactly when they're all different, registered and of its tile.
 

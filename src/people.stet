@@ -58,6 +58,13 @@ spec fn NewMove.is_recorded(self, state: State, today: Day) -> Bool {
   @to is some(to) and state.career(@person).moves.has(Move { on: @on?.day_number() else today, to })
 }
 
+// Whether every move that was on record is still there.
+spec fn keeps_moves(before: State, after: State) -> Bool {
+  every person: Text {
+    every move in before.career(person).moves { after.career(person).moves.has(move) }
+  }
+}
+
 // Makes all of the moves or none.
 fn record_moves(caller: Staff<Text>, request: Request, new: NewMoves) -> Response {
   database.write(request, caller, (state, tx) => {
@@ -81,9 +88,7 @@ fn make_moves(edit state: State, tx: Tx, moves: [NewMove]) {
 
   // Unless a move asks to replace others, none is lost, from this request or from an earlier one.
   claim if succeeds and moves.all(move => not move.replace) {
-    (every move in moves { move.is_recorded(state, today) }) and every person: Text {
-      every move in (old state).career(person).moves { state.career(person).moves.has(move) }
-    }
+    (every move in moves { move.is_recorded(state, today) }) and keeps_moves(old state, state)
   }
 
   destinations = Set.of(moves.filter_map(move => try move.to))
@@ -93,6 +98,10 @@ fn make_moves(edit state: State, tx: Tx, moves: [NewMove]) {
         (destinations.has(name) and day >= today)
           or (old state).career(person).institution_on(day) == name
       }
+    }
+
+    invariant if moves.all(each => not each.replace) {
+      (every i in 0..at { moves[i].is_recorded(state, today) }) and keeps_moves(old state, state)
     }
 
     record_move(edit state, tx, move, "moves[{at}]")
@@ -130,11 +139,18 @@ fn record_move(edit state: State, tx: Tx, new: NewMove, field: Str) {
       or (new.replace and (old state).career(new.person).moves.any(move => move.on >= on))
   }
 
-  // Only a departure is backdated, no plan is dropped unasked, and any other move is accepted.
+  claim if succeeds and not new.replace { keeps_moves(old state, state) }
+
+  // Only a departure is backdated, no plan is dropped unasked, a move has to change something, and
+  // any other move is accepted.
   claim succeeds
     == (new.to is some(to)
       and tx.members.get(new.person) is not none
-      and (new.replace or (old state).career(new.person).moves.all(move => move.on < on))
+      and (if (old state).career(new.person).moves.any(move => move.on >= on) {
+        new.replace
+      } else {
+        (old state).career(new.person).institution_on(on) != to
+      })
       and if to is some(name) {
         on >= day_of(tx.now) and state.institutions.row(name) is not none
       })
@@ -151,13 +167,20 @@ fn record_move(edit state: State, tx: Tx, new: NewMove, field: Str) {
   }
 
   career = state.career(new.person)
-  if not new.replace and career.moves.last() is some(last) and last.on >= move.on {
-    details: List<(Text, Text)> = [
-      ("person", new.person),
-      ("on", "{Date.from_day_number(last.on)}"),
-    ]
-    fail refusal.conflict("later_move", "this would replace a move that's recorded", details)
+  if career.moves.last() is some(last) and last.on >= move.on {
+    if not new.replace {
+      details = person_and_day(new.person, last.on)
+      fail refusal.conflict("later_move", "this would replace a move that's recorded", details)
+    }
+  } else if career.institution_on(move.on) == to {
+    // It wouldn't be recorded, so an earlier move that's sent after it would undo it unnoticed.
+    details = person_and_day(new.person, move.on)
+    fail refusal.conflict("no_change", "that's where the person would be anyway", details)
   }
 
   state.careers.put(new.person, career.after(move))
+}
+
+fn person_and_day(person: Str, day: Day) -> List<(Text, Text)> {
+  [("person", person), ("on", "{Date.from_day_number(day)}")]
 }

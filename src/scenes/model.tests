@@ -109,24 +109,25 @@ fn settle(edit model: Model, take after: Model, reply: Reply, status_if_made: In
   }
 }
 
-// Sends one or two moves together. Some are backdated, and some clash with a recorded move.
+// Sends one or two moves together. Some are backdated, clash with a recorded move, or go nowhere.
 fn try_moves(edit model: Model, edit rng: Rng, admin: TestClient, people: [Person]) {
-  var after = copy model, moves = List<Text>(), refusals = List<Int>()
+  var after = copy model, moves = List<Text>(), refusals = List<(Int, Text)>()
   for _ in 0..1 + rng.below(2) {
     (who, on) = (rng.below(people.size), max(model.today + rng.below(5) - 1, 0))
     to: Text? = institutions.get(rng.below(3))
     sent_on: Text? = if on == model.today and rng.below(2) == 0 { none } else { date(on) }
     replaces = rng.below(2) == 0
     moves.push(move(people[who], to, sent_on, replace: replaces))
-    if on < model.today and to is not none { refusals.push(400) }
-    if not replaces and after.move_days(who).any(other => other >= on) { refusals.push(409) }
+    if on < model.today and to is not none { refusals.push((400, "bad_request")) }
+    clashes = after.move_days(who).any(other => other >= on)
+    if clashes and not replaces { refusals.push((409, "later_move")) }
+    if not clashes and after.calendars[who][on] == to { refusals.push((409, "no_change")) }
     for later in on..calendar_days { after.calendars[who][later] = to }
   }
 
   reply = post_moves(admin, moves)
-  status = refusals.first() else return settle(edit model, after, reply, 204)
-  expect reply.status() == status
-  if status == 409 { expect reply.text_at("error") == "later_move" }
+  (status, code) = refusals.first() else return settle(edit model, after, reply, 204)
+  expect reply.status() == status and reply.text_at("error") == code
 }
 
 fn try_places(edit model: Model, admin: TestClient, name: Str, places: Int) {

@@ -140,7 +140,8 @@ test "a past departure can be made earlier, but not later" {
     move_clock(day * 9)
     record(admin, [move(ann, none, "2027-03-05")])
     expect post_moves(admin, [move(ann, "kavli", "2027-03-05", replace: true)]).status() == 400
-    record(admin, [move(ann, none, "2027-03-08", replace: true)])
+    later = post_moves(admin, [move(ann, none, "2027-03-08", replace: true)])
+    expect later.status() == 409 and later.text_at("error") == "no_change"
     expect admin.get("/people/{ann.id}").text_at("moves.1.on") == "2027-03-05"
     record(admin, [move(ann, none, "2027-03-03", replace: true)])
     expect admin.get("/people/{ann.id}").text_at("moves.1.on") == "2027-03-03"
