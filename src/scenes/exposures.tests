@@ -1,8 +1,8 @@
 import tasks
 import server/scenarios { anonymous, day, move_clock, send_sigterm, start }
 import ./steps {
-  declare, exposure, log_in_as_admin, move, observe, post_exposures, record, set_places, sign_up,
-  with_server,
+  add_stack, declare, exposure, log_in_as_admin, move, observe, post_exposures, record, set_places,
+  sign_up, with_server,
 }
 
 with scenarios
@@ -98,5 +98,26 @@ test "a request that's under way as its member leaves gets nothing that's taken 
       move_clock(day)
       observe(admin, [exposure("e1", "2027-03-02", 30)])
     }))
+  })
+}
+
+test "a leaver gets nothing that's taken afterward, even if the clock steps back over midnight" {
+  with_server(() => {
+    (admin, ann) = (log_in_as_admin(), sign_up("ann"))
+    expect set_places(admin, "kavli", 1).status() == 200
+    record(admin, [move(ann, "kavli", "2027-03-01"), move(ann, none, "2027-03-02")])
+    expect declare(ann, "lensing").status() == 201
+    move_clock(15h)  // to just after midnight
+    observe(admin, [exposure("before", "2027-03-01", 30), exposure("after", "2027-03-02", 30)])
+    expect add_stack(admin, "shallow", ["before"]).status() == 204
+    expect add_stack(admin, "deep", ["before", "after"]).status() == 204
+
+    move_clock(each(-30s, -5m))
+    choice = ann.client.get("/tiles/t1/best-stack?project=lensing")
+    expect choice.text_at("today") == "2027-03-01" and choice.text_at("stack.id") == "shallow"
+    expect choice.json_at("better") == `{"id":"deep","seconds":60,"opens_on":"2028-03-01"}`
+    for path in ["/exposures/after", "/stacks/deep"] {
+      expect ann.client.get("{path}?project=lensing").text_at("opens_on") == "2028-03-01"
+    }
   })
 }
