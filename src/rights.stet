@@ -83,6 +83,15 @@ pub proof fn leaver_gains_nothing(rights: Rights, left: Int, exposure: Exposure)
   }
 }
 
+// Nor does the harm depend on `today` being right. Every reply follows `may_use`.
+pub proof fn no_early_use_without_a_place(applicant: Applicant, exposure: Exposure, today: Int) {
+  require every day in exposure.taken_on..exposure.public_on {
+    not applicant.career.is_member_on(day)
+  }
+
+  claim applicant.may_use(exposure, today) == (exposure.public_on <= today)
+}
+
 pub proof fn leaver_keeps_older_exposures(rights: Rights, left: Int, exposure: Exposure) {
   require left <= rights.today, rights.applicant.career.is_member_on(left - 1)
   require rights.applicant.declared_on is some(declared) and declared < left
