@@ -30,6 +30,8 @@
 ## Other rules
 - Days are in UTC, by the server's clock, which is trusted. A move takes effect at the start of its
   day, so a leaver keeps neither an exposure taken, nor a project declared, on the day they leave.
+- If the clock steps back, a private exposure that's now dated in the future is closed to members
+  too, until its day.
 - A transfer isn't a departure. Someone who returns and leaves again is judged by the later
   departure, for all of their projects.
 - A late departure withdraws rights from its own day on, including projects declared since.

@@ -93,6 +93,8 @@ details such as the `field` at fault, or for `no_place` the `institution` and th
   day on which it is.
 - No stack offered to a leaver has a private exposure from after they left, or any private exposure
   if they hadn't declared the project by then. They do keep the older ones for a declared project.
+- Someone who has no place on any day of an exposure's private period doesn't get it early, even if
+  the clock has stepped back to a day when they had one.
 - If any stack of the tile is available, the reply has one, and none that's available is deeper. The
   better one is deeper, and is available on its date. No deeper stack opens sooner, and none is
   missed. A stack's depth is the total of its exposures' seconds.

@@ -7,9 +7,12 @@ pub data Applicant { career: Career, declared_on: Day? }
 
 // The policy. An exposure is open to everyone once it's public, and before that to members. A
 // leaver keeps it for a project if they were still a member when both it and the project existed.
+//
+// An exposure can be dated after `day` if the clock has stepped back, or a request is under way at
+// midnight. Today's member may have left by then, so it isn't open to them yet.
 pub spec fn Applicant.may_use(self, exposure: Exposure, day: Int) -> Bool {
   exposure.public_on <= day
-    or @career.is_member_on(day)
+    or (exposure.taken_on <= day and @career.is_member_on(day))
     or (@declared_on is some(declared) and any earlier: Int {
       earlier < day
         and @career.is_member_on(earlier)
@@ -49,7 +52,13 @@ pub fn Rights.exposure_opens(self, exposure: Exposure) -> Day {
   claim result <= max(@today, exposure.public_on)
 
   if exposure.public_on <= @today or @keeps(exposure) { return @today }
-  if @next_member_day is some(day) { min(day, exposure.public_on) } else { exposure.public_on }
+  as_member = if exposure.taken_on <= @today {
+    @next_member_day
+  } else {
+    @applicant.career.next_member_day(exposure.taken_on)
+  }
+
+  if as_member is some(day) { min(day, exposure.public_on) } else { exposure.public_on }
 }
 
 fn Rights.keeps(self, exposure: Exposure) -> Bool {
@@ -61,6 +70,20 @@ fn Rights.keeps(self, exposure: Exposure) -> Bool {
 
 // Returns the first day on which all of the stack's exposures may be used.
 pub fn Rights.stack_opens(self, stack: Stack) -> Day {
+  claim @today <= result and @applicant.may_use_stack(stack, result)
+  claim every day in @today..result { not @applicant.may_use_stack(stack, day) }
+
+  // The stack can't open before its newest exposure is taken, so the search starts there.
+  newest = stack.ingredients.value.map(each => each.exposure.taken_on).max() else @today
+  if newest <= @today {
+    @last_to_open(stack)
+  } else {
+    Rights(@applicant, newest).last_to_open(stack)
+  }
+}
+
+fn Rights.last_to_open(self, stack: Stack) -> Day {
+  proved require every each in stack.ingredients.value { each.exposure.taken_on <= @today }
   claim @today <= result and @applicant.may_use_stack(stack, result)
   claim every day in @today..result { not @applicant.may_use_stack(stack, day) }
 
@@ -83,7 +106,7 @@ pub proof fn leaver_gains_nothing(rights: Rights, left: Int, exposure: Exposure)
   }
 }
 
-// Nor does the harm depend on `today` being right. Every reply follows `may_use`.
+// This holds even if `today` is behind the catalog's dates.
 pub proof fn no_early_use_without_a_place(applicant: Applicant, exposure: Exposure, today: Int) {
   require every day in exposure.taken_on..exposure.public_on {
     not applicant.career.is_member_on(day)

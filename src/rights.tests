@@ -1,4 +1,5 @@
 import ./career { Move }
+import ./sky { Ingredient }
 
 // A member on days 10 to 19, and again on days 200 to 209.
 fn rights(declared_on: Day?, today: Day) -> Rights {
@@ -40,4 +41,23 @@ test "a planned return opens an exposure early, and a second departure keeps it"
   expect opens(15, 150, today: 160) == 200
   expect opens(15, 150, today: 210) == 210
   expect opens(none, 150, today: 210) == 250
+}
+
+test "an exposure that's dated after today opens on the first day as a member from then on" {
+  expect opens(15, 19, today: 18) == 19
+  expect opens(15, 20, today: 19) == 120
+  expect opens(15, 150, today: 19) == 200
+}
+
+test "a stack that's dated after today also waits for what closes in the meantime" {
+  stack = Stack {
+    tile: "t1",
+    ingredients: Frozen.of([
+      Ingredient { id: "old", exposure: exposure(19) },
+      Ingredient { id: "new", exposure: Exposure { taken_on: 20, public_on: 21, seconds: 30 } },
+    ]),
+  }
+
+  expect rights(15, 19).stack_opens(stack) == 21
+  expect rights(none, 19).stack_opens(stack) == 119
 }
