@@ -118,15 +118,15 @@ fails:
 **Proved of one move, exposure or stack:**
 - A valid move is accepted, and puts that person where it says from its day on. Nobody else moves.
   `no_place` is only given if the institution would be short.
-- An accepted move is recorded, unless it cancels one that was. A request without `replace` leaves
-  all of its own moves on record, and all earlier ones.
+- An accepted request makes all of its moves, in order. Each is recorded, unless it cancels one that
+  was. A request without `replace` leaves all of its own moves on record, and all earlier ones.
 - A new exposure that isn't in the future is accepted, and is private for just the set period.
 - A stack's exposures are accepted exactly when they're all different, registered and of its tile.
 
 All of the proofs take the store's word for how its tables work.
 
 **Only tested:** signing in, which routes only an administrator may read, reading requests, settings
-and the clock, saving all that an accepted request asked for, breaking ties, which rows are on a
+and the clock, saving all else that an accepted request asked for, breaking ties, which rows are on a
 page, the limits on projects, writing JSON, and surviving races and crashes. The check on places is
 proved to let no bad change through, and it's only tested that it stops no good one.
 

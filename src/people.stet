@@ -53,9 +53,24 @@ data NewMove is Json { person: Text, to: Name??, on: Date? = none, replace: Bool
 type Batch = List<NewMove> where 1 <= it.size <= 1000
 data NewMoves is Json { moves: Batch }
 
+spec fn NewMove.day(self, today: Day) -> Day { @on?.day_number() else today }
+
 // Whether the move is in its person's career.
 spec fn NewMove.is_recorded(self, state: State, today: Day) -> Bool {
-  @to is some(to) and state.career(@person).moves.has(Move { on: @on?.day_number() else today, to })
+  @to is some(to) and state.career(@person).moves.has(Move { on: @day(today), to })
+}
+
+// Whether, on each day, everyone is where the last of `moves` that has begun for them says. Without
+// one, they're where they were before.
+spec fn follows_moves(before: State, after: State, moves: [NewMove], today: Day) -> Bool {
+  every person: Text, day: Int {
+    place = after.career(person).institution_on(day)
+    if moves.last_where(move => move.person == person and move.day(today) <= day) is some(last) {
+      last.to == some(place)
+    } else {
+      place == before.career(person).institution_on(day)
+    }
+  }
 }
 
 // Whether every move that was on record is still there.
@@ -86,6 +101,9 @@ fn make_moves(edit state: State, tx: Tx, moves: [NewMove]) {
     }
   }
 
+  // All of the moves are made, in order, and nothing else about anyone changes.
+  claim if succeeds { follows_moves(old state, state, moves, today) }
+
   // Unless a move asks to replace others, none is lost, from this request or from an earlier one.
   claim if succeeds and moves.all(move => not move.replace) {
     (every move in moves { move.is_recorded(state, today) }) and keeps_moves(old state, state)
@@ -100,6 +118,7 @@ fn make_moves(edit state: State, tx: Tx, moves: [NewMove]) {
       }
     }
 
+    invariant follows_moves(old state, state, moves[..at], today)
     invariant if moves.all(each => not each.replace) {
       (every i in 0..at { moves[i].is_recorded(state, today) }) and keeps_moves(old state, state)
     }
@@ -119,7 +138,7 @@ fn make_moves(edit state: State, tx: Tx, moves: [NewMove]) {
 
 // `field` is where the move is in the request, for errors.
 fn record_move(edit state: State, tx: Tx, new: NewMove, field: Str) {
-  spec on = new.on?.day_number() else day_of(tx.now)
+  spec on = new.day(day_of(tx.now))
 
   // The person is where the request says from its day on, and nothing else about anyone changes.
   claim if succeeds {
