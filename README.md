@@ -115,11 +115,13 @@ fails:
 - No route can give someone a place on a past day, backdate or change a declaration, change a
   registered exposure or stack, or save a stack that disagrees with its tile's exposures.
 
-**Proved of one move, exposure or stack:**
+**Proved of moves, declarations, exposures and stacks:**
 - A valid move is accepted, and puts that person where it says from its day on. Nobody else moves.
   `no_place` is only given if the institution would be short.
 - An accepted request makes all of its moves, in order. Each is recorded, unless it cancels one that
   was. A request without `replace` leaves all of its own moves on record, and all earlier ones.
+- Apart from the limit on projects, a declaration is accepted exactly when it's a member's, and is
+  new to them.
 - A new exposure that isn't in the future is accepted, and is private for just the set period.
 - A stack's exposures are accepted exactly when they're all different, registered and of its tile.
 

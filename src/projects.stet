@@ -34,6 +34,17 @@ fn declare(caller: SignedIn<Text>, request: Request, new: NewProject) -> Respons
 }
 
 pub fn project_for(state: State, person: Str, new: NewProject, today: Day) -> Project {
+  // A member who was wrongly refused would lose the project's data on leaving.
+  claim if check_limit never failed {
+    succeeds
+      == (state.career(person).is_member_on(today)
+        and state.projects.row((person, new.name)) is none)
+  }
+
+  claim if succeeds {
+    result.declared_on == today and result.summary == new.summary
+  }
+
   if not state.career(person).is_member_on(today) {
     fail error.forbidden("only a member can declare a project", code: "no_membership")
   }
@@ -42,11 +53,14 @@ pub fn project_for(state: State, person: Str, new: NewProject, today: Day) -> Pr
     fail error.conflict("you have already declared that project", code: "already_declared")
   }
 
+  check_limit(state, person)
+  Project { declared_on: today, summary: new.summary }
+}
+
+fn check_limit(state: State, person: Str) {
   if state.projects.count_under(person) >= max_projects {
     fail error.conflict("you can have {max_projects} projects", code: "too_many_projects")
   }
-
-  Project { declared_on: today, summary: new.summary }
 }
 
 fn list(caller: SignedIn<Text>, request: Request, id: Str, wanted: Wanted) -> Page<ProjectView> {

@@ -160,6 +160,15 @@ test "an administrator sees who has each institution's places today" {
   })
 }
 
+test "an administrator can page through the institutions" {
+  with_two_places((admin, _, _) => {
+    first = admin.get("/institutions?limit=1")
+    rest = admin.get("/institutions?from={first.text_at("next")}")
+    expect first.int_at("items.size") == 1 and first.text_at("items.0.name") == "kavli"
+    expect rest.text_at("items.0.name") == "leiden" and rest.json_at("next") == "null"
+  })
+}
+
 test "an administrator can page through the accounts" {
   with_two_places((admin, _, _) => {
     first = admin.get("/people?limit=2")

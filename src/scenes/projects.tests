@@ -46,6 +46,7 @@ test "projects are listed in pages, for their owner or an administrator" {
     expect first.int_at("items.size") == 2
     rest = admin.get("{path}?from={first.text_at("next")}")
     expect rest.text_at("items.0.name") == "c" and rest.json_at("next") == "null"
+    expect rest.text_at("items.0.summary") == "A study of c"
     expect bo.client.get(path).status() == 404
     expect admin.get("/people/nobody/projects").status() == 404
   })
