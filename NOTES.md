@@ -11,6 +11,22 @@
   exposures" too, and they could use them as a member.
 - **May history be entered late?** Only a departure may be backdated, since that only takes rights
   away. So people who left before the service started can't be given rights.
+- **Does someone who returns, and leaves again, keep what was taken while they were away?** Taken as
+  yes, for all of their projects, even after one day back. The alternative is to hold each project
+  to the first departure after it was declared.
+- **Does a project that's declared on the day of departure count?** Taken as no, even if it was
+  accepted that morning and the departure was entered that afternoon. Dating the departure tomorrow
+  keeps it.
+- **Can the server's clock be trusted?** Taken as yes. If it's set back over midnight, that day's
+  leavers are members again until it catches up. They get no newer exposure, but after a step of
+  over a minute they can declare a project, which they keep, and an institution whose places were
+  just cut shows too many members. The alternative is to save the latest day seen and refuse to
+  work before it, but then one write under a fast clock would stop the service.
+- **Must an administrator always say whom they're asking about?** Taken as no. If an archive leaves
+  out `person`, or misspells it, it's told its own account's rights, so that account should have no
+  place. The alternative is to require `person` of administrators.
+- **How does an administrator lose that role?** There's no way yet, nor to change a leaked password.
+  So one who leaves the survey can still give themselves a place.
 
 ## Rules that must always hold
 1. I'm offered a stack only if I may use every exposure in it, for the project that I named.
@@ -28,12 +44,11 @@
    leaves no record.
 
 ## Other rules
-- Days are in UTC, by the server's clock, which is trusted. A move takes effect at the start of its
-  day, so a leaver keeps neither an exposure taken, nor a project declared, on the day they leave.
+- Days are in UTC, by the server's clock. A move takes effect at the start of its day, so a leaver
+  doesn't keep an exposure that's taken on the day they leave.
 - If the clock steps back, a private exposure that's now dated in the future is closed to members
   too, until its day.
-- A transfer isn't a departure. Someone who returns and leaves again is judged by the later
-  departure, for all of their projects.
+- A transfer isn't a departure.
 - A late departure withdraws rights from its own day on, including projects declared since.
 - An institution has one number of places, which holds from today on. It can't be cut below the
   members that it has or is due to have, and an institution can't be removed.
@@ -50,5 +65,7 @@
 - Anyone may sign up, and see the ids, dates and depths of private data. An account's name isn't
   verified, so an administrator should get a new member's id from that person.
 - Accounts can't be deleted, and passwords can't be changed or reset.
+- A token lasts 30 days, and an account's 21st login ends its least recently used one. One address
+  may sign up 600 accounts an hour.
 - The names of institutions, projects, tiles, exposures and stacks are case-sensitive. They have 1
   to 64 ASCII letters, digits or `-_.+:`, and don't begin with a dot. In a query, send `+` as `%2B`.

@@ -91,8 +91,9 @@ details such as the `field` at fault, or for `no_place` the `institution` and th
 - An exposure is called available exactly when the policy above allows it, and a stack exactly when
   that's so of every exposure in it, for that person and project. Otherwise, `opens_on` is the first
   day on which it is.
-- No stack offered to a leaver has a private exposure from after they left, or any private exposure
-  if they hadn't declared the project by then. They do keep the older ones for a declared project.
+- No stack offered to a leaver for today has a private exposure from after they left, or any private
+  exposure if they hadn't declared the project by then. They do keep the older ones for a declared
+  project.
 - Someone who has no place on any day of an exposure's private period doesn't get it early, even if
   the clock has stepped back to a day when they had one.
 - If any stack of the tile is available, the reply has one, and none that's available is deeper. The
@@ -110,10 +111,12 @@ take. That each route sends what its function returns is only tested.
 **Proved of every route that saves,** and also checked on every change, which isn't saved if it
 fails:
 - No institution has more members than places, today or on any later day. That holds on a new
-  server, and each change keeps it so. It assumes that the clock isn't set back to an earlier day.
+  server, and each change keeps it so.
 - Only an administrator changes places, members or the catalog.
 - No route can give someone a place on a past day, backdate or change a declaration, change a
   registered exposure or stack, or save a stack that disagrees with its tile's exposures.
+
+The rules on places and dates assume that the clock isn't set back to an earlier day.
 
 **Proved of moves, declarations, exposures and stacks:**
 - A valid move is accepted, and puts that person where it says from its day on. Nobody else moves.
