@@ -73,3 +73,19 @@ pub fn add_stack(caller: TestClient, id: Str, exposures: List<Text>, tile: Str =
     json.object().put("id", id).put("tile", tile).put("exposures", exposures).finish(),
   )
 }
+
+pub data Cast { admin: Person, ann: Person, bo: Person }
+
+// The administrator and Ann have places, and Bo has none. The stack "shallow" is public, and "deep"
+// has an exposure from today too.
+pub fn with_two_stacks(scene: fn(Cast)) {
+  with_server(() => {
+    (admin, ann, bo) = (log_in("admin"), sign_up("ann"), sign_up("bo"))
+    expect set_places(admin.client, "kavli", 2).status() == 200
+    record(admin.client, [move(admin, "kavli", none), move(ann, "kavli", none)])
+    observe(admin.client, [exposure("e1", "2020-01-01", 30), exposure("e2", "2027-03-01", 60)])
+    expect add_stack(admin.client, "shallow", ["e1"]).status() == 204
+    expect add_stack(admin.client, "deep", ["e1", "e2"]).status() == 204
+    scene(Cast { admin, ann, bo })
+  })
+}
