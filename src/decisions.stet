@@ -38,6 +38,9 @@ fn decide<T: Owned + Copy>(
       and (id == caller.id or caller.role >= admin_role)
   }
 
+  // The harm that must never happen: an administrator is told about someone whom they didn't name.
+  claim before State.rights(_, id, _, _) { caller.role < admin_role or asking.person == id }
+
   (person, today) = (access.subject(caller, asking.person else caller.id), day_of(Clock.now()))
   database.read(request, state => answer(state, state.rights(person.id, asking.project, today)))
 }

@@ -19,6 +19,9 @@ import ./refusal
 import ./sky { PrivatePeriod }
 import ./state { admin_role, database }
 
+// So what `decide` claims about whose rights are read holds for every route.
+claim never uses state.State.rights except [decisions.decide]
+
 fn add_routes(edit router: http.Router<Text>) {
   accounts.add_routes(edit router)
   institutions.add_routes(edit router)

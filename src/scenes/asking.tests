@@ -1,6 +1,6 @@
 // Whose rights an answer is about, and which queries are refused.
 import server/scenarios { Reply }
-import ./steps { with_two_stacks }
+import ./steps { Cast, Person, with_two_stacks }
 
 with scenarios
 
@@ -50,5 +50,91 @@ test "an astronomer's unknown names are refused too, and only the list has pages
     expect first.int_at("items.size") == 1 and first.text_at("items.0.id") == "e1"
     rest = ann.get("{exposure_list}?project=lensing&limit=1&from={first.text_at("next")}")
     expect rest.int_at("items.size") == 1 and rest.text_at("items.0.id") == "e2"
+  })
+}
+
+type Who = admin | ann | bo
+type Value = left_out | good | bad
+type PathIndex = Int where 0 <= it < 4
+
+// A name that's one slip away from a known one, or else any text at all.
+type Stray = upper_case(Known) | prefixed(Text, Known) | suffixed(Known, Text) | other(Text)
+type Known = person | project | limit | from
+
+fn Stray.name(self) -> Text {
+  match self {
+    :upper_case(known) => known.name.upper_ascii()
+    :prefixed(text, known) => "{text}{known.name}"
+    :suffixed(known, text) => "{known.name}{text}"
+    :other(text) => text
+  }
+}
+
+data Question {
+  path: PathIndex,
+  caller: Who,
+  person: Who?,
+  project: Value,
+  limit: Value,
+  stray: Stray?,
+  is_reversed: Bool,
+}
+
+fn Question.fields(self, cast: Cast) -> List<(Text, Text)> {
+  var fields = List<(Text, Text)>()
+  if @person is some(who) { fields.push(("person", person_of(cast, who).id)) }
+  if @project != :left_out {
+    fields.push(("project", if @project == :good { "p" } else { ".." }))
+  }
+
+  if @limit != :left_out {
+    fields.push(("limit", if @limit == :good { "9" } else { "0" }))
+  }
+
+  if @stray?.name() is some(name) and not Known.all.any(known => known.name == name) {
+    fields.push((name, cast.bo.id))
+  }
+
+  if @is_reversed { fields.reverse() }
+  fields
+}
+
+fn person_of(cast: Cast, who: Who) -> Person {
+  match who {
+    :admin => cast.admin
+    :ann => cast.ann
+    :bo => cast.bo
+  }
+}
+
+fn check_answer(cast: Cast, question: Question) {
+  (path, fields) = (paths[question.path], question.fields(cast))
+  query = fields.map(((name, value)) => "{name.percent_encode()}={value}").join("&")
+  reply = person_of(cast, question.caller).client.get("{path}?{query}")
+  about = question.person else question.caller
+  unknown = fields.first_where(((name, _)) => {
+    not (name is "person" | "project" or (name == "limit" and path == exposure_list))
+  })
+
+  if unknown is some((name, _)) {
+    expect_unknown(reply, name)
+  } else if question.caller == :admin and question.person is none {
+    expect_person_needed(reply)
+  } else if question.project == :bad or question.limit == :bad {
+    expect reply.status() == 400
+    expect fields.any(field => field.0 == reply.text_at("field") and field.1 is ".." | "0")
+  } else if question.caller != :admin and about != question.caller {
+    expect reply.status() == 404
+  } else {
+    // Only Bo has to wait for anything.
+    expect reply.status() == 200 and reply.contains(`"opens_on":"2028-02-29"`) == (about == :bo)
+  }
+}
+
+test "any query is refused for its first fault, or answered for the right person" (
+  questions: List<Question>,
+) {
+  with_two_stacks(cast => {
+    for question in questions { check_answer(cast, question) }
   })
 }
