@@ -22,9 +22,6 @@
   over a minute they can declare a project, which they keep, and an institution whose places were
   just cut shows too many members. The alternative is to save the latest day seen and refuse to
   work before it, but then one write under a fast clock would stop the service.
-- **Must an administrator always say whom they're asking about?** Taken as no. If an archive leaves
-  out `person`, or misspells it, it's told its own account's rights, so that account should have no
-  place. The alternative is to require `person` of administrators.
 - **How does an administrator lose that role?** There's no way yet, nor to change a leaked password.
   So one who leaves the survey can still give themselves a place.
 
@@ -42,6 +39,7 @@
    record.
 8. A move that was confirmed stands, until one with `replace` drops it. One that only cancels a plan
    leaves no record.
+9. An administrator is only ever told the rights of the person whom they named.
 
 ## Other rules
 - Days are in UTC, by the server's clock. A move takes effect at the start of its day, so a leaver
@@ -54,6 +52,8 @@
   members that it has or is due to have, and an institution can't be removed.
 - Declarations are personal: a colleague's project of the same name gives no rights. Each person
   may have 1,000, with a summary of up to 4,000 bytes.
+- A question about rights is refused for its first unknown name, then for an administrator's missing
+  `person`, and only then for a bad value or an unknown id. Other routes skip unknown query names.
 - Asking with no project, or an undeclared one, isn't an error. A leaver then gets public data only.
 - The date on which something opens counts the person's planned arrival, and assumes that plans and
   the catalog stay as they are.

@@ -65,7 +65,10 @@ admin "$api/tiles/t1/best-stack?person=$ann"
 | `GET /people/:id`, `GET /people/:id/projects` | The caller's moves and projects, or for an administrator anyone's |
 | `POST /logout` | Ends the session |
 
-The first three rows take `?project=NAME`, and an administrator may add `person=ID`.
+The first three rows take `?person=ID&project=NAME`. An administrator has to give `person`, even if
+it's their own id, or gets 400. Other astronomers may leave it out, and can only ask about
+themselves. On these routes, any other name in the query gets 400 `unknown_name`, with that name as
+`field`, except for `limit` and `from` on the list. Names are case-sensitive.
 
 | For administrators | |
 |-|-|
@@ -99,6 +102,8 @@ details such as the `field` at fault, or for `no_place` the `institution` and th
 - If any stack of the tile is available, the reply has one, and none that's available is deeper. The
   better one is deeper, and is available on its date. No deeper stack opens sooner, and none is
   missed. A stack's depth is the total of its exposures' seconds.
+- An administrator is only told the rights of the `person` in their request, and no route reads
+  anyone's rights without that check. Reading the query, and refusing unknown names, are only tested.
 - Someone else's moves or declarations make no difference to what an astronomer is told about
   exposures, stacks or their own moves, or to whether they may declare a project. That includes
   refusals. Their list of projects has only their own. That its pages give nothing away is only

@@ -2,9 +2,9 @@
 import error
 import json { Json }
 import time { Date }
-import server/http { Request, SignedIn }
+import server/http { Request }
 import server/verbs { Verbs }
-import ./access
+import ./access { Asker, QueryNames }
 import ./career { day_of }
 import ./name { Name }
 import ./paging { Page, Wanted }
@@ -19,30 +19,34 @@ pub fn add_routes(edit router: http.Router<Text>) {
   router.read("GET /tiles/:tile/best-stack", best_stack)
 }
 
-// `person` is the caller if it's left out. An empty one is an unknown id, or an archive that lost
-// someone's id would be told about its own rights.
-data Asking { person: Text? = none, project: Name? = none }
-Asking is http.Query { null_is_none = false }
+data Purpose is http.Query { project: Name? = none }
+
+type Unpaged {}
+Unpaged is QueryNames { names = ["person", "project"] }
+
+type Paged {}
+Paged is QueryNames { names = ["person", "project", "limit", "from"] }
 
 // Reads the person's rights and the catalog at one moment, for `answer`.
-fn decide<T: Owned + Copy>(
-  caller: SignedIn<Text>,
+fn decide<Q, T: Owned + Copy>(
+  asker: Asker<Q>,
   request: Request,
-  asking: Asking,
+  purpose: Purpose,
   answer: pure fn(State, Rights) -> T fails error.Error,
 ) -> T {
   // The rights are those that were asked about, and an astronomer can only ask about their own.
   claim before State.rights(_, id, project, _) {
-    id == (asking.person else caller.id)
-      and project == asking.project
-      and (id == caller.id or caller.role >= admin_role)
+    id == (asker.person else asker.caller.id)
+      and project == purpose.project
+      and (id == asker.caller.id or asker.caller.role >= admin_role)
   }
 
   // The harm that must never happen: an administrator is told about someone whom they didn't name.
-  claim before State.rights(_, id, _, _) { caller.role < admin_role or asking.person == id }
+  claim before State.rights(_, id, _, _) { asker.caller.role < admin_role or asker.person == id }
 
-  (person, today) = (access.subject(caller, asking.person else caller.id), day_of(Clock.now()))
-  database.read(request, state => answer(state, state.rights(person.id, asking.project, today)))
+  person = access.subject(asker.caller, asker.person else asker.caller.id)
+  today = day_of(Clock.now())
+  database.read(request, state => answer(state, state.rights(person.id, purpose.project, today)))
 }
 
 // `opens_on` is null for what's available today.
@@ -87,12 +91,12 @@ fn exposure_view(rights: Rights, id: Str, tile: Str, exposure: Exposure) -> Expo
 }
 
 fn show_exposure(
-  caller: SignedIn<Text>,
+  asker: Asker<Unpaged>,
   request: Request,
   id: Name,
-  asking: Asking,
+  purpose: Purpose,
 ) -> ExposureView {
-  decide(caller, request, asking, (state, rights) => find_exposure(state, rights, id))
+  decide(asker, request, purpose, (state, rights) => find_exposure(state, rights, id))
 }
 
 pub fn find_exposure(state: State, rights: Rights, id: Str) -> ExposureView {
@@ -107,13 +111,13 @@ pub fn find_exposure(state: State, rights: Rights, id: Str) -> ExposureView {
 }
 
 fn list_exposures(
-  caller: SignedIn<Text>,
+  asker: Asker<Paged>,
   request: Request,
   tile: Name,
-  asking: Asking,
+  purpose: Purpose,
   wanted: Wanted,
 ) -> Page<ExposureView> {
-  decide(caller, request, asking, (state, rights) => exposure_page(state, rights, tile, wanted))
+  decide(asker, request, purpose, (state, rights) => exposure_page(state, rights, tile, wanted))
 }
 
 pub fn exposure_page(
@@ -173,8 +177,8 @@ fn stack_view(rights: Rights, id: Str, stack: Stack) -> StackView {
   }
 }
 
-fn show_stack(caller: SignedIn<Text>, request: Request, id: Name, asking: Asking) -> StackView {
-  decide(caller, request, asking, (state, rights) => find_stack(state, rights, id))
+fn show_stack(asker: Asker<Unpaged>, request: Request, id: Name, purpose: Purpose) -> StackView {
+  decide(asker, request, purpose, (state, rights) => find_stack(state, rights, id))
 }
 
 pub fn find_stack(state: State, rights: Rights, id: Str) -> StackView {
@@ -256,6 +260,6 @@ pub fn choice_view(state: State, rights: Rights, tile: Str) -> ChoiceView {
   }
 }
 
-fn best_stack(caller: SignedIn<Text>, request: Request, tile: Name, asking: Asking) -> ChoiceView {
-  decide(caller, request, asking, (state, rights) => choice_view(state, rights, tile))
+fn best_stack(asker: Asker<Unpaged>, request: Request, tile: Name, purpose: Purpose) -> ChoiceView {
+  decide(asker, request, purpose, (state, rights) => choice_view(state, rights, tile))
 }

@@ -53,6 +53,23 @@ test "an astronomer's unknown names are refused too, and only the list has pages
   })
 }
 
+test "a name is read as the server reads it, however it's written" {
+  with_two_stacks(cast => {
+    (admin, bo) = (cast.admin.client, cast.bo.id)
+    for query in ["%70erson={bo}", "&person={bo}&"] {
+      expect admin.get("{best_stack}?{query}").text_at("stack.id") == "shallow"
+    }
+
+    for (query, name) in [("=x", ""), ("x", "x"), ("person+=x", "person "), ("?from=x", "?from")] {
+      expect_unknown(admin.get("{exposure_list}?{query}"), name)
+    }
+
+    expect admin.get("{best_stack}?person").status() == 404
+    expect_person_needed(admin.get("{best_stack}?project=lensing;person={bo}"))
+    expect_person_needed(admin.get("{best_stack}?person={bo}&person={cast.admin.id}"))
+  })
+}
+
 type Who = admin | ann | bo
 type Value = left_out | good | bad
 type PathIndex = Int where 0 <= it < 4

@@ -55,7 +55,7 @@ test "a batch with a repeated id or a future date adds nothing" {
     expect post_exposures(admin, [good, good]).text_at("exposure") == "e1"
     expect post_exposures(admin, [good, exposure("e2", "2027-03-02", 30)]).status() == 400
     expect post_exposures(admin, [good, exposure("e2", "2027-03-01", 0)]).status() == 400
-    expect admin.get("/tiles/t1/exposures").int_at("items.size") == 0
+    expect sign_up("cy").client.get("/tiles/t1/exposures").int_at("items.size") == 0
   })
 }
 
@@ -66,8 +66,9 @@ test "a new private period applies only to exposures that are registered afterwa
     send_sigterm()
     start(["PRIVATE_DAYS=10"])
     observe(admin, [exposure("e2", "2027-03-01", 30)])
-    expect admin.get("/exposures/e1").text_at("public_on") == "2028-02-29"
-    expect admin.get("/exposures/e2").text_at("public_on") == "2027-03-11"
+    cy = sign_up("cy").client
+    expect cy.get("/exposures/e1").text_at("public_on") == "2028-02-29"
+    expect cy.get("/exposures/e2").text_at("public_on") == "2027-03-11"
   })
 }
 
@@ -78,9 +79,10 @@ test "a tile's exposures are listed in pages, without another tile's" {
       observe(admin, [exposure(id, "2027-03-01", 30, tile)])
     }
 
-    first = admin.get("/tiles/t1/exposures?limit=2")
+    cy = sign_up("cy").client
+    first = cy.get("/tiles/t1/exposures?limit=2")
     expect first.text_at("items.0.id") == "a" and first.text_at("items.1.id") == "c"
-    rest = admin.get("/tiles/t1/exposures?from={first.text_at("next")}")
+    rest = cy.get("/tiles/t1/exposures?from={first.text_at("next")}")
     expect rest.int_at("items.size") == 1 and rest.text_at("items.0.id") == "d"
     expect rest.json_at("next") == "null"
   })

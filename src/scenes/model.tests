@@ -175,7 +175,9 @@ fn pick_asker(edit rng: Rng, admin: TestClient, who: Int, person: Person) -> Ask
   is_archive = rng.below(2) == 0
   var fields = List<Text>()
   if project != "" { fields.push("project={project}") }
-  if is_archive { fields.push("person={person.id}") }
+
+  // Person 0 is the administrator, who has to name even themselves.
+  if is_archive or who == 0 { fields.push("person={person.id}") }
   Asker {
     who,
     project,

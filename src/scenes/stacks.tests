@@ -46,7 +46,7 @@ test "a stack is made of different, known exposures of its own tile" {
     }
 
     expect add_stack(admin, "s1", []).status() == 400
-    expect admin.get("/stacks/s1").status() == 404
+    expect sign_up("cy").client.get("/stacks/s1").status() == 404
   })
 }
 
@@ -54,7 +54,7 @@ test "a stack's id can't be used again" {
   with_exposures(admin => {
     expect add_stack(admin, "s1", ["new"]).status() == 204
     expect add_stack(admin, "s1", ["old"]).status() == 409
-    expect admin.get("/stacks/s1").text_at("exposures.0.id") == "new"
+    expect sign_up("cy").client.get("/stacks/s1").text_at("exposures.0.id") == "new"
   })
 }
 
