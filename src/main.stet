@@ -23,6 +23,14 @@ import ./state { admin_role, database }
 claim never uses state.State.rights except [decisions.decide]
 
 fn add_routes(edit router: http.Router<Text>) {
+  // No request gives or takes away a role, or an account that has one.
+  claim never uses members.set_role
+  claim never uses members.add_admin_from_env
+  claim never uses members.add_admin_from_env_with
+  claim never uses members.disable
+  claim never uses members.remove_account
+  claim never uses members.delete_account
+
   accounts.add_routes(edit router)
   institutions.add_routes(edit router)
   people.add_routes(edit router)

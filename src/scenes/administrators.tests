@@ -1,6 +1,8 @@
 // Who is an administrator, as the settings change from one start to the next.
-import server/scenarios { TestClient, run_command, send_sigterm, start }
-import ./steps { log_in, set_places, with_two_stacks }
+import server/scenarios {
+  TestClient, fill_in_path, run_command, send_sigterm, served_routes, start,
+}
+import ./steps { log_in, set_places, sign_up, with_two_stacks }
 
 with scenarios
 
@@ -11,10 +13,10 @@ fn restart(add: Str = "", remove: Str = "") {
   start(["ADMIN_NAME={add}", "ADMIN_PASSWORD={add} password", "REMOVE_ADMIN={remove}"])
 }
 
-// Expects the server not to start with that setting, and leaves it stopped.
-fn expect_no_start(remove: Str) {
+// Expects the server not to start with these settings, and leaves it stopped.
+fn expect_no_start(add: Str = "", remove: Str) {
   send_sigterm()
-  ended = run_command("REMOVE_ADMIN={remove}")
+  ended = run_command("ADMIN_NAME={add} ADMIN_PASSWORD='{add} password' REMOVE_ADMIN={remove}")
   expect ended.exit_code == 2 and ended.stderr.contains("REMOVE_ADMIN")
 }
 
@@ -53,5 +55,64 @@ test "the server doesn't start if it's to remove the last administrator, or an u
 
     restart(remove: "ann")
     expect cast.ann.client.get(best_stack).text_at("stack.id") == "deep"
+  })
+}
+
+// The status of each route for this caller, when it's asked about someone else.
+fn statuses(caller: TestClient, other: Str) -> List<Text> {
+  var found = List<Text>()
+  for (method, pattern) in served_routes() {
+    if pattern == "/logout" { continue }  // The caller's token is needed again.
+    for path in fill_in_path("{pattern}?person=:id", [other]) {
+      reply = caller.call(method, path, if method == "GET" { "" } else { "\{}" })
+      found.push("{method} {pattern} {reply.status()}")
+    }
+  }
+
+  found
+}
+
+// The first two have accounts from the start. A name with an @ is one that the library doubts.
+const accounts: List<Text> = ["admin", "cy@example.org", "second", "di@example.org"]
+type NameIndex = Int where 0 <= it < 4
+
+data Start { add: NameIndex?, remove: NameIndex?, removes_in_upper_case: Bool }
+type Starts = List<Start> where it.size <= 6
+
+// Restarts the server, and does to `is_admin` what the README says that the settings do.
+fn try_start(edit is_admin: Map<Text, Bool>, settings: Start) {
+  (add, name) =
+    (settings.add.map(i => accounts[i]) else "", settings.remove.map(i => accounts[i]) else "")
+  remove: Text = if settings.removes_in_upper_case { name.upper_ascii() } else { name }
+  if add != "" and not is_admin.has(add) { is_admin[add] = true }
+  if name == "" { return restart(add) }
+
+  if is_admin.has(name) and is_admin.any((other, is_one) => is_one and other != name) {
+    is_admin[name] = false
+    restart(add, remove)
+  } else {
+    expect_no_start(add, remove)
+    restart()
+  }
+}
+
+test "after any starts, only the administrators can do more than a new astronomer" (
+  starts: Starts,
+) {
+  set_time_limit(5m)
+  with_two_stacks(cast => {
+    ordinary = statuses(sign_up("newcomer").client, cast.bo.id)
+    var clients =
+      Map.of_pairs([(accounts[0], cast.admin.client), (accounts[1], sign_up(accounts[1]).client)])
+    var is_admin = Map.of_pairs([(accounts[0], true), (accounts[1], false)])
+    for settings in starts {
+      try_start(edit is_admin, settings)
+      expected = is_admin.filter_map((name, is_one) => if is_one { copy name } else { none })
+      for name, is_one in is_admin {
+        client = clients.get_or_insert_by(name, () => log_in(name).client)
+        expect (statuses(client, cast.bo.id) != ordinary) == is_one
+        if is_one { expect administrators(client).sorted() == expected.sorted() }
+      }
+    }
   })
 }
