@@ -22,8 +22,6 @@
   over a minute they can declare a project, which they keep, and an institution whose places were
   just cut shows too many members. The alternative is to save the latest day seen and refuse to
   work before it, but then one write under a fast clock would stop the service.
-- **How does an administrator lose that role?** There's no way yet, nor to change a leaked password.
-  So one who leaves the survey can still give themselves a place.
 
 ## Rules that must always hold
 1. I'm offered a stack only if I may use every exposure in it, for the project that I named.
@@ -40,6 +38,8 @@
 8. A move that was confirmed stands, until one with `replace` drops it. One that only cancels a plan
    leaves no record.
 9. An administrator is only ever told the rights of the person whom they named.
+10. A removed administrator can do nothing that an ordinary astronomer can't, and no request over
+    HTTP gives or takes away that role.
 
 ## Other rules
 - Days are in UTC, by the server's clock. A move takes effect at the start of its day, so a leaver
@@ -64,6 +64,10 @@
   each exposure once. Neither can be corrected or removed once it's registered.
 - Anyone may sign up, and see the ids, dates and depths of private data. An account's name isn't
   verified, so an administrator should get a new member's id from that person.
+- `REMOVE_ADMIN` ignores case, as a login does, and an empty one is the same as none. If it stops the
+  server, an administrator that `ADMIN_NAME` had just added stays.
+- `ADMIN_NAME` never promotes an account that exists. So someone who was removed needs a new account
+  to be an administrator again.
 - Accounts can't be deleted, and passwords can't be changed or reset.
 - A token lasts 30 days, and an account's 21st login ends its least recently used one. One address
   may sign up 600 accounts an hour.

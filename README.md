@@ -18,9 +18,15 @@ holds the decisions' facts, and no images.
 | Setting | Default | Meaning |
 |-|-|-|
 | `ADMIN_NAME`, `ADMIN_PASSWORD` | | Adds an administrator, the first time that the name is given |
+| `REMOVE_ADMIN` | | Makes the account with that name an ordinary astronomer's, for good |
 | `PRIVATE_DAYS` | 365 | The private period of exposures that are registered from now on |
 | `HOST`, `PORT` | 127.0.0.1, 8080 | Where it listens |
 | `DATA` | data | The folder for its data |
+
+`REMOVE_ADMIN` applies after `ADMIN_NAME`, so one restart can replace an administrator. It holds for
+the account's existing tokens too, and leaves its password, moves and projects as they are. If
+there's no such account, or it's the last administrator, the server removes nobody and exits with an
+error. No request gives or takes away the role.
 
 In another shell, register two exposures and two stacks, and ask on behalf of Ann:
 
@@ -74,7 +80,7 @@ themselves. On these routes, any other name in the query gets 400 `unknown_name`
 |-|-|
 | `PUT /institutions/:name` | Adds one, or changes its `{places}` |
 | `GET /institutions`, `GET /institutions/:name` | Places, and today's members |
-| `GET /people` | Each account's id and name |
+| `GET /people` | Each account's `id` and `name`, and whether it's an `administrator` |
 | `POST /moves` | Makes up to 1,000 `{moves: [{person, to, on, replace}]}`, all or none |
 | `POST /exposures` | Registers up to 1,000 `{exposures: [{id, tile, taken_on, seconds}]}`, all or none |
 | `POST /stacks` | Registers `{id, tile, exposures}`, with up to 10,000 exposure ids |
@@ -133,9 +139,12 @@ The rules on places and dates assume that the clock isn't set back to an earlier
 - A new exposure that isn't in the future is accepted, and is private for just the set period.
 - A stack's exposures are accepted exactly when they're all different, registered and of its tile.
 
+The compiler also checks that no route reaches the library's calls that set a role, add an
+administrator, or close an account.
+
 All of the proofs take the store's word for how its tables work.
 
-**Only tested:** signing in, which routes only an administrator may read, reading requests, settings
+**Only tested:** signing in, removing an administrator, which routes only an administrator may read, reading requests, settings
 and the clock, saving all else that an accepted request asked for, breaking ties, which rows are on a
 page, the limits on projects, writing JSON, and surviving races and crashes. The check on places is
 proved to let no bad change through, and it's only tested that it stops no good one.

@@ -9,6 +9,7 @@ import server/http
 import server/members
 import server/saved_state
 import ./accounts
+import ./administrators
 import ./catalog
 import ./decisions
 import ./institutions
@@ -49,12 +50,13 @@ fn main() {
   host = settings.host("HOST") else "127.0.0.1"
   port = settings.port("PORT") else 8080
   period = PrivatePeriod { days: settings.int("PRIVATE_DAYS", 0, 36_500) else 365 }
+  admin_to_remove = settings.text("REMOVE_ADMIN") else ""
   http_config = http.Config { max_body: 1 << 20, staff_role: admin_role }
 
   // Check the settings first, since opening the data may upgrade it, and that can't be undone.
   http_config.validate(host)
   with saved_state.Store = database.open(), settings.Given = settings.give(period) {
-    members.add_admin_from_env("ADMIN_NAME", "ADMIN_PASSWORD", database, role: admin_role)
+    administrators.apply_settings(admin_to_remove)
     cores.each(config.core_count(port), _ => {
       http.serve(
         host,

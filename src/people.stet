@@ -10,7 +10,7 @@ import ./career { Day, Move, day_of }
 import ./name { Name }
 import ./paging { Page, Wanted }
 import ./refusal
-import ./state { database, headcount_needs_arrival, State }
+import ./state { admin_role, database, headcount_needs_arrival, State }
 
 pub fn add_routes(edit router: http.Router<Text>) {
   router.read("GET /people", list)
@@ -18,12 +18,14 @@ pub fn add_routes(edit router: http.Router<Text>) {
   router.write("POST /moves", record_moves)
 }
 
-data AccountView is Json { id: Text, name: Text }
+data AccountView is Json { id: Text, name: Text, administrator: Bool }
 
 fn list(_: Staff<Text>, wanted: Wanted) -> Page<AccountView> {
   page = database.members().list(wanted.from, wanted.limit)
   Page {
-    items: page.items.map(each => AccountView { id: each.id, name: each.name }),
+    items: page.items.map(each => {
+      AccountView { id: each.id, name: each.name, administrator: each.role >= admin_role }
+    }),
     next: page.next,
   }
 }

@@ -1,8 +1,9 @@
 // Who is an administrator, as the settings change from one start to the next.
 import server/scenarios {
-  TestClient, fill_in_path, run_command, send_sigterm, served_routes, start,
+  TestClient, anonymous, fill_in_path, power_loss, program_is_running, run_command, send_sigterm,
+  served_routes, start,
 }
-import ./steps { log_in, set_places, sign_up, with_two_stacks }
+import ./steps { declare, log_in, set_places, sign_up, with_two_stacks }
 
 with scenarios
 
@@ -15,7 +16,7 @@ fn restart(add: Str = "", remove: Str = "") {
 
 // Expects the server not to start with these settings, and leaves it stopped.
 fn expect_no_start(add: Str = "", remove: Str) {
-  send_sigterm()
+  if program_is_running() { send_sigterm() }
   ended = run_command("ADMIN_NAME={add} ADMIN_PASSWORD='{add} password' REMOVE_ADMIN={remove}")
   expect ended.exit_code == 2 and ended.stderr.contains("REMOVE_ADMIN")
 }
@@ -55,6 +56,29 @@ test "the server doesn't start if it's to remove the last administrator, or an u
 
     restart(remove: "ann")
     expect cast.ann.client.get(best_stack).text_at("stack.id") == "deep"
+  })
+}
+
+test "whatever fails, a removal lasts, and leaves the account's password, moves and projects" {
+  with_two_stacks(cast => {
+    expect declare(cast.admin, "lensing").status() == 201
+    paths = ["/people/{cast.admin.id}", "/people/{cast.admin.id}/projects"]
+    before = paths.map(path => cast.admin.client.get(path).body)
+    simulate(() => restart(add: "second", remove: "admin"))
+    expect cast.admin.client.get("/people").status() == 403
+
+    power_loss()
+    restart(add: "admin")
+    expect administrators(log_in("second").client) == ["second"]
+    expect paths.map(path => log_in("admin").client.get(path).body) == before
+  })
+}
+
+test "nobody becomes an administrator by asking to as they sign up" {
+  with_two_stacks(cast => {
+    body = `{"name":"cy","password":"cy password","role":1,"administrator":true}`
+    expect anonymous().post("/join", body).status() == 200
+    expect administrators(cast.admin.client) == ["admin"]
   })
 }
 
