@@ -40,6 +40,8 @@
 9. An administrator is only ever told the rights of the person whom they named.
 10. A removed administrator can do nothing that an ordinary astronomer can't, and no request over
     HTTP gives or takes away that role.
+11. Once I've changed my password, neither the old one nor any earlier token works, even after a
+    restart.
 
 ## Other rules
 - Days are in UTC, by the server's clock. A move takes effect at the start of its day, so a leaver
@@ -68,7 +70,9 @@
   server, an administrator that `ADMIN_NAME` had just added stays.
 - `ADMIN_NAME` never promotes an account that exists. So someone who was removed needs a new account
   to be an administrator again.
-- Accounts can't be deleted, and passwords can't be changed or reset.
+- Accounts can't be deleted, and a forgotten password can't be reset.
+- A new password may be the same as the old one, which just ends the account's tokens. After five
+  wrong old passwords, further tries are slowed down.
 - A token lasts 30 days, and an account's 21st login ends its least recently used one. One address
   may sign up 600 accounts an hour.
 - The names of institutions, projects, tiles, exposures and stacks are case-sensitive. They have 1

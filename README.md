@@ -17,7 +17,7 @@ holds the decisions' facts, and no images.
 
 | Setting | Default | Meaning |
 |-|-|-|
-| `ADMIN_NAME`, `ADMIN_PASSWORD` | | Adds an administrator, the first time that the name is given |
+| `ADMIN_NAME`, `ADMIN_PASSWORD` | | Adds an administrator, the first time that the name is given. It never resets a password |
 | `REMOVE_ADMIN` | | Makes the account with that name an ordinary astronomer's, for good |
 | `PRIVATE_DAYS` | 365 | The private period of exposures that are registered from now on |
 | `HOST`, `PORT` | 127.0.0.1, 8080 | Where it listens |
@@ -69,6 +69,7 @@ admin "$api/tiles/t1/best-stack?person=$ann"
 | `GET /exposures/:id`, `GET /tiles/:tile/exposures` | The same for an exposure, or for each of a tile's |
 | `POST /projects` | Declares `{name, summary}`, if the caller is a member |
 | `GET /people/:id`, `GET /people/:id/projects` | The caller's moves and projects, or for an administrator anyone's |
+| `POST /password` | Takes `{old_password, new_password}`, ends all of the account's tokens, and answers as `POST /login` does. A wrong old password gets 403 `bad_password`, and a new one that `POST /join` would refuse gets 400 |
 | `POST /logout` | Ends the session |
 
 The first three rows take `?person=ID&project=NAME`. An administrator has to give `person`, even if
@@ -144,7 +145,7 @@ administrator, or close an account.
 
 All of the proofs take the store's word for how its tables work.
 
-**Only tested:** signing in, removing an administrator, which routes only an administrator may read, reading requests, settings
+**Only tested:** signing in, changing a password, removing an administrator, which routes only an administrator may read, reading requests, settings
 and the clock, saving all else that an accepted request asked for, breaking ties, which rows are on a
 page, the limits on projects, writing JSON, and surviving races and crashes. The check on places is
 proved to let no bad change through, and it's only tested that it stops no good one.

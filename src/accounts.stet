@@ -1,4 +1,6 @@
-// Signing up and logging in. Anyone may have an account, which by itself opens only public data.
+// Signing up, logging in and changing a password. Anyone may have an account, which by itself opens
+// only public data.
+import server/account
 import server/http { Anyone, NoLimit, Request, Response, SignedIn }
 import server/members
 import server/verbs { Verbs }
@@ -11,6 +13,7 @@ pub fn add_routes(edit router: http.Router<Text>) {
   router.with(members.slow, group => {
     group.write("POST /join", join)
     group.write("POST /login", log_in)
+    group.write("POST /password", change_password)
   })
 }
 
@@ -21,6 +24,15 @@ fn join(_: Anyone<NoLimit>, request: Request) -> Response {
 
 fn log_in(_: Anyone<NoLimit>, request: Request) -> Response {
   members.log_in_by_name(request, database)
+}
+
+// The library ends all of the account's sessions, and adds a new one's token to the response.
+fn change_password(caller: SignedIn<Text>, request: Request) -> Response {
+  old_password = account.password_in(request, "old_password")
+  new_password = account.password_in(request, "new_password")
+  members.new_password(request, caller, old_password, new_password, database, (_, member) => {
+    member.to_response()
+  })
 }
 
 fn log_out(caller: SignedIn<Text>, request: Request) -> Response {

@@ -3,8 +3,8 @@ import server/access_test { Customer }
 import server/request_search
 import server/scenarios
 import ./scenes/steps {
-  add_stack, declare, exposure, observe, log_in, log_in_as_admin, move, record, set_places, sign_up,
-  with_server,
+  add_stack, declare, exposure, observe, log_in, log_in_as_admin, move, record, set_places,
+  sign_up_and_set_password, with_server,
 }
 
 with scenarios
@@ -21,7 +21,7 @@ fn with_catalog(scene: fn()) {
 
 // A "customer" is one astronomer.
 fn set_up_customer(name: Str) -> Customer {
-  (admin, person, spare) = (log_in_as_admin(), sign_up(name), log_in(name).client)
+  (admin, person, spare) = (log_in_as_admin(), sign_up_and_set_password(name), log_in(name).client)
   expect set_places(admin, "kavli", 2).status() == 200
   record(admin, [move(person, "kavli", "2027-03-01"), move(person, none, "2027-03-03")])
   expect declare(person, "{name}-lensing").status() == 201

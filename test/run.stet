@@ -7,6 +7,7 @@ import time { Date }
 import web
 
 data Login is Json { name: Text, password: Text }
+data NewPassword is Json { old_password: Text, new_password: Text }
 data Session is Json { id: Text, token: Text }
 data Places is Json { places: Int }
 data Move is Json { person: Text, to: Text, on: Date }
@@ -88,10 +89,16 @@ fn main() {
   arrival = later(today, 30)
   plan_moves(api, ann.id, arrival)
   fill_tile(api, today)
+  api.auth = web.bearer_from_secret(copy ann.token, url)
+  new_password = "0123456789abcdef".repeat(256)
+  change = NewPassword { old_password: password, new_password }
+  _ = api.post_json<Session>("/password", json.encode(change))
 
   _ = exec.stop(server, :kill, 0s)
   server = start()
-  api.auth = web.bearer_from_secret(copy ann.token, url)
+  login =
+    api.post_json<Session>("/login", json.encode(Login { name: "ann", password: new_password }))
+  api.auth = web.bearer_from_secret(copy login.token, url)
   expected = Choice {
     stack: Best { id: "public", seconds: 9_000_000_000 },
     better: Better { id: "all", opens_on: arrival },

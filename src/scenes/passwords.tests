@@ -1,16 +1,12 @@
 // Changing a password, which shuts out whoever had the old one or a token.
 import json
+import tasks
 import server/scenarios { Reply, TestClient, anonymous, as_user, kill, start }
-import ./steps { log_in, set_places, with_two_stacks }
+import ./steps { change_password, log_in, set_places, with_two_stacks }
 
 with scenarios
 
 const best_stack = "/tiles/t1/best-stack"
-
-fn change(caller: TestClient, old_password: Str, new_password: Str) -> Reply {
-  body = json.object().put("old_password", old_password).put("new_password", new_password)
-  caller.post("/password", body.finish())
-}
 
 fn enter(path: Str, name: Str, password: Str) -> Reply {
   anonymous().post(path, json.object().put("name", name).put("password", password).finish())
@@ -21,7 +17,7 @@ fn client_of(login: Reply) -> TestClient { as_user("holder").with_login(login) }
 test "a new password ends the old one and every earlier token, even after a restart" {
   with_two_stacks(cast => {
     earlier = [cast.ann.client, log_in("ann").client]
-    changed = change(earlier[0], "ann password", "a better secret")
+    changed = change_password(earlier[0], "ann password", "a better secret")
     expect changed.status() == 200
     for _ in 0..2 {
       for client in earlier { expect client.get(best_stack).status() == 401 }
@@ -41,15 +37,15 @@ test "a new password ends the old one and every earlier token, even after a rest
 
 test "a refused change of password changes nothing" {
   with_two_stacks(cast => {
-    wrong = change(cast.ann.client, "a wrong guess", "a better secret")
+    wrong = change_password(cast.ann.client, "a wrong guess", "a better secret")
     expect wrong.status() == 403 and wrong.text_at("error") == "bad_password"
     for weak in ["a", "", "password", "x".repeat(4097)] {
       expect enter("/join", "cy", weak).status() == 400
-      expect change(cast.ann.client, "ann password", weak).status() == 400
+      expect change_password(cast.ann.client, "ann password", weak).status() == 400
     }
 
     expect cast.ann.client.post("/password", `{"new_password":"a better secret"}`).status() == 400
-    expect change(anonymous(), "ann password", "a better secret").status() == 401
+    expect change_password(anonymous(), "ann password", "a better secret").status() == 401
     expect cast.ann.client.get(best_stack).text_at("stack.id") == "deep"
     expect enter("/login", "ann", "ann password").status() == 200
     expect enter("/login", "ann", "a better secret").status() == 401
@@ -58,10 +54,58 @@ test "a refused change of password changes nothing" {
 
 test "ADMIN_PASSWORD doesn't undo an administrator's change of password" {
   with_two_stacks(cast => {
-    expect change(cast.admin.client, "admin password", "a better secret").status() == 200
+    expect change_password(cast.admin.client, "admin password", "a better secret").status() == 200
     start([])
     expect enter("/login", "admin", "admin password").status() == 401
     admin = client_of(enter("/login", "admin", "a better secret"))
     expect set_places(admin, "kavli", 3).status() == 200
+  })
+}
+
+test "a thief who logs in as the password is changed, or repeats an old login, is left no token" {
+  with_two_stacks(cast => {
+    thief = anonymous().with_header("idempotency-key", "login")
+    stolen = `{"name":"ann","password":"ann password"}`
+    expect thief.post("/login", stolen).status() == 200
+    replies = simulate(only: [], () => tasks.map_index(3, i => if i == 0 {
+      change_password(cast.ann.client, "ann password", "a better secret")
+    } else {
+      enter("/login", "ann", "ann password")
+    }))
+
+    expect client_of(replies[0]).get(best_stack).status() == 200
+    for login in replies[1..] {
+      expect login.status() == 401 or client_of(login).get(best_stack).status() == 401
+    }
+
+    expect thief.post("/login", stolen).status() == 401
+  })
+}
+
+test "of two changes at once, only one is confirmed, and only its password works" {
+  with_two_stacks(cast => {
+    clients = [cast.ann.client, log_in("ann").client]
+    replies = simulate(only: [], () => {
+      tasks.map_index(2, i => change_password(clients[i], "ann password", "secret number {i}"))
+    })
+
+    expect replies.count(reply => reply.status() == 200) == 1
+    for i, reply in replies {
+      expect enter("/login", "ann", "secret number {i}").status()
+        == if reply.status() == 200 { 200 } else { 401 }
+    }
+  })
+}
+
+test "whatever fails, the password and the tokens change together, and stay so once confirmed" {
+  with_two_stacks(cast => {
+    spare = log_in("ann").client
+    reply = simulate(() => change_password(cast.ann.client, "ann password", "a better secret"))
+
+    is_changed = enter("/login", "ann", "a better secret").status() == 200
+    if reply.end is :status(200) { expect is_changed }
+    expected = if is_changed { 401 } else { 200 }
+    expect enter("/login", "ann", "ann password").status() == expected
+    for client in [cast.ann.client, spare] { expect client.get(best_stack).status() == expected }
   })
 }

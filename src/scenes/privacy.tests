@@ -4,7 +4,7 @@ import server/scenarios { TestClient, anonymous, day, move_clock }
 import server/two_worlds { Worlds }
 import ./steps {
   Person, add_stack, declare, exposure, log_in_as_admin, move, observe, post_moves, record,
-  set_places, sign_up, with_server,
+  set_places, sign_up, sign_up_and_set_password, with_server,
 }
 
 with scenarios
@@ -32,7 +32,12 @@ fn set_up(edit worlds: Worlds) -> Survey {
     worlds.also_get(["{path}?project=quasars", "{path}?project=quasars&person={ann.id}"])
   }
 
-  Survey { admin, ann, bo, others: [bo.client, cy.client, sign_up("di").client, anonymous()] }
+  Survey {
+    admin,
+    ann,
+    bo,
+    others: [bo.client, cy.client, sign_up_and_set_password("di").client, anonymous()],
+  }
 }
 
 test "no other astronomer can tell that Ann has left, or plans to leave or transfer" {

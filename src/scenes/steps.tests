@@ -25,6 +25,18 @@ pub fn sign_up(name: Str) -> Person { enter("/join", name) }
 pub fn log_in(name: Str) -> Person { enter("/login", name) }
 pub fn log_in_as_admin() -> TestClient { log_in("admin").client }
 
+pub fn change_password(caller: TestClient, old_password: Str, new_password: Str) -> Reply {
+  body = json.object().put("old_password", old_password).put("new_password", new_password)
+  caller.post("/password", body.finish())
+}
+
+// Signs up, and then sets the same password again. It's for the tests that find each route by
+// themselves, which need to see a request that works.
+pub fn sign_up_and_set_password(name: Str) -> Person {
+  reply = change_password(sign_up(name).client, "{name} password", "{name} password")
+  Person { id: reply.text_at("id"), client: as_user(name).with_login(reply) }
+}
+
 pub fn set_places(caller: TestClient, institution: Str, places: Int) -> Reply {
   caller.put("/institutions/{institution}", json.object().put("places", places).finish())
 }
