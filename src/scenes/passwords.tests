@@ -109,3 +109,17 @@ test "whatever fails, the password and the tokens change together, and stay so o
     for client in [cast.ann.client, spare] { expect client.get(best_stack).status() == expected }
   })
 }
+
+test "a password of the wrong length is refused with the limit in its message" {
+  with_two_stacks(cast => {
+    for (weak, limit) in [
+      ("a", "at least 8 characters"),
+      ("x".repeat(4097), "at most 4096 bytes"),
+    ] {
+      expect enter("/join", "cy", weak).text_at("message").contains(limit)
+      expect change_password(cast.ann.client, "ann password", weak)
+        .text_at("message")
+        .contains(limit)
+    }
+  })
+}
