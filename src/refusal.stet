@@ -16,7 +16,12 @@ pub fn unknown_name(name: Str) -> error.Error {
 
 // Responds as the library does, with a refusal's details added.
 pub fn respond(request: Request, failure: error.Error) -> Response {
-  (message, details) = failure.sentence() else return http.coded_errors(request, failure)
+  (sentence, details) = failure.sentence() else return http.coded_errors(request, failure)
+
+  // The library's own sentences have placeholders, as in "at least {count} characters".
+  var message = sentence
+  for (name, value) in details { message = message.replace("\{{name}}", value) }
+
   var body = json.object().put("error", failure.client_code()).put("message", message)
   for (name, value) in details { body = body.put(name, value) }
   http.json(failure.status, body.finish())
