@@ -1,27 +1,7 @@
 # Notes
 
 ## Open questions about the spec
-- **What does "counting moves on the same day" mean?** Taken as: someone who moves on a day counts
-  at the new institution that day, and not at the old one. So a place can be handed over on one day,
-  and two full institutions can swap members. The other reading would count the mover at both.
-- **How long is the private period?** The spec doesn't say. It's a setting, and 365 days by default.
-- **What makes a stack deeper?** Taken as: a greater total exposure time.
-- **Does a member need a declared project?** Taken as no. Projects only matter to leavers.
-- **Does a leaver keep exposures from before they joined?** Taken as yes, since those are "older
-  exposures" too, and they could use them as a member.
-- **May history be entered late?** Only a departure may be backdated, since that only takes rights
-  away. So people who left before the service started can't be given rights.
-- **Does someone who returns, and leaves again, keep what was taken while they were away?** Taken as
-  yes, for all of their projects, even after one day back. The alternative is to hold each project
-  to the first departure after it was declared.
-- **Does a project that's declared on the day of departure count?** Taken as no, even if it was
-  accepted that morning and the departure was entered that afternoon. Dating the departure tomorrow
-  keeps it.
-- **Can the server's clock be trusted?** Taken as yes. If it's set back over midnight, that day's
-  leavers are members again until it catches up. They get no newer exposure, but after a step of
-  over a minute they can declare a project, which they keep, and an institution whose places were
-  just cut shows too many members. The alternative is to save the latest day seen and refuse to
-  work before it, but then one write under a fast clock would stop the service.
+None.
 
 ## Rules that must always hold
 1. I'm offered a stack only if I may use every exposure in it, for the project that I named.
@@ -46,8 +26,18 @@
 ## Other rules
 - Days are in UTC, by the server's clock. A move takes effect at the start of its day, so a leaver
   doesn't keep an exposure that's taken on the day they leave.
-- If the clock steps back, a private exposure that's now dated in the future is closed to members
-  too, until its day.
+- The server's clock is trusted. If it steps back, a private exposure that's now dated in the future
+  is closed to members too, until its day.
+- Someone who moves counts only at the new institution on the day of the move. So a place can be
+  handed over on one day, and two full institutions can swap members.
+- The private period is a setting, and a stack's depth is its total exposure time.
+- A member needs no project. Projects only matter to leavers.
+- A leaver keeps exposures from before they joined too. After a return, even for one day, it's the
+  latest departure that counts, for all of their projects.
+- Only a departure may be backdated, so people who left before the service started can't be given
+  rights.
+- A project that's declared on the day of departure doesn't count, even if it was accepted before
+  the departure was entered.
 - A transfer isn't a departure.
 - A late departure withdraws rights from its own day on, including projects declared since.
 - An institution has one number of places, which holds from today on. It can't be cut below the
@@ -66,14 +56,14 @@
   each exposure once. Neither can be corrected or removed once it's registered.
 - Anyone may sign up, and see the ids, dates and depths of private data. An account's name isn't
   verified, so an administrator should get a new member's id from that person.
-- `REMOVE_ADMIN` ignores case, as a login does, and an empty one is the same as none. If it stops the
-  server, an administrator that `ADMIN_NAME` had just added stays.
+- `REMOVE_ADMIN` ignores case, as a login does, and an empty one is the same as none. If it stops
+  the server, an administrator that `ADMIN_NAME` had just added stays.
 - `ADMIN_NAME` never promotes an account that exists. So someone who was removed needs a new account
   to be an administrator again.
 - Accounts can't be deleted, and a forgotten password can't be reset.
 - A new password may be the same as the old one, which just ends the account's tokens. After five
   wrong old passwords, further tries are slowed down.
-- A token lasts 30 days, and an account's 21st login ends its least recently used one. One address
-  may sign up 600 accounts an hour.
+- An account's 21st login ends its least recently used token. One address may sign up 600 accounts
+  an hour.
 - The names of institutions, projects, tiles, exposures and stacks are case-sensitive. They have 1
   to 64 ASCII letters, digits or `-_.+:`, and don't begin with a dot. In a query, send `+` as `%2B`.

@@ -8,7 +8,7 @@ holds the decisions' facts, and no images.
 - A leaver keeps the exposures taken before they left, for the projects that they had declared.
 - A stack is open only if all of its exposures are.
 
-[NOTES.md](NOTES.md) has the open questions, and the finer rules.
+[NOTES.md](NOTES.md) has the rules that must always hold, and the finer ones.
 
 ## Running it
 
@@ -27,6 +27,11 @@ holds the decisions' facts, and no images.
 the account's existing tokens too, and leaves its password, moves and projects as they are. If
 there's no such account, or it's the last administrator, the server removes nobody and exits with an
 error. No request gives or takes away the role.
+
+The server trusts its clock. If that's set back over midnight (UTC), that day's leavers are members
+again until it catches up. They get no newer exposure, but after a step of over a minute they can
+declare a project, which they keep, and an institution whose places were just cut shows too many
+members.
 
 In another shell, register two exposures and two stacks, and ask on behalf of Ann:
 
@@ -60,7 +65,7 @@ admin "$api/tiles/t1/best-stack?person=$ann"
 ## Routes
 
 `POST /join` and `POST /login` take `{name, password}`, and return the account's `id` and a bearer
-`token`. `GET /healthz` is public too. Every other route needs the token.
+`token`, which lasts 30 days. `GET /healthz` is public too. Every other route needs the token.
 
 | For any astronomer | |
 |-|-|
@@ -91,6 +96,10 @@ move is refused if the person has another on that day or later, unless `replace`
 drops those. So to cancel a plan, replace it with a move to where they already are. A move to where
 they'd be anyway that cancels nothing is refused with `no_change`. Moves are read in the order that
 they're sent, so send each person's in order of date.
+
+**A departure's `on` is the first day without a place, and not the last day with one.** The leaver
+keeps no exposure that's taken that day, and no project that's declared on it. If someone's last day
+is June 30, send July 1.
 
 A list is `{items, next}`, and takes `?limit=N&from=NEXT`. An error is `{error, message}`, with
 details such as the `field` at fault, or for `no_place` the `institution` and the day it's short `on`.
