@@ -118,8 +118,9 @@ details such as the `field` at fault, or for `no_place` the `institution` and th
 - If any stack of the tile is available, the reply has one, and none that's available is deeper. The
   better one is deeper, and is available on its date. No deeper stack opens sooner, and none is
   missed. A stack's depth is the total of its exposures' seconds.
-- An administrator is only told the rights of the `person` in their request, and no route reads
-  anyone's rights without that check. Reading the query, and refusing unknown names, are only tested.
+- The rights that are looked up for an administrator are those of the `person` that was read from
+  their query, and none are if there isn't one. Every route that calls `State.rights` goes through
+  that check. Reading the query's text, and refusing unknown names, are only tested.
 - Someone else's moves or declarations make no difference to what an astronomer is told about
   exposures, stacks or their own moves, or to whether they may declare a project. That includes
   refusals. Their list of projects has only their own. That its pages give nothing away is only
@@ -154,11 +155,13 @@ administrator, or close an account.
 
 All of the proofs take the store's word for how its tables work.
 
-**Only tested:** signing in, changing a password, removing an administrator, which routes only an administrator may read, reading requests, settings
-and the clock, saving all else that an accepted request asked for, breaking ties, which rows are on a
-page, the limits on projects, writing JSON, and surviving races and crashes. The check on places is
-proved to let no bad change through, and it's only tested that it stops no good one.
+**Only tested:** signing in, changing a password, removing an administrator, which routes only an
+administrator may read, reading requests, settings and the clock, saving all else that an accepted
+request asked for, breaking ties, which rows are on a page, the limits on projects, writing JSON,
+and surviving races and crashes. The check on places is proved to let no bad change through, and
+it's only tested that it stops no good one.
 
 One test compares the server with a separate day-by-day model over random histories, asking both as
 each astronomer and as an archive would. Others play a scene with and without one person's move or
-project, and compare what every route sends to other astronomers.
+project, and compare what every route sends to other astronomers. One draws queries, and another
+draws restarts and checks that only the remaining administrators can do more than a new astronomer.

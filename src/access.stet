@@ -38,6 +38,13 @@ pub Asker<Q: QueryNames> is verbs.Caller<Text> {
   checks = ["known names", "an administrator names a person"]
 
   fn admit(take by: SignedIn<Text>, given: Sent, edit _tx: verbs.NoDatabase) -> Asker<Q> {
+    // Nobody stands in for the person who was named, or for one who wasn't.
+    claim if succeeds {
+      result.caller.id == by.id
+        and result.caller.role == by.role
+        and any http.Later<Whom>.read(_) returned whom { result.person == whom.person }
+    }
+
     refuse_unknown_names(given.request, Q.names)
     person = given.whom.read().person
     if by.role >= admin_role {
