@@ -74,6 +74,16 @@ test "whatever fails, a removal lasts, and leaves the account's password, moves 
   })
 }
 
+test "REMOVE_ADMIN finds a name that has an @, or is in another case" {
+  with_two_stacks(cast => {
+    _ = sign_up("cy@example.org")
+    restart(add: "di@example.org", remove: "cy@example.org")
+    expect administrators(cast.admin.client) == ["admin", "di@example.org"]
+    restart(remove: "DI@example.org")
+    expect administrators(cast.admin.client) == ["admin"]
+  })
+}
+
 test "nobody becomes an administrator by asking to as they sign up" {
   with_two_stacks(cast => {
     body = `{"name":"cy","password":"cy password","role":1,"administrator":true}`

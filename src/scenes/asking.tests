@@ -44,7 +44,9 @@ test "an astronomer's unknown names are refused too, and only the list has pages
     ann = cast.ann.client
     expect_unknown(ann.get("{best_stack}?projct=lensing"), "projct")
     expect_unknown(ann.get("{best_stack}?Person={cast.bo.id}"), "Person")
-    expect_unknown(ann.get("{best_stack}?limit=1"), "limit")
+    for path in paths.filter(path => path != exposure_list) {
+      for name in ["limit", "from"] { expect_unknown(ann.get("{path}?{name}=1"), name) }
+    }
 
     first = ann.get("{exposure_list}?project=lensing&limit=1")
     expect first.int_at("items.size") == 1 and first.text_at("items.0.id") == "e1"
