@@ -19,7 +19,9 @@ pub fn add_routes(edit router: http.Router<Text>) {
   router.read("GET /tiles/:tile/best-stack", best_stack)
 }
 
-data Purpose is http.Query { project: Name? = none }
+// An empty `project` is refused, and isn't taken for none.
+data Purpose { project: Name? = none }
+Purpose is http.Query { null_is_none = false }
 
 type Unpaged {}
 Unpaged is QueryNames { names = ["person", "project"] }

@@ -55,6 +55,15 @@ test "an astronomer's unknown names are refused too, and only the list has pages
   })
 }
 
+test "an empty project is refused" {
+  with_two_stacks(cast => {
+    for path in paths {
+      refused = cast.ann.client.get("{path}?project=")
+      expect refused.status() == 400 and refused.text_at("field") == "project"
+    }
+  })
+}
+
 test "a name is read as the server reads it, however it's written" {
   with_two_stacks(cast => {
     (admin, bo) = (cast.admin.client, cast.bo.id)
