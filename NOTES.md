@@ -10,11 +10,12 @@ None.
    for no others.
 4. My institution never has more members than places, today or on any day that's planned, counting
    all of that day's moves.
-5. I'm told the deepest stack that I may use, and the first day on which a deeper one opens to me.
+5. Of the unblocked stacks, I'm told the deepest that I may use, and the first day on which a deeper
+   one opens to me. A stack is blocked while it, or any exposure in it, is withdrawn.
 6. Nobody gains rights by rewriting the past: a day of membership, a declaration's date, an
    exposure's dates or a stack's ingredients.
-7. Only an administrator changes places, members or the catalog, and no other astronomer sees my
-   record.
+7. Only an administrator changes places, members, the catalog or what's withdrawn, and no other
+   astronomer sees my record.
 8. A move that was confirmed stands, until one with `replace` drops it. One that only cancels a plan
    leaves no record.
 9. An administrator is only ever told the rights of the person whom they named.
@@ -22,6 +23,12 @@ None.
     HTTP gives or takes away that role.
 11. Once I've changed my password, neither the old one nor any earlier token works, even after a
     restart.
+12. I'm never offered a withdrawn exposure or a blocked stack, or told a day on which it opens.
+13. Withdrawing and reinstating give nobody a new right. What's neither withdrawn nor blocked is
+    open to just the people, for just the projects and from just the day, that it would be if
+    nothing had ever been withdrawn.
+14. Each id that's withdrawn or reinstated gets one notice, which is never changed or removed, and
+    doesn't say who sent it.
 
 ## Other rules
 - Days are in UTC, by the server's clock. A move takes effect at the start of its day, so a leaver
@@ -47,15 +54,21 @@ None.
 - A question about rights is refused for its first unknown name, then for an administrator's missing
   `person`, and only then for a bad value or an unknown id. Other routes skip unknown query names.
 - Asking with no project, or an undeclared one, isn't an error. A leaver then gets public data only.
-- The date on which something opens counts the person's planned arrival, and assumes that plans and
-  the catalog stay as they are.
+- The date on which something opens counts the person's planned arrival, and assumes that plans, the
+  catalog and withdrawals stay as they are.
 - The better stack is the first strictly deeper one to open, and the deepest of those that open that
   day. Among equals, the id that sorts first wins.
 - A tile that has no stacks or exposures gets an empty answer, and not 404.
 - An exposure lasts 1 to 1,000,000 whole seconds, and can't be dated in the future. A stack lists
-  each exposure once. Neither can be corrected or removed once it's registered.
-- Anyone may sign up, and see the ids, dates and depths of private data. An account's name isn't
-  verified, so an administrator should get a new member's id from that person.
+  each exposure once. Neither can be changed or removed once it's registered, only withdrawn.
+- A withdrawn exposure still shows its `public_on`, which says when its private period ends, and not
+  that it will open.
+- An exposure and a stack may have the same id, and one request may withdraw both.
+- In a withdrawal or a reinstatement, an id that isn't a valid name is just an unknown one.
+- Notices are in the order that their requests were accepted, even if the clock has stepped back.
+- Anyone may sign up, and see the ids, dates and depths of private data, and the reasons for its
+  withdrawal. An account's name isn't verified, so an administrator should get a new member's id
+  from that person.
 - `REMOVE_ADMIN` ignores case, as a login does, and an empty one is the same as none. If it stops
   the server, an administrator that `ADMIN_NAME` had just added stays.
 - `ADMIN_NAME` never promotes an account that exists. So someone who was removed needs a new account
