@@ -1,5 +1,6 @@
 // The routes that say what an astronomer may use today, and when the rest opens.
 import error
+import format { Flat }
 import json { Json }
 import time { Date }
 import server/http { Request }
@@ -16,6 +17,7 @@ pub fn add_routes(edit router: http.Router<Text>) {
   router.read("GET /exposures/:id", show_exposure)
   router.read("GET /tiles/:tile/exposures", list_exposures)
   router.read("GET /stacks/:id", show_stack)
+  router.read("GET /tiles/:tile/stacks", list_stacks)
   router.read("GET /tiles/:tile/best-stack", best_stack)
 }
 
@@ -140,18 +142,12 @@ pub fn exposure_page(
   Page { items: page.items, next: page.next }
 }
 
-pub data StackView {
-  id: Text,
-  tile: Text,
-  seconds: Int,
-  available: Bool,
-  opens_on: Date?,
-  exposures: List<ExposureView>,
-}
-
+pub data StackSummary { id: Text, tile: Text, seconds: Int, available: Bool, opens_on: Date? }
+pub data StackView { summary: Flat<StackSummary>, exposures: List<ExposureView> }
+StackSummary is Json { writes_null = true }
 StackView is Json { writes_null = true }
 
-fn stack_view(rights: Rights, id: Str, stack: Stack) -> StackView {
+fn stack_summary(rights: Rights, id: Str, stack: Stack) -> StackSummary {
   claim result.available == rights.applicant.may_use_stack(stack, rights.today)
   claim result.available == (result.opens_on is none)
   claim if result.opens_on?.day_number() is some(first) {
@@ -161,18 +157,26 @@ fn stack_view(rights: Rights, id: Str, stack: Stack) -> StackView {
   }
 
   claim result.id == id and result.tile == stack.tile and result.seconds == stack.depth()
-  claim result.exposures.size == stack.ingredients.value.size
-    and every at, each in stack.ingredients.value {
-      result.exposures[at].id == each.id and result.exposures[at].is_true(rights, each.exposure)
-    }
 
   opens = rights.stack_opens(stack)
-  StackView {
+  StackSummary {
     id,
     tile: stack.tile,
     seconds: stack.depth(),
     available: opens == rights.today,
     opens_on: if opens == rights.today { none } else { Date.from_day_number(opens) },
+  }
+}
+
+fn stack_view(rights: Rights, id: Str, stack: Stack) -> StackView {
+  claim result.summary.value == stack_summary(rights, id, stack)
+  claim result.exposures.size == stack.ingredients.value.size
+    and every at, each in stack.ingredients.value {
+      result.exposures[at].id == each.id and result.exposures[at].is_true(rights, each.exposure)
+    }
+
+  StackView {
+    summary: Flat(stack_summary(rights, id, stack)),
     exposures: stack.ingredients.value.map(
       each => exposure_view(rights, each.id, stack.tile, each.exposure)
     ),
@@ -191,6 +195,26 @@ pub fn find_stack(state: State, rights: Rights, id: Str) -> StackView {
   }
 
   stack_view(rights, id, error.found(state.stacks.get(id)))
+}
+
+fn list_stacks(
+  asker: Asker<Paged>,
+  request: Request,
+  tile: Name,
+  purpose: Purpose,
+  wanted: Wanted,
+) -> Page<StackSummary> {
+  decide(asker, request, purpose, (state, rights) => stack_page(state, rights, tile, wanted))
+}
+
+pub fn stack_page(state: State, rights: Rights, tile: Str, wanted: Wanted) -> Page<StackSummary> {
+  claim every item in result.items {
+    state.stacks.row(item.id) is some(stack) and item == stack_summary(rights, item.id, stack)
+  }
+
+  rows = state.stacks.all_with_key(it => it.tile, tile)
+  page = rows.page(wanted.from, wanted.limit, (id, stack) => stack_summary(rights, id, stack))
+  Page { items: page.items, next: page.next }
 }
 
 pub data BestView { id: Text, seconds: Int }

@@ -25,7 +25,10 @@ fn set_up_customer(name: Str) -> Customer {
   expect set_places(admin, "kavli", 2).status() == 200
   record(admin, [move(person, "kavli", "2027-03-01"), move(person, none, "2027-03-03")])
   expect declare(person, "{name}-lensing").status() == 201
-  for path in ["/exposures/e1", "/tiles/t1/exposures", "/stacks/s1", "/tiles/t1/best-stack"] {
+  for path in [
+    "/exposures/e1", "/tiles/t1/exposures", "/stacks/s1", "/tiles/t1/stacks",
+    "/tiles/t1/best-stack",
+  ] {
     expect person.client.get("{path}?person={person.id}&project={name}-lensing").status() == 200
   }
 

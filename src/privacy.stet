@@ -3,7 +3,7 @@
 import error
 import ./access { Subject }
 import ./career { Career, Day }
-import ./decisions { ChoiceView, ExposureView, StackView }
+import ./decisions { ChoiceView, ExposureView, StackSummary, StackView }
 import ./name { Name }
 import ./paging { Page, Wanted }
 import ./people { PersonView }
@@ -15,6 +15,7 @@ pub type Route =
   | exposure(id: Name)
   | exposures(tile: Name, wanted: Wanted)
   | stack(id: Name)
+  | stacks(tile: Name, wanted: Wanted)
   | best_stack(tile: Name)
   | person
   | projects(Wanted)
@@ -27,6 +28,7 @@ type Outcome =
   | exposure(ExposureView)
   | exposures(Page<ExposureView>)
   | stack(StackView)
+  | stacks(Page<StackSummary>)
   | best_stack(ChoiceView)
   | person(PersonView)
   | projects(Page<ProjectView>)
@@ -40,6 +42,7 @@ fn reply_to(state: State, question: Question) -> Outcome {
     :exposure(id) => :exposure(decisions.find_exposure(state, rights, id))
     :exposures(tile, wanted) => :exposures(decisions.exposure_page(state, rights, tile, wanted))
     :stack(id) => :stack(decisions.find_stack(state, rights, id))
+    :stacks(tile, wanted) => :stacks(decisions.stack_page(state, rights, tile, wanted))
     :best_stack(tile) => :best_stack(decisions.choice_view(state, rights, tile))
     :person => :person(people.person_view(state, viewer, today))
     :projects(wanted) => :projects(projects.project_page(state, viewer, wanted))

@@ -6,7 +6,8 @@ with scenarios
 
 const best_stack = "/tiles/t1/best-stack"
 const exposure_list = "/tiles/t1/exposures"
-const paths: List<Text> = [best_stack, "/stacks/deep", "/exposures/e2", exposure_list]
+const lists: List<Text> = [exposure_list, "/tiles/t1/stacks"]
+const paths: List<Text> = [best_stack, "/stacks/deep", "/exposures/e2"] + lists
 
 fn expect_unknown(reply: Reply, name: Str) {
   expect reply.status() == 400
@@ -39,12 +40,12 @@ test "an answer is about the person who's named, or else the astronomer who asks
   })
 }
 
-test "an astronomer's unknown names are refused too, and only the list has pages" {
+test "an astronomer's unknown names are refused too, and only the lists have pages" {
   with_two_stacks(cast => {
     ann = cast.ann.client
     expect_unknown(ann.get("{best_stack}?projct=lensing"), "projct")
     expect_unknown(ann.get("{best_stack}?Person={cast.bo.id}"), "Person")
-    for path in paths.filter(path => path != exposure_list) {
+    for path in paths.filter(path => not lists.has(path)) {
       for name in ["limit", "from"] { expect_unknown(ann.get("{path}?{name}=1"), name) }
     }
 
@@ -83,7 +84,7 @@ test "a name is read as the server reads it, however it's written" {
 
 type Who = admin | ann | bo
 type Value = left_out | good | bad
-type PathIndex = Int where 0 <= it < 4
+type PathIndex = Int where 0 <= it < 5
 
 // A name that's one slip away from a known one, or else any text at all.
 type Stray = upper_case(Known) | prefixed(Text, Known) | suffixed(Known, Text) | other(Text)
@@ -141,7 +142,7 @@ fn check_answer(cast: Cast, question: Question) {
   reply = person_of(cast, question.caller).client.get("{path}?{query}")
   about = question.person else question.caller
   unknown = fields.first_where(((name, _)) => {
-    not (name is "person" | "project" or (name == "limit" and path == exposure_list))
+    not (name is "person" | "project" or (name == "limit" and lists.has(path)))
   })
 
   if unknown is some((name, _)) {

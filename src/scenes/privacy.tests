@@ -28,7 +28,10 @@ fn set_up(edit worlds: Worlds) -> Survey {
   observe(admin, [exposure("e1", "2027-03-01", 30), exposure("e2", "2027-03-03", 60)])
   expect add_stack(admin, "s1", ["e1"]).status() == 204
   expect add_stack(admin, "s2", ["e1", "e2"]).status() == 204
-  for path in ["/exposures/e2", "/tiles/t1/exposures", "/stacks/s2", "/tiles/t1/best-stack"] {
+  for path in [
+    "/exposures/e2", "/tiles/t1/exposures", "/stacks/s2", "/tiles/t1/stacks",
+    "/tiles/t1/best-stack",
+  ] {
     worlds.also_get(["{path}?project=quasars", "{path}?project=quasars&person={ann.id}"])
   }
 

@@ -84,3 +84,20 @@ test "a member, a leaver and an outsider are each given their own deepest stack"
     expect bo.client.get("/tiles/t2/best-stack").body.ends_with(`"stack":null,"better":null}`)
   })
 }
+
+test "a tile's stacks are listed by id in pages, without their exposures or another tile's stacks" {
+  with_exposures(admin => {
+    expect add_stack(admin, "s2", ["old", "new"]).status() == 204
+    expect add_stack(admin, "s1", ["old"]).status() == 204
+    expect add_stack(admin, "s0", ["elsewhere"], tile: "t2").status() == 204
+    cy = sign_up("cy").client
+    first = cy.get("/tiles/t1/stacks?limit=1")
+    expect first.json_at("items")
+      == `[{"id":"s1","tile":"t1","seconds":30,"available":true,"opens_on":null}]`
+    rest = cy.get("/tiles/t1/stacks?from={first.text_at("next")}")
+    expect rest.json_at("items")
+      == `[{"id":"s2","tile":"t1","seconds":90,"available":false,"opens_on":"2027-03-03"}]`
+    expect rest.json_at("next") == "null"
+    expect cy.get("/tiles/t3/stacks").body == `{"items":[],"next":null}`
+  })
+}
