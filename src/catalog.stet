@@ -80,8 +80,11 @@ fn add_stack(caller: Staff<Text>, request: Request, new: NewStack) -> Response {
 fn assemble(state: State, new: NewStack) -> Stack {
   // An exposure that was listed twice would make the stack seem deeper than it is.
   claim succeeds
-    == (new.exposures.all_distinct(id => id)
-      and every id in new.exposures { state.exposures.row(id)?.tile == new.tile })
+    == (new.exposures.all_distinct(id => id) and every id in new.exposures {
+      state.exposures.row(id)?.tile == new.tile
+        and state.withdrawal(:exposure, new.tile, id) is none
+    })
+
   claim if succeeds { result.tile == new.tile and state.matches_catalog(result) }
   claim if succeeds {
     result.ingredients.value.map(each => each.id) == new.exposures
@@ -95,6 +98,10 @@ fn assemble(state: State, new: NewStack) -> Stack {
 
     entry = state.exposures.get(id) else fail bad_ingredient(at, "isn't a registered exposure")
     if entry.tile != new.tile { fail bad_ingredient(at, "is of another tile") }
+    if state.withdrawal(:exposure, new.tile, id) is not none {
+      fail bad_ingredient(at, "is withdrawn")
+    }
+
     if seen.has(id) { fail bad_ingredient(at, "is listed twice") }
     seen.add(id)
     ingredients.push(Ingredient { id, exposure: entry.exposure })

@@ -19,6 +19,7 @@ import ./projects
 import ./refusal
 import ./sky { PrivatePeriod }
 import ./state { admin_role, database }
+import ./withdrawals
 
 // So what `decide` claims about whose rights are read holds for every route.
 claim never uses state.State.rights except [decisions.decide]
@@ -37,6 +38,7 @@ fn add_routes(edit router: http.Router<Text>) {
   people.add_routes(edit router)
   projects.add_routes(edit router)
   catalog.add_routes(edit router)
+  withdrawals.add_routes(edit router)
   decisions.add_routes(edit router)
   router.health("/healthz", () => true)
 }

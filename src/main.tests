@@ -3,8 +3,8 @@ import server/access_test { Customer }
 import server/request_search
 import server/scenarios
 import ./scenes/steps {
-  add_stack, declare, exposure, observe, log_in, log_in_as_admin, move, record, set_places,
-  sign_up_and_set_password, with_server,
+  add_stack, declare, exposure, observe, log_in, log_in_as_admin, move, record, reinstate,
+  set_places, sign_up_and_set_password, with_server, withdraw,
 }
 
 with scenarios
@@ -13,8 +13,11 @@ with scenarios
 fn with_catalog(scene: fn()) {
   with_server(() => {
     admin = log_in_as_admin()
-    observe(admin, [exposure("e1", "2027-03-01", 30)])
-    expect add_stack(admin, "s1", ["e1"]).status() == 204
+    for n in 1..=3 {
+      observe(admin, [exposure("e{n}", "2027-03-01", 30)])
+      expect add_stack(admin, "s{n}", ["e{n}"]).status() == 204
+    }
+
     scene()
   })
 }
@@ -32,10 +35,15 @@ fn set_up_customer(name: Str) -> Customer {
     expect person.client.get("{path}?person={person.id}&project={name}-lensing").status() == 200
   }
 
+  expect withdraw(admin, ["e2", "e3"], ["s2", "s3"]).status() == 200
+  expect reinstate(admin, ["e2", "e3"], ["s2", "s3"]).status() == 200
   Customer {
     people: [person.client],
     staff: [admin],
-    staff_only: ["/institutions/*", "/moves", "GET /people", "POST /exposures", "POST /stacks"],
+    staff_only: [
+      "/institutions/*", "/moves", "GET /people", "POST /exposures", "POST /stacks", "/withdrawals",
+      "/reinstatements",
+    ],
     leavers: [(spare, spare.new_request("POST", "/logout", ""))],
   }
 }

@@ -10,6 +10,7 @@ import ./places
 import ./refusal
 import ./rights { Applicant, Rights }
 import ./sky { Exposure, Stack }
+import ./withdrawal { Item, Kind, Withdrawal }
 
 // The role of the survey's administrators. Astronomers have role 0.
 pub const admin_role = 1
@@ -55,6 +56,10 @@ pub type State {
   pub projects: store.Table<(Text, Text), Project> = store.Table(),  // by account and name
   pub exposures: store.Table<Text, CatalogEntry, store.InMemory, TileIndexes> = store.Table(),
   pub stacks: store.Table<Text, Stack, store.InMemory, TileIndexes> = store.Table(),
+  pub withdrawals: store.Table<(Text, Text, Text), Withdrawal> = store.Table(),  // by `Item.key`
+  // The ids of the stacks that have a withdrawn exposure. A deep field's stacks have millions of
+  // ingredients between them, which is too many to look up for each question.
+  pub spoiled: store.Table<Text, ()> = store.Table(),
 }
 
 pub State is store.Tables
@@ -80,6 +85,36 @@ pub fn State.rights(self, person: Str, project: Str?, today: Day) -> Rights {
   }
 
   Rights(Applicant { career: @career(person), declared_on }, today)
+}
+
+pub fn State.tile_of(self, kind: Kind, id: Str) -> Text? {
+  match kind {
+    :exposure => @exposures.get(id)?.tile
+    :stack => @stacks.get(id)?.tile
+  }
+}
+
+// The exposure's or the stack's own withdrawal.
+pub fn State.withdrawal(self, kind: Kind, tile: Str, id: Str) -> Withdrawal? {
+  @withdrawals.get(Item { kind, tile, id }.key())
+}
+
+// Whether the stack, or any exposure in it, is withdrawn.
+pub fn State.is_blocked(self, tile: Str, id: Str) -> Bool {
+  @spoiled.has(id) or @withdrawal(:stack, tile, id) is not none
+}
+
+// Brings `spoiled` up to date, once some of the tile's exposures are withdrawn or reinstated.
+pub fn State.mark_spoiled_stacks(edit self, tile: Str) {
+  keys = @withdrawals.all().under((Kind.exposure.name, tile)).keys()
+  withdrawn = Set.of(keys.map(((_, _, id)) => id))
+  for (id, stack) in @stacks.all_with_key(it => it.tile, tile).to_list() {
+    if stack.ingredients.value.any(each => withdrawn.has(each.id)) {
+      @spoiled.put(id, ())
+    } else {
+      @spoiled.remove(id)
+    }
+  }
 }
 
 // Chooses among all of the tile's stacks. A tie goes to the id that sorts first.
@@ -243,13 +278,15 @@ pub State is saved_state.Stored {
 
   fn rules(before: State, after: State, edit tx: Tx) {
     // A new table won't compile until it's listed here, and should be given a rule.
-    State { institutions, careers, projects, exposures, stacks } = after
+    State { institutions, careers, projects, exposures, stacks, withdrawals, spoiled } = after
     (is_admin, today) = (tx.role >= admin_role, day_of(tx.now))
 
     by_admin = institutions.all_changes(before.institutions, (_, _, _) => is_admin)
       and careers.all_changes(before.careers, (_, _, _) => is_admin)
       and exposures.all_changes(before.exposures, (_, _, _) => is_admin)
       and stacks.all_changes(before.stacks, (_, _, _) => is_admin)
+      and withdrawals.all_changes(before.withdrawals, (_, _, _) => is_admin)
+      and spoiled.all_changes(before.spoiled, (_, _, _) => is_admin)
     kept_by_admin = tx.keeps_rule("only an administrator changes the survey's records", by_admin)
     proved require kept_by_admin
 
@@ -292,5 +329,12 @@ pub State is saved_state.Stored {
     kept_true_ingredients =
       tx.keeps_rule("a stack is made of its tile's registered exposures", true_ingredients)
     proved require kept_true_ingredients
+
+    dated_fairly = withdrawals.all_changes(before.withdrawals, (_, was, now) => {
+      now is none or (was is none and now?.on == today)
+    })
+
+    kept_dated_fairly = tx.keeps_rule("a withdrawal is dated today, and never edited", dated_fairly)
+    proved require kept_dated_fairly
   }
 }

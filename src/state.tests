@@ -20,12 +20,16 @@ fn State.observe(edit self, id: Str, taken_on: Day) {
   })
 }
 
+fn State.withdraw(edit self, kind: Kind, id: Str, on: Day) {
+  @withdrawals.put(Item { kind, tile: "t1", id }.key(), Withdrawal { on, reason: "found bad" })
+}
+
 fn stack_of(tile: Str, id: Str, taken_on: Day) -> Stack {
   exposure = Exposure { taken_on, public_on: 400, seconds: 30 }
   Stack { tile, ingredients: Frozen.of([Ingredient { id, exposure }]) }
 }
 
-// Ann has had Kavli's only place since day 10, and has one project.
+// Ann has had Kavli's only place since day 10, and has one project. "s1" is withdrawn.
 fn survey() -> State {
   var state = State {}
   state.institutions.put("kavli", Institution { places: 1 })
@@ -33,6 +37,7 @@ fn survey() -> State {
   state.declare("ann", "lensing", 20)
   state.observe("e1", 30)
   state.stacks.put("s1", stack_of("t1", "e1", 30))
+  state.withdraw(:stack, "s1", 40)
   state
 }
 
@@ -55,6 +60,8 @@ test "only an administrator changes the survey's records" {
   expect broken_rule(user, state => state.move("ann", 200, none)) == expected
   expect broken_rule(user, state => state.observe("e2", 30)) == expected
   expect broken_rule(user, state => state.stacks.put("s2", stack_of("t1", "e1", 30))) == expected
+  expect broken_rule(user, state => state.withdraw(:exposure, "e1", today)) == expected
+  expect broken_rule(user, state => state.spoiled.put("s1", ())) == expected
 }
 
 test "no institution has more members than places" {
@@ -110,4 +117,10 @@ test "a stack is made of its tile's registered exposures" {
   stack = each(stack_of("t2", "e1", 30), stack_of("t1", "e2", 30), stack_of("t1", "e1", 29))
   expect broken_rule("admin", state => state.stacks.put("s2", stack))
     == "a stack is made of its tile's registered exposures"
+}
+
+test "a withdrawal is dated today, and never edited" {
+  rule = "a withdrawal is dated today, and never edited"
+  expect broken_rule("admin", state => state.withdraw(:exposure, "e1", today - 1)) == rule
+  expect broken_rule("admin", state => state.withdraw(:stack, "s1", today)) == rule
 }

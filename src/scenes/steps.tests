@@ -86,6 +86,28 @@ pub fn add_stack(caller: TestClient, id: Str, exposures: List<Text>, tile: Str =
   )
 }
 
+fn batch(exposures: List<Text>, stacks: List<Text>, reason: Str) -> Text {
+  json.object().put("exposures", exposures).put("stacks", stacks).put("reason", reason).finish()
+}
+
+pub fn withdraw(
+  caller: TestClient,
+  exposures: List<Text>,
+  stacks: List<Text>,
+  reason: Str = "found bad",
+) -> Reply {
+  caller.post("/withdrawals", batch(exposures, stacks, reason))
+}
+
+pub fn reinstate(
+  caller: TestClient,
+  exposures: List<Text>,
+  stacks: List<Text>,
+  reason: Str = "found good",
+) -> Reply {
+  caller.post("/reinstatements", batch(exposures, stacks, reason))
+}
+
 pub data Cast { admin: Person, ann: Person, bo: Person }
 
 // The administrator and Ann have places, and Bo has none. The stack "shallow" is public, and "deep"
