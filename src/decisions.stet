@@ -6,12 +6,13 @@ import time { Date }
 import server/http { Request }
 import server/verbs { Verbs }
 import ./access { Asker, QueryNames }
-import ./career { day_of }
+import ./career { Day, day_of }
 import ./name { Name }
 import ./paging { Page, Wanted }
 import ./rights { Rights }
 import ./sky { Exposure, Stack }
 import ./state { admin_role, database, State }
+import ./withdrawal { Withdrawal }
 
 pub fn add_routes(edit router: http.Router<Text>) {
   router.read("GET /exposures/:id", show_exposure)
@@ -53,7 +54,15 @@ fn decide<Q, T: Owned + Copy>(
   database.read(request, state => answer(state, state.rights(person.id, purpose.project, today)))
 }
 
-// `opens_on` is null for what's available today.
+pub data WithdrawalView { on: Date, reason: Text }
+
+fn withdrawal_view(withdrawal: Withdrawal?) -> WithdrawalView? {
+  claim result?.on.day_number() == withdrawal?.on and result?.reason == withdrawal?.reason
+
+  withdrawal.map(own => WithdrawalView { on: Date.from_day_number(own.on), reason: own.reason })
+}
+
+// `opens_on` is null for what's available today, and for what's withdrawn.
 pub data ExposureView {
   id: Text,
   tile: Text,
@@ -62,27 +71,42 @@ pub data ExposureView {
   seconds: Int,
   available: Bool,
   opens_on: Date?,
+  withdrawn: WithdrawalView?,
 }
 
 ExposureView is Json { writes_null = true }
 
-// Whether the view has the exposure's own facts, and the first day on which it may be used.
-spec fn ExposureView.is_true(self, rights: Rights, exposure: Exposure) -> Bool {
+// Whether the view has the exposure's own facts, and the first day on which it may be used. A
+// withdrawn exposure has no such day.
+spec fn ExposureView.is_true(self, state: State, rights: Rights, exposure: Exposure) -> Bool {
   opens = @opens_on?.day_number() else rights.today
+  withdrawal = state.withdrawal(:exposure, @tile, @id)
   @taken_on.day_number() == exposure.taken_on
     and @public_on.day_number() == exposure.public_on
     and @seconds == exposure.seconds
-    and @available == rights.applicant.may_use(exposure, rights.today)
-    and @available == (@opens_on is none)
-    and rights.today <= opens
-    and rights.applicant.may_use(exposure, opens)
-    and every day in rights.today..opens { not rights.applicant.may_use(exposure, day) }
+    and @withdrawn == withdrawal_view(withdrawal)
+    and if withdrawal is not none {
+      not @available and @opens_on is none
+    } else {
+      @available == rights.applicant.may_use(exposure, rights.today)
+        and @available == (@opens_on is none)
+        and rights.today <= opens
+        and rights.applicant.may_use(exposure, opens)
+        and every day in rights.today..opens { not rights.applicant.may_use(exposure, day) }
+    }
 }
 
-fn exposure_view(rights: Rights, id: Str, tile: Str, exposure: Exposure) -> ExposureView {
-  claim result.id == id and result.tile == tile and result.is_true(rights, exposure)
+fn exposure_view(
+  state: State,
+  rights: Rights,
+  id: Str,
+  tile: Str,
+  exposure: Exposure,
+) -> ExposureView {
+  claim result.id == id and result.tile == tile and result.is_true(state, rights, exposure)
 
-  opens = rights.exposure_opens(exposure)
+  withdrawal = state.withdrawal(:exposure, tile, id)
+  opens: Day? = if withdrawal is none { rights.exposure_opens(exposure) } else { none }
   ExposureView {
     id,
     tile,
@@ -90,7 +114,8 @@ fn exposure_view(rights: Rights, id: Str, tile: Str, exposure: Exposure) -> Expo
     public_on: Date.from_day_number(exposure.public_on),
     seconds: exposure.seconds,
     available: opens == rights.today,
-    opens_on: if opens == rights.today { none } else { Date.from_day_number(opens) },
+    opens_on: if opens == rights.today { none } else { opens.map(on => Date.from_day_number(on)) },
+    withdrawn: withdrawal_view(withdrawal),
   }
 }
 
@@ -105,13 +130,16 @@ fn show_exposure(
 
 pub fn find_exposure(state: State, rights: Rights, id: Str) -> ExposureView {
   claim if state.exposures.row(id) is some(entry) {
-    succeeds and result.is_true(rights, entry.exposure)
+    succeeds
+      and result.id == id
+      and result.tile == entry.tile
+      and result.is_true(state, rights, entry.exposure)
   } else {
     fails
   }
 
   entry = error.found(state.exposures.get(id))
-  exposure_view(rights, id, entry.tile, entry.exposure)
+  exposure_view(state, rights, id, entry.tile, entry.exposure)
 }
 
 fn list_exposures(
@@ -131,25 +159,39 @@ pub fn exposure_page(
   wanted: Wanted,
 ) -> Page<ExposureView> {
   claim every item in result.items {
-    state.exposures.row(item.id) is some(entry) and item.is_true(rights, entry.exposure)
+    state.exposures.row(item.id) is some(entry)
+      and item.tile == entry.tile
+      and item.is_true(state, rights, entry.exposure)
   }
 
   rows = state.exposures.all_with_key(it => it.tile, tile)
   page = rows.page(wanted.from, wanted.limit, (id, entry) => {
-    exposure_view(rights, id, tile, entry.exposure)
+    exposure_view(state, rights, id, tile, entry.exposure)
   })
 
   Page { items: page.items, next: page.next }
 }
 
-pub data StackSummary { id: Text, tile: Text, seconds: Int, available: Bool, opens_on: Date? }
+pub data StackSummary {
+  id: Text,
+  tile: Text,
+  seconds: Int,
+  available: Bool,
+  opens_on: Date?,
+  withdrawn: WithdrawalView?,
+  blocked: Bool,
+}
+
 pub data StackView { summary: Flat<StackSummary>, exposures: List<ExposureView> }
 StackSummary is Json { writes_null = true }
 StackView is Json { writes_null = true }
 
-fn stack_summary(rights: Rights, id: Str, stack: Stack) -> StackSummary {
-  claim result.available == rights.applicant.may_use_stack(stack, rights.today)
-  claim result.available == (result.opens_on is none)
+fn stack_summary(state: State, rights: Rights, id: Str, stack: Stack) -> StackSummary {
+  claim result.blocked == state.is_blocked(stack.tile, id)
+  claim result.withdrawn == withdrawal_view(state.withdrawal(:stack, stack.tile, id))
+  claim result.available
+    == (not result.blocked and rights.applicant.may_use_stack(stack, rights.today))
+  claim (result.opens_on is none) == (result.available or result.blocked)
   claim if result.opens_on?.day_number() is some(first) {
     rights.today < first
       and rights.applicant.may_use_stack(stack, first)
@@ -158,27 +200,32 @@ fn stack_summary(rights: Rights, id: Str, stack: Stack) -> StackSummary {
 
   claim result.id == id and result.tile == stack.tile and result.seconds == stack.depth()
 
-  opens = rights.stack_opens(stack)
+  blocked = state.is_blocked(stack.tile, id)
+  opens: Day? = if blocked { none } else { rights.stack_opens(stack) }
   StackSummary {
     id,
     tile: stack.tile,
     seconds: stack.depth(),
     available: opens == rights.today,
-    opens_on: if opens == rights.today { none } else { Date.from_day_number(opens) },
+    opens_on: if opens == rights.today { none } else { opens.map(on => Date.from_day_number(on)) },
+    withdrawn: withdrawal_view(state.withdrawal(:stack, stack.tile, id)),
+    blocked,
   }
 }
 
-fn stack_view(rights: Rights, id: Str, stack: Stack) -> StackView {
-  claim result.summary.value == stack_summary(rights, id, stack)
+fn stack_view(state: State, rights: Rights, id: Str, stack: Stack) -> StackView {
+  claim result.summary.value == stack_summary(state, rights, id, stack)
   claim result.exposures.size == stack.ingredients.value.size
     and every at, each in stack.ingredients.value {
-      result.exposures[at].id == each.id and result.exposures[at].is_true(rights, each.exposure)
+      result.exposures[at].id == each.id
+        and result.exposures[at].tile == stack.tile
+        and result.exposures[at].is_true(state, rights, each.exposure)
     }
 
   StackView {
-    summary: Flat(stack_summary(rights, id, stack)),
+    summary: Flat(stack_summary(state, rights, id, stack)),
     exposures: stack.ingredients.value.map(
-      each => exposure_view(rights, each.id, stack.tile, each.exposure)
+      each => exposure_view(state, rights, each.id, stack.tile, each.exposure)
     ),
   }
 }
@@ -189,12 +236,12 @@ fn show_stack(asker: Asker<Unpaged>, request: Request, id: Name, purpose: Purpos
 
 pub fn find_stack(state: State, rights: Rights, id: Str) -> StackView {
   claim if state.stacks.row(id) is some(stack) {
-    succeeds and result == stack_view(rights, id, stack)
+    succeeds and result == stack_view(state, rights, id, stack)
   } else {
     fails
   }
 
-  stack_view(rights, id, error.found(state.stacks.get(id)))
+  stack_view(state, rights, id, error.found(state.stacks.get(id)))
 }
 
 fn list_stacks(
@@ -209,11 +256,13 @@ fn list_stacks(
 
 pub fn stack_page(state: State, rights: Rights, tile: Str, wanted: Wanted) -> Page<StackSummary> {
   claim every item in result.items {
-    state.stacks.row(item.id) is some(stack) and item == stack_summary(rights, item.id, stack)
+    state.stacks.row(item.id) is some(stack)
+      and item == stack_summary(state, rights, item.id, stack)
   }
 
   rows = state.stacks.all_with_key(it => it.tile, tile)
-  page = rows.page(wanted.from, wanted.limit, (id, stack) => stack_summary(rights, id, stack))
+  page =
+    rows.page(wanted.from, wanted.limit, (id, stack) => stack_summary(state, rights, id, stack))
   Page { items: page.items, next: page.next }
 }
 
@@ -230,10 +279,12 @@ spec fn ChoiceView.is_beaten_by(self, stack: Stack) -> Bool {
 pub fn choice_view(state: State, rights: Rights, tile: Str) -> ChoiceView {
   claim result.today.day_number() == rights.today
 
-  // Each stack that's named is the tile's, has that depth, and may be used on its day.
+  // Each stack that's named is the tile's, is unblocked, has that depth, and may be used on its
+  // day.
   claim if result.stack is some(offered) {
     state.stacks.row(offered.id) is some(stack)
       and stack.tile == tile
+      and not state.is_blocked(tile, offered.id)
       and offered.seconds == stack.depth()
       and rights.applicant.may_use_stack(stack, rights.today)
   }
@@ -241,15 +292,20 @@ pub fn choice_view(state: State, rights: Rights, tile: Str) -> ChoiceView {
   claim if result.better is some(better) {
     state.stacks.row(better.id) is some(stack)
       and stack.tile == tile
+      and not state.is_blocked(tile, better.id)
       and better.seconds == stack.depth()
       and result.is_beaten_by(stack)
       and better.opens_on.day_number() > rights.today
       and rights.applicant.may_use_stack(stack, better.opens_on.day_number())
   }
 
-  // No deeper stack may be used today or before the better one's day, when that's the deepest.
+  // No deeper, unblocked stack may be used today or before the better one's day, when that's the
+  // deepest.
   claim every id: Text {
-    if state.stacks.row(id) is some(stack) and stack.tile == tile and result.is_beaten_by(stack) {
+    if state.stacks.row(id) is some(stack)
+        and stack.tile == tile
+        and not state.is_blocked(tile, id)
+        and result.is_beaten_by(stack) {
       result.better is some(better)
         and (every day in rights.today..better.opens_on.day_number() {
           not rights.applicant.may_use_stack(stack, day)

@@ -117,11 +117,12 @@ pub fn State.mark_spoiled_stacks(edit self, tile: Str) {
   }
 }
 
-// Chooses among all of the tile's stacks. A tie goes to the id that sorts first.
+// Chooses among the tile's unblocked stacks. A tie goes to the id that sorts first.
 pub fn State.choose(self, rights: Rights, tile: Str) -> Choice {
   claim if result.best is some(best) {
     @stacks.row(best.id) == best.stack
       and best.stack.tile == tile
+      and not @is_blocked(tile, best.id)
       and best.is_true(rights)
       and best.opens_on == rights.today
   }
@@ -129,18 +130,20 @@ pub fn State.choose(self, rights: Rights, tile: Str) -> Choice {
   claim if result.better is some(better) {
     @stacks.row(better.id) == better.stack
       and better.stack.tile == tile
+      and not @is_blocked(tile, better.id)
       and better.is_true(rights)
       and better.opens_on > rights.today
       and choice.beats(better.stack, result.best)
   }
 
   claim every id: Text {
-    if @stacks.row(id) is some(stack) and stack.tile == tile {
+    if @stacks.row(id) is some(stack) and stack.tile == tile and not @is_blocked(tile, id) {
       result.stands_against(stack, rights)
     }
   }
 
-  choice.choose(rights, @stacks.all_with_key(it => it.tile, tile).to_list())
+  stacks = @stacks.all_with_key(it => it.tile, tile).to_list()
+  choice.choose(rights, stacks.filter(((id, _)) => not @is_blocked(tile, id)))
 }
 
 // Whether each ingredient is a registered exposure of the stack's tile, with the same facts.

@@ -13,11 +13,12 @@ test "an exposure opens to outsiders when its private period ends" {
     cy = sign_up("cy").client
     expect cy.get("/exposures/e1").body
       == `{"id":"e1","tile":"t1","taken_on":"2026-03-02","public_on":"2027-03-02","seconds":30,`
-        + `"available":false,"opens_on":"2027-03-02"}`
+        + `"available":false,"opens_on":"2027-03-02","withdrawn":null}`
     move_clock(14h + 58m)  // to just before midnight
     expect cy.get("/exposures/e1").json_at("available") == "false"
     move_clock(2m)
-    expect cy.get("/exposures/e1").body.ends_with(`"available":true,"opens_on":null}`)
+    expect cy.get("/exposures/e1").body
+      .ends_with(`"available":true,"opens_on":null,"withdrawn":null}`)
     expect cy.get("/exposures/e2").status() == 404
     expect anonymous().get("/exposures/e1").status() == 401
   })

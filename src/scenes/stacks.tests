@@ -93,10 +93,12 @@ test "a tile's stacks are listed by id in pages, without their exposures or anot
     cy = sign_up("cy").client
     first = cy.get("/tiles/t1/stacks?limit=1")
     expect first.json_at("items")
-      == `[{"id":"s1","tile":"t1","seconds":30,"available":true,"opens_on":null}]`
+      == `[{"id":"s1","tile":"t1","seconds":30,"available":true,"opens_on":null,`
+        + `"withdrawn":null,"blocked":false}]`
     rest = cy.get("/tiles/t1/stacks?from={first.text_at("next")}")
     expect rest.json_at("items")
-      == `[{"id":"s2","tile":"t1","seconds":90,"available":false,"opens_on":"2027-03-03"}]`
+      == `[{"id":"s2","tile":"t1","seconds":90,"available":false,"opens_on":"2027-03-03",`
+        + `"withdrawn":null,"blocked":false}]`
     expect rest.json_at("next") == "null"
     expect cy.get("/tiles/t3/stacks").body == `{"items":[],"next":null}`
   })

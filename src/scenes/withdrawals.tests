@@ -1,8 +1,8 @@
 // Withdrawing and reinstating exposures and stacks.
-import server/scenarios { Reply, anonymous, kill, start }
+import server/scenarios { Reply, anonymous, day, kill, move_clock, start }
 import ./steps {
-  Cast, add_stack, exposure, log_in, move, observe, post_exposures, record, reinstate, set_places,
-  sign_up, with_server, withdraw,
+  Cast, Person, add_stack, declare, exposure, log_in, move, observe, post_exposures, record,
+  reinstate, set_places, sign_up, with_server, withdraw,
 }
 
 with scenarios
@@ -44,6 +44,113 @@ fn expect_no_change(reply: Reply, field: Str) {
   expect reply.text_at("error") == "no_change" and reply.text_at("field") == field
 }
 
+// The best stack, and the better one if there is one.
+fn offer(person: Person, query: Str = "") -> Text {
+  reply = person.client.get("/tiles/t1/best-stack{query}")
+  best: Text = if reply.json_at("stack") == "null" { "nothing" } else { reply.text_at("stack.id") }
+  if reply.json_at("better") == "null" { return best }
+  "{best}, then {reply.text_at("better.id")} on {reply.text_at("better.opens_on")}"
+}
+
+fn expect_closed(reply: Reply, prefix: Str = "") {
+  expect reply.json_at("{prefix}available") == "false"
+  expect reply.json_at("{prefix}opens_on") == "null"
+}
+
+test "a withdrawn exposure closes its stacks to everyone, and leaves their other exposures open" {
+  with_four_stacks(cast => {
+    expect withdraw(cast.admin.client, ["e2"], [], "satellite trail").body
+      == `{"stacks":[{"id":"b","tile":"t1"},{"id":"c","tile":"t1"}]}`
+    if each(false, true) {
+      kill()
+      start([])
+    }
+
+    expect offer(cast.ann) == "d" and offer(cast.bo) == "a, then d on 2028-02-29"
+    for client in [cast.ann.client, cast.bo.client] {
+      (shown, stack) = (client.get("/exposures/e2"), client.get("/stacks/b"))
+      expect_closed(shown)
+      expect shown.json_at("withdrawn") == `{"on":"2027-03-01","reason":"satellite trail"}`
+      expect client.get("/tiles/t1/exposures").json_at("items.1") == shown.body
+      expect_closed(stack)
+      expect stack.json_at("blocked") == "true" and stack.json_at("withdrawn") == "null"
+      expect stack.json_at("exposures.0.available") == "true"
+      expect stack.json_at("exposures.1") == shown.body
+    }
+  })
+}
+
+test "a withdrawn stack gives way to its rebuilt twin, and its exposures stay open" {
+  with_four_stacks(cast => {
+    admin = cast.admin.client
+    expect add_stack(admin, "c2", ["e1", "e2", "e3"]).status() == 204
+    expect offer(cast.ann) == "c"
+    expect turned(withdraw(admin, [], ["c"], "seams")) == ["c"]
+    expect offer(cast.ann) == "c2" and offer(cast.bo) == "b, then c2 on 2028-02-19"
+    expect cast.ann.client.get("/exposures/e3").json_at("available") == "true"
+    shown = cast.ann.client.get("/stacks/c")
+    expect_closed(shown)
+    expect shown.json_at("blocked") == "true"
+    expect shown.json_at("withdrawn") == `{"on":"2027-03-01","reason":"seams"}`
+
+    again = add_stack(admin, "c", ["e1", "e2", "e3"])
+    expect again.status() == 409 and again.text_at("error") == "already_registered"
+    expect turned(withdraw(admin, ["e1"], [])) == ["a", "b", "c2", "d"]
+    expect offer(cast.ann) == "nothing" and offer(cast.bo) == "nothing"
+  })
+}
+
+test "a leaver gets back what was withdrawn when she left, for her declared project alone" {
+  with_four_stacks(cast => {
+    (admin, ann) = (cast.admin.client, cast.ann)
+    expect declare(ann, "lensing").status() == 201
+    expect turned(withdraw(admin, ["e3"], [])) == ["c"]
+    record(admin, [move(ann, none, "2027-03-02")])
+    move_clock(day * 2)
+    expect offer(ann, "?project=lensing") == "d" and offer(ann) == "b, then d on 2028-02-29"
+    expect turned(reinstate(admin, ["e3"], [])) == ["c"]
+    expect offer(ann, "?project=lensing") == "c" and offer(ann) == "b, then c on 2028-02-19"
+  })
+}
+
+test "a private period keeps running during a withdrawal, but opens nothing" {
+  with_four_stacks(cast => {
+    expect turned(withdraw(cast.admin.client, ["e3"], [])) == ["c"]
+    move_clock(day * 355)
+    (admin, bo) = (log_in("admin").client, log_in("bo"))
+    expect offer(bo) == "b, then d on 2028-02-29"
+    expect_closed(bo.client.get("/exposures/e3"))
+    expect turned(reinstate(admin, ["e3"], [])) == ["c"]
+    expect offer(bo) == "c"
+    expect bo.client.get("/exposures/e3").text_at("public_on") == "2028-02-19"
+  })
+}
+
+test "a tile's list of stacks has the blocked ones too" {
+  with_four_stacks(cast => {
+    (admin, bo, path) = (cast.admin.client, cast.bo, "/tiles/t1/stacks?limit=3")
+    expect turned(withdraw(admin, ["e2"], [])) == ["b", "c"]
+    first = bo.client.get(path)
+    expect first.int_at("items.size") == 3 and first.json_at("items.0.available") == "true"
+    for at, id in ["a", "b", "c"] {
+      expect first.text_at("items.{at}.id") == id
+      expect first.json_at("items.{at}.blocked") == "{id != "a"}"
+      if id != "a" { expect_closed(first, "items.{at}.") }
+    }
+
+    expect bo.client.get("{path}&from={first.text_at("next")}").json_at("items")
+      == `[{"id":"d","tile":"t1","seconds":80,"available":false,"opens_on":"2028-02-29",`
+        + `"withdrawn":null,"blocked":false}]`
+    expect admin.get("{path}&person={bo.id}").body == first.body
+    unnamed = admin.get(path)
+    expect unnamed.status() == 400 and unnamed.text_at("field") == "person"
+    misspelled = admin.get("{path}&person_id={bo.id}")
+    expect misspelled.status() == 400 and misspelled.text_at("error") == "unknown_name"
+    expect cast.ann.client.get("{path}&person={bo.id}").status() == 404
+    expect bo.client.get("/tiles/t2/stacks").json_at("items") == "[]"
+  })
+}
+
 test "each withdrawal stands alone" {
   with_four_stacks(cast => {
     admin = cast.admin.client
@@ -53,7 +160,9 @@ test "each withdrawal stands alone" {
     kill()
     start([])
     expect turned(reinstate(admin, ["e2"], [], "masked")) == []
+    expect offer(cast.ann) == "d"
     expect turned(reinstate(admin, ["e3"], ["b"], "checked")) == ["b", "c"]
+    expect offer(cast.ann) == "c" and offer(cast.bo) == "b, then c on 2028-02-19"
   })
 }
 
@@ -77,6 +186,7 @@ test "a request that's refused changes nothing" {
       expect reinstate(caller, ["e2"], []).status() == status
     }
 
+    expect offer(cast.bo) == "a, then d on 2028-02-29"
     expect turned(withdraw(admin, ["e1"], [], "é".repeat(250))) == ["a", "d"]
   })
 }
