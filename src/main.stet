@@ -13,6 +13,7 @@ import ./administrators
 import ./catalog
 import ./decisions
 import ./institutions
+import ./notices
 import ./people
 import ./privacy
 import ./projects
@@ -39,6 +40,7 @@ fn add_routes(edit router: http.Router<Text>) {
   projects.add_routes(edit router)
   catalog.add_routes(edit router)
   withdrawals.add_routes(edit router)
+  notices.add_routes(edit router)
   decisions.add_routes(edit router)
   router.health("/healthz", () => true)
 }

@@ -5,6 +5,7 @@ import ./access { Subject }
 import ./career { Career, Day }
 import ./decisions { ChoiceView, ExposureView, StackSummary, StackView }
 import ./name { Name }
+import ./notices { NoticeView }
 import ./paging { Page, Wanted }
 import ./people { PersonView }
 import ./projects { NewProject, ProjectView }
@@ -17,6 +18,7 @@ pub type Route =
   | stack(id: Name)
   | stacks(tile: Name, wanted: Wanted)
   | best_stack(tile: Name)
+  | notices(Wanted)
   | person
   | projects(Wanted)
   | declare(NewProject)
@@ -30,6 +32,7 @@ type Outcome =
   | stack(StackView)
   | stacks(Page<StackSummary>)
   | best_stack(ChoiceView)
+  | notices(Page<NoticeView>)
   | person(PersonView)
   | projects(Page<ProjectView>)
   | declared(Project)
@@ -44,6 +47,7 @@ fn reply_to(state: State, question: Question) -> Outcome {
     :stack(id) => :stack(decisions.find_stack(state, rights, id))
     :stacks(tile, wanted) => :stacks(decisions.stack_page(state, rights, tile, wanted))
     :best_stack(tile) => :best_stack(decisions.choice_view(state, rights, tile))
+    :notices(wanted) => :notices(notices.notice_page(state, wanted))
     :person => :person(people.person_view(state, viewer, today))
     :projects(wanted) => :projects(projects.project_page(state, viewer, wanted))
     :declare(new) => :declared(projects.project_for(state, viewer.id, new, today))

@@ -10,7 +10,7 @@ import ./places
 import ./refusal
 import ./rights { Applicant, Rights }
 import ./sky { Exposure, Stack }
-import ./withdrawal { Item, Kind, Withdrawal }
+import ./withdrawal { Action, Item, Kind, Notice, Withdrawal }
 
 // The role of the survey's administrators. Astronomers have role 0.
 pub const admin_role = 1
@@ -60,6 +60,7 @@ pub type State {
   // The ids of the stacks that have a withdrawn exposure. A deep field's stacks have millions of
   // ingredients between them, which is too many to look up for each question.
   pub spoiled: store.Table<Text, ()> = store.Table(),
+  pub notices: store.Table<Int, Notice> = store.Table(),  // numbered from 0, oldest first
 }
 
 pub State is store.Tables
@@ -276,12 +277,22 @@ fn keeps_places(before: State, after: State, today: Day) -> Bool {
   all_counted
 }
 
+// Whether a change adds a notice of everything that it withdraws or reinstates.
+fn gives_notice(before: State, after: State) -> Bool {
+  added = after.notices.all().from(before.notices.size()).values()
+  announced = Set.of(added.map(notice => (notice.item.key(), notice.action)))
+  after.withdrawals.all_changes(before.withdrawals, (key, _, now) => {
+    announced.has((key, if now is none { Action.reinstated } else { Action.withdrawn }))
+  })
+}
+
 pub State is saved_state.Stored {
   keeps_members = true
 
   fn rules(before: State, after: State, edit tx: Tx) {
     // A new table won't compile until it's listed here, and should be given a rule.
-    State { institutions, careers, projects, exposures, stacks, withdrawals, spoiled } = after
+    State { institutions, careers, projects, exposures, stacks, withdrawals, spoiled, notices } =
+      after
     (is_admin, today) = (tx.role >= admin_role, day_of(tx.now))
 
     by_admin = institutions.all_changes(before.institutions, (_, _, _) => is_admin)
@@ -290,6 +301,7 @@ pub State is saved_state.Stored {
       and stacks.all_changes(before.stacks, (_, _, _) => is_admin)
       and withdrawals.all_changes(before.withdrawals, (_, _, _) => is_admin)
       and spoiled.all_changes(before.spoiled, (_, _, _) => is_admin)
+      and notices.all_changes(before.notices, (_, _, _) => is_admin)
     kept_by_admin = tx.keeps_rule("only an administrator changes the survey's records", by_admin)
     proved require kept_by_admin
 
@@ -339,5 +351,11 @@ pub State is saved_state.Stored {
 
     kept_dated_fairly = tx.keeps_rule("a withdrawal is dated today, and never edited", dated_fairly)
     proved require kept_dated_fairly
+
+    notices_stand = notices.all_old_rows(before.notices, _ => false)
+    kept_notices_stand = tx.keeps_rule("a notice is never changed or removed", notices_stand)
+    proved require kept_notices_stand
+
+    tx.guard_rule("each withdrawal or reinstatement has a notice", gives_notice(before, after))
   }
 }

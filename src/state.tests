@@ -20,8 +20,14 @@ fn State.observe(edit self, id: Str, taken_on: Day) {
   })
 }
 
+fn notice_of(action: Action, kind: Kind, id: Str, on: Day) -> Notice {
+  Notice { on, action, item: Item { kind, tile: "t1", id }, reason: "found bad" }
+}
+
 fn State.withdraw(edit self, kind: Kind, id: Str, on: Day) {
-  @withdrawals.put(Item { kind, tile: "t1", id }.key(), Withdrawal { on, reason: "found bad" })
+  notice = notice_of(:withdrawn, kind, id, on)
+  @withdrawals.put(notice.item.key(), Withdrawal { on, reason: notice.reason })
+  @notices.put(@notices.size(), notice)
 }
 
 fn stack_of(tile: Str, id: Str, taken_on: Day) -> Stack {
@@ -62,6 +68,8 @@ test "only an administrator changes the survey's records" {
   expect broken_rule(user, state => state.stacks.put("s2", stack_of("t1", "e1", 30))) == expected
   expect broken_rule(user, state => state.withdraw(:exposure, "e1", today)) == expected
   expect broken_rule(user, state => state.spoiled.put("s1", ())) == expected
+  expect broken_rule(user, state => state.notices.put(1, notice_of(:withdrawn, :stack, "s1", 40)))
+    == expected
 }
 
 test "no institution has more members than places" {
@@ -123,4 +131,27 @@ test "a withdrawal is dated today, and never edited" {
   rule = "a withdrawal is dated today, and never edited"
   expect broken_rule("admin", state => state.withdraw(:exposure, "e1", today - 1)) == rule
   expect broken_rule("admin", state => state.withdraw(:stack, "s1", today)) == rule
+}
+
+test "a notice is never changed or removed" {
+  rule = "a notice is never changed or removed"
+  expect broken_rule("admin", state => state.notices.remove(0)) == rule
+  expect broken_rule(
+    "admin",
+    state => state.notices.put(0, notice_of(:withdrawn, :stack, "s1", 41)),
+  ) == rule
+}
+
+test "each withdrawal or reinstatement has a notice" {
+  rule = "each withdrawal or reinstatement has a notice"
+  expect broken_rule("admin", state => {
+    state.withdraw(:exposure, "e1", today)
+    state.notices.remove(1)
+  }) == rule
+
+  (action, kind) = (each(Action.all), each(Kind.all))
+  expect broken_rule("admin", state => {
+    state.withdrawals.remove(("stack", "t1", "s1"))
+    state.notices.put(1, notice_of(action, kind, "s1", today))
+  }) == if action == :reinstated and kind == :stack { "" } else { rule }
 }

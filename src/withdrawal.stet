@@ -12,3 +12,4 @@ pub type Reason = Text where not it.is_blank() and it.size <= 500, "must have 1 
 pub data Withdrawal { on: Day, reason: Reason }
 
 pub type Action = withdrawn | reinstated
+pub data Notice { on: Day, action: Action, item: Item, reason: Reason }

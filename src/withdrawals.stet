@@ -6,7 +6,7 @@ import server/verbs { Verbs }
 import ./career { Day, day_of }
 import ./refusal
 import ./state { database, State }
-import ./withdrawal { Action, Item, Kind, Reason, Withdrawal }
+import ./withdrawal { Action, Item, Kind, Notice, Reason, Withdrawal }
 
 pub fn add_routes(edit router: http.Router<Text>) {
   router.write("POST /withdrawals", withdraw)
@@ -56,6 +56,9 @@ fn carry_out(edit state: State, action: Action, batch: Batch, today: Day) -> Tur
         state.withdrawals.put(item.key(), Withdrawal { on: today, reason: batch.reason })
       :reinstated => state.withdrawals.remove(item.key())
     }
+
+    notice = Notice { on: today, action, item, reason: batch.reason }
+    state.notices.insert(state.notices.size(), notice)
   }
 
   exposures = items.filter(item => item.kind == :exposure)

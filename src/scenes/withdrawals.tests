@@ -52,6 +52,13 @@ fn offer(person: Person, query: Str = "") -> Text {
   "{best}, then {reply.text_at("better.id")} on {reply.text_at("better.opens_on")}"
 }
 
+fn notices(person: Person) -> List<Text> {
+  reply = person.client.get("/notices")
+  List.filled_by(reply.int_at("items.size"), at => {
+    ["action", "kind", "id", "reason"].map(field => reply.text_at("items.{at}.{field}")).join(" ")
+  })
+}
+
 fn expect_closed(reply: Reply, prefix: Str = "") {
   expect reply.json_at("{prefix}available") == "false"
   expect reply.json_at("{prefix}opens_on") == "null"
@@ -163,6 +170,14 @@ test "each withdrawal stands alone" {
     expect offer(cast.ann) == "d"
     expect turned(reinstate(admin, ["e3"], ["b"], "checked")) == ["b", "c"]
     expect offer(cast.ann) == "c" and offer(cast.bo) == "b, then c on 2028-02-19"
+    expect notices(cast.bo) == [
+      "withdrawn exposure e2 trail",
+      "withdrawn stack b seams",
+      "withdrawn exposure e3 cloud",
+      "reinstated exposure e2 masked",
+      "reinstated exposure e3 checked",
+      "reinstated stack b checked",
+    ]
   })
 }
 
@@ -187,6 +202,7 @@ test "a request that's refused changes nothing" {
     }
 
     expect offer(cast.bo) == "a, then d on 2028-02-29"
+    expect notices(cast.bo).size == 1
     expect turned(withdraw(admin, ["e1"], [], "é".repeat(250))) == ["a", "d"]
   })
 }
@@ -228,5 +244,28 @@ test "a withdrawn id stays in use, and can be stacked again once it's reinstated
     expect_bad_id(add_stack(admin, "new", ["e4"]), "exposures[0]")
     expect turned(reinstate(admin, ["e4"], [])) == ["d"]
     expect add_stack(admin, "new", ["e4"]).status() == 204
+  })
+}
+
+test "notices come in pages, in the order sent, even if the clock steps back" {
+  with_four_stacks(cast => {
+    (admin, bo) = (cast.admin.client, cast.bo.client)
+    expect bo.get("/notices").body == `{"items":[],"next":null}`
+    move_clock(day)
+    expect turned(withdraw(admin, ["e4", "e2"], ["d", "a"], "cloud")) == ["a", "b", "c", "d"]
+    move_clock(-day)
+    expect turned(reinstate(admin, [], ["a"], "clear")) == ["a"]
+
+    first = bo.get("/notices?limit=4")
+    for at, id in ["e4", "e2", "d", "a"] {
+      expect first.text_at("items.{at}.id") == id
+      expect first.text_at("items.{at}.on") == "2027-03-02"
+    }
+
+    expect bo.get("/notices?from={first.text_at("next")}").body
+      == `{"items":[{"on":"2027-03-01","action":"reinstated","kind":"stack","id":"a",`
+        + `"tile":"t1","reason":"clear"}],"next":null}`
+    expect admin.get("/notices?limit=4").body == first.body
+    expect anonymous().get("/notices").status() == 401
   })
 }
