@@ -1,7 +1,7 @@
 import server/scenarios { day, move_clock }
 import ./steps {
   declare, exposure, log_in_as_admin, move, observe, post_moves, record, set_places, sign_up,
-  with_server,
+  with_server, with_two_stacks, withdraw,
 }
 
 with scenarios
@@ -39,5 +39,22 @@ test "whatever fails, a declaration that was confirmed is kept" {
     is_saved = ann.client.get("/people/{ann.id}/projects").contains("lensing")
     if reply.end is :status(201) { expect is_saved }
     expect ann.client.get("/exposures/e1?project=lensing").json_at("available") == "{is_saved}"
+  })
+}
+
+test "whatever fails, a withdrawal is saved whole or not at all, and can be sent again" {
+  with_two_stacks(cast => {
+    (sender, ann) = (cast.admin.client.with_header("idempotency-key", "pull"), cast.ann.client)
+    reply = simulate(() => withdraw(sender, ["e2"], ["shallow"]))
+
+    is_saved = ann.get("/exposures/e2").json_at("available") == "false"
+    if reply.end is :status(200) { expect is_saved }
+    for id in ["shallow", "deep"] {
+      expect ann.get("/stacks/{id}").json_at("blocked") == "{is_saved}"
+    }
+
+    expect ann.get("/notices").int_at("items.size") == if is_saved { 2 } else { 0 }
+    expect withdraw(sender, ["e2"], ["shallow"]).int_at("stacks.size") == 2
+    expect ann.get("/notices").int_at("items.size") == 2
   })
 }

@@ -5,8 +5,8 @@ import random { Rng }
 import time { Date }
 import server/scenarios { Reply, TestClient, day, kill, move_clock, start }
 import ./steps {
-  Person, add_stack, declare, exposure, log_in, move, observe, post_moves, set_places, sign_up,
-  with_settings,
+  Person, add_stack, declare, exposure, log_in, move, observe, post_moves, reinstate, set_places,
+  sign_up, with_settings, withdraw,
 }
 
 with scenarios
@@ -20,6 +20,8 @@ const tiles: List<Text> = ["t1", "t10"]  // One name begins with the other.
 
 data Shot { tile: Text, taken: Int, seconds: Int }
 
+data Notice { on: Int, withdraws: Bool, kind: Text, at: Int, reason: Text }
+
 data Model {
   today: Int = 0,
   places: Map<Text, Int> = Map(),
@@ -27,6 +29,7 @@ data Model {
   declared: Map<(Int, Text), Int> = Map(),  // by person and project
   shots: List<Shot> = [],
   stacks: List<List<Int>> = [],
+  notices: List<Notice> = [],  // What's withdrawn is worked out from these.
 }
 
 fn date(number: Int) -> Text {
@@ -63,12 +66,26 @@ fn Model.may_use(self, who: Int, project: Str, shot: Shot, on: Int) -> Bool {
   shot.taken < departure and @declared.get((who, project)) is some(when) and when < departure
 }
 
+fn Model.withdrawal(self, kind: Str, at: Int) -> Notice? {
+  last = try @notices.last_where(notice => notice.kind == kind and notice.at == at)
+  if last.withdraws { last } else { none }
+}
+
+fn Model.is_blocked(self, stack: Int) -> Bool {
+  @withdrawal("stack", stack) is not none
+    or @stacks[stack].any(shot => @withdrawal("exposure", shot) is not none)
+}
+
+fn Model.tile_of(self, kind: Str, at: Int) -> Text {
+  @shots[if kind == "stack" { @stacks[at][0] } else { at }].tile
+}
+
 fn Model.depth(self, stack: Int) -> Int { @stacks[stack].sum(shot => @shots[shot].seconds) }
 
 fn Model.deepest(self, who: Int, project: Str, tile: Str, on: Int) -> Int? {
   var found: Int? = none
   for at, shots in @stacks {
-    if @shots[shots[0]].tile != tile { continue }
+    if @shots[shots[0]].tile != tile or @is_blocked(at) { continue }
     if not shots.all(shot => @may_use(who, project, @shots[shot], on)) { continue }
     if found is some(other) and @depth(other) >= @depth(at) { continue }
     found = at
@@ -79,6 +96,10 @@ fn Model.deepest(self, who: Int, project: Str, tile: Str, on: Int) -> Int? {
 
 fn shot_id(at: Int) -> Text { "e{at.zero_pad(3)}" }
 fn stack_id(at: Int) -> Text { "s{at.zero_pad(3)}" }
+
+fn id_of(kind: Str, at: Int) -> Text {
+  if kind == "stack" { stack_id(at) } else { shot_id(at) }
+}
 
 // Lives through the days ahead, until a deeper stack is available.
 fn Model.answer(self, who: Int, project: Str, tile: Str) -> (Text, Text) {
@@ -162,9 +183,68 @@ fn add_data(edit model: Model, edit rng: Rng, admin: TestClient) {
 
   rng.shuffle(edit shots)
   model.shots.push(shot)
-  expect add_stack(admin, stack_id(model.stacks.size), shots.map(at => shot_id(at)), tile).status()
-    == 204
+  id = stack_id(model.stacks.size)
+  if shots.find_where(at => model.withdrawal("exposure", at) is not none) is some(bad) {
+    refused = add_stack(admin, id, shots.map(at => shot_id(at)), tile)
+    expect refused.status() == 400 and refused.text_at("field") == "exposures[{bad}]"
+    shots.retain(at => model.withdrawal("exposure", at) is none)
+  }
+
+  expect add_stack(admin, id, shots.map(at => shot_id(at)), tile).status() == 204
   model.stacks.push(shots)
+}
+
+// Draws up to two numbers. Most suit the request, but some are unknown, repeated or change nothing.
+fn pick_ids(model: Model, edit rng: Rng, kind: Str, withdraws: Bool) -> List<Int> {
+  all = List.filled_by(model.shots.size, at => at)
+  var suited = all.filter(at => (model.withdrawal(kind, at) is none) == withdraws)
+  rng.shuffle(edit suited)
+  suited.truncate(rng.below(3))
+  if rng.below(8) == 0 {
+    suited.insert(rng.below(suited.size + 1), rng.below(all.size + 1))
+  }
+
+  suited
+}
+
+// Sends a withdrawal or a reinstatement. There are as many stacks as exposures.
+fn try_withdrawing(edit model: Model, edit rng: Rng, admin: TestClient) {
+  (withdraws, reason) = (rng.below(2) == 0, "reason {model.notices.size}")
+  shots = pick_ids(model, edit rng, "exposure", withdraws)
+  stacks = pick_ids(model, edit rng, "stack", withdraws)
+  var after = copy model, bad = List<Text>(), unchanged = List<Text>()
+  for (kind, numbers) in [("exposure", shots), ("stack", stacks)] {
+    for i, at in numbers {
+      if at == model.shots.size or numbers[..i].has(at) { bad.push("{kind}s[{i}]") }
+      if (model.withdrawal(kind, at) is none) != withdraws { unchanged.push("{kind}s[{i}]") }
+      after.notices.push(Notice { on: model.today, withdraws, kind, at, reason })
+    }
+  }
+
+  (shot_ids, stack_ids) = (shots.map(at => shot_id(at)), stacks.map(at => stack_id(at)))
+  reply = if withdraws {
+    withdraw(admin, shot_ids, stack_ids, reason)
+  } else {
+    reinstate(admin, shot_ids, stack_ids, reason)
+  }
+
+  if shots.is_empty() and stacks.is_empty() {
+    expect reply.status() == 400
+  } else if bad.first() is some(field) {
+    expect reply.status() == 400 and reply.text_at("field") == field
+  } else if unchanged.first() is some(field) {
+    expect reply.status() == 409 and reply.text_at("field") == field
+  } else {
+    var turned = List<Text>()
+    for at in 0..model.stacks.size {
+      if model.is_blocked(at) == after.is_blocked(at) { continue }
+      tile = model.tile_of("stack", at)
+      turned.push(json.object().put("id", stack_id(at)).put("tile", tile).finish())
+    }
+
+    expect reply.status() == 200 and reply.json_at("stacks") == "[{turned.join(",")}]"
+    model = after
+  }
 }
 
 // Someone's rights, as they ask about them or as an archive does. `project` is "" if none is named.
@@ -195,10 +275,24 @@ fn compare_best_stack(model: Model, asker: Asker, tile: Str) {
     == model.answer(asker.who, asker.project, tile)
 }
 
-// Compares the fields under `prefix` with the first day on which all of `shots` may be used.
-fn compare_opening(model: Model, asker: Asker, shots: [Int], reply: Reply, prefix: Str) {
+// Compares the fields under `prefix` with the first day on which the exposure or stack may be used.
+fn compare_opening(model: Model, asker: Asker, kind: Str, at: Int, reply: Reply, prefix: Str) {
+  expect reply.text_at("{prefix}id") == id_of(kind, at)
+  expect reply.text_at("{prefix}tile") == model.tile_of(kind, at)
+  own = model.withdrawal(kind, at).map(notice => {
+    json.object().put("on", date(notice.on)).put("reason", notice.reason).finish()
+  })
+
+  expect reply.json_at("{prefix}withdrawn") == (own else "null")
+  if own is not none or (kind == "stack" and model.is_blocked(at)) {
+    expect reply.json_at("{prefix}available") == "false"
+    expect reply.json_at("{prefix}opens_on") == "null"
+    return
+  }
+
+  shots: List<Int> = if kind == "stack" { model.stacks[at] } else { [at] }
   var on = model.today
-  while not shots.all(at => model.may_use(asker.who, asker.project, model.shots[at], on)) {
+  while not shots.all(shot => model.may_use(asker.who, asker.project, model.shots[shot], on)) {
     on += 1
   }
 
@@ -208,30 +302,50 @@ fn compare_opening(model: Model, asker: Asker, shots: [Int], reply: Reply, prefi
 }
 
 fn compare_exposure(model: Model, asker: Asker, at: Int, reply: Reply, prefix: Str) {
-  shot = model.shots[at]
-  expect reply.text_at("{prefix}id") == shot_id(at) and reply.text_at("{prefix}tile") == shot.tile
-  expect reply.text_at("{prefix}public_on") == date(shot.taken + private_days)
-  compare_opening(model, asker, [at], reply, prefix)
+  expect reply.text_at("{prefix}public_on") == date(model.shots[at].taken + private_days)
+  compare_opening(model, asker, "exposure", at, reply, prefix)
 }
 
-// Asks about a stack, its first exposure, and all of its tile's.
+fn compare_stack(model: Model, asker: Asker, at: Int, reply: Reply, prefix: Str) {
+  expect reply.int_at("{prefix}seconds") == model.depth(at)
+  expect reply.json_at("{prefix}blocked") == "{model.is_blocked(at)}"
+  compare_opening(model, asker, "stack", at, reply, prefix)
+}
+
+// Asks about a stack, its first exposure, and all of its tile's exposures and stacks.
 fn compare_catalog(model: Model, asker: Asker, stack: Int) {
   (shots, shown) = (model.stacks[stack], asker.get("/stacks/{stack_id(stack)}"))
-  expect shown.int_at("seconds") == model.depth(stack)
-  compare_opening(model, asker, shots, shown, "")
+  compare_stack(model, asker, stack, shown, "")
   for i, at in shots { compare_exposure(model, asker, at, shown, "exposures.{i}.") }
   compare_exposure(model, asker, shots[0], asker.get("/exposures/{shot_id(shots[0])}"), "")
 
+  // Each exposure was added with a stack of the same tile and number.
   tile = model.shots[shots[0]].tile
-  listed = asker.get("/tiles/{tile}/exposures")
+  (exposures, stacks) = (asker.get("/tiles/{tile}/exposures"), asker.get("/tiles/{tile}/stacks"))
   var count = 0
   for at, shot in model.shots {
     if shot.tile != tile { continue }
-    compare_exposure(model, asker, at, listed, "items.{count}.")
+    compare_exposure(model, asker, at, exposures, "items.{count}.")
+    compare_stack(model, asker, at, stacks, "items.{count}.")
     count += 1
   }
 
-  expect listed.int_at("items.size") == count
+  expect exposures.int_at("items.size") == count and stacks.int_at("items.size") == count
+}
+
+fn compare_notices(model: Model, client: TestClient) {
+  expected = model.notices.map(notice => {
+    json.object()
+      .put("on", date(notice.on))
+      .put("action", if notice.withdraws { "withdrawn" } else { "reinstated" })
+      .put("kind", notice.kind)
+      .put("id", id_of(notice.kind, notice.at))
+      .put("tile", model.tile_of(notice.kind, notice.at))
+      .put("reason", notice.reason)
+      .finish()
+  })
+
+  expect client.get("/notices?limit=1000").json_at("items") == "[{expected.join(",")}]"
 }
 
 fn compare_moves(model: Model, asker: Asker, person: Person) {
@@ -256,6 +370,8 @@ test "the server agrees with a calendar" (seed: u32) {
       calendars: List.filled(people.size, List<Text?>.filled(calendar_days, none)),
     }
 
+    // Withdrawals block so many stacks that some runs do without, to have more to choose among.
+    has_withdrawals = seed % 3 != 2
     for name in institutions { try_places(edit model, admin, name, 1) }
     for step in 0..step_count {
       match rng.below(12) {
@@ -269,6 +385,7 @@ test "the server agrees with a calendar" (seed: u32) {
         }
       }
 
+      if has_withdrawals and rng.below(4) == 0 { try_withdrawing(edit model, edit rng, admin) }
       if step == step_count / 2 {
         kill()
         start([])
@@ -286,5 +403,7 @@ test "the server agrees with a calendar" (seed: u32) {
         }
       }
     }
+
+    compare_notices(model, people[1].client)
   })
 }

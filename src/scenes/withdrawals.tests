@@ -1,4 +1,5 @@
 // Withdrawing and reinstating exposures and stacks.
+import tasks
 import server/scenarios { Reply, anonymous, day, kill, move_clock, start }
 import ./steps {
   Cast, Person, add_stack, declare, exposure, log_in, move, observe, post_exposures, record,
@@ -267,5 +268,28 @@ test "notices come in pages, in the order sent, even if the clock steps back" {
         + `"tile":"t1","reason":"clear"}],"next":null}`
     expect admin.get("/notices?limit=4").body == first.body
     expect anonymous().get("/notices").status() == 401
+  })
+}
+
+test "of requests that race, one withdraws an exposure, and no stack of it slips through" {
+  with_four_stacks(cast => {
+    admin = cast.admin.client
+    replies = simulate(only: [], () => tasks.map_index(4, i => match i {
+      0 => add_stack(admin, "new", ["e1", "e2", "e3", "e4"])
+      1 => cast.ann.client.get("/tiles/t1/stacks")
+      else => withdraw(admin, ["e2"], [])
+    }))
+
+    expect replies[1].json_at("items.1.blocked") == replies[1].json_at("items.2.blocked")
+    (won, lost) = if replies[2].status() == 200 { (2, 3) } else { (3, 2) }
+    expect_no_change(replies[lost], "exposures[0]")
+    if replies[0].status() == 204 {
+      expect turned(replies[won]) == ["b", "c", "new"]
+    } else {
+      expect_bad_id(replies[0], "exposures[1]")
+      expect turned(replies[won]) == ["b", "c"]
+    }
+
+    expect offer(cast.ann) == "d" and notices(cast.ann).size == 1
   })
 }
