@@ -18,7 +18,10 @@ data Stack is Json { id: Text, tile: Text, exposures: List<Text> }
 data StackView is Json { exposures: List<Exposure> }
 data Best is Json { id: Text, seconds: Int }
 data Better is Json { id: Text, opens_on: Date }
-data Choice is Json { stack: Best, better: Better }
+data Choice is Json { stack: Best, better: Better? }
+data Batch is Json { exposures: List<Text>, reason: Text }
+data TurnedStack is Json { id: Text }
+data Turned is Json { stacks: List<TurnedStack> }
 
 const password = "a long password"
 
@@ -79,6 +82,43 @@ fn fill_tile(api: web.Client, today: Date) {
   }
 }
 
+// Adds the tile "deep", whose stack number k has all but the first 20k of its 10,000 exposures.
+// They're all public. Returns their ids.
+fn fill_deep_field(api: web.Client, today: Date) -> List<Text> {
+  (ids, taken_on) = (List.filled_by(10_000, i => long_name(10_000 + i)), later(today, -1000))
+  for batch in ids.chunks(1000) {
+    exposures = batch.map(id => Exposure { id, tile: "deep", taken_on, seconds: 30 })
+    post(api, "/exposures", Exposures { exposures })
+  }
+
+  for k in 0..300 {
+    post(api, "/stacks", Stack { id: "d{k}", tile: "deep", exposures: copy ids[20 * k..] })
+  }
+
+  ids
+}
+
+// Sends a batch that should block or unblock just the deep field's first 50 stacks.
+fn turn_50_stacks(api: web.Client, path: Url, batch: Batch) {
+  turned = api.post_json<Turned>(path, json.encode(batch)).stacks.map(stack => stack.id)
+  if turned != List.filled_by(50, k => "d{k}").sorted() { panic("the wrong stacks were listed") }
+}
+
+// It's the fastest of five tries that counts, since the machine may be busy.
+fn check_deep_field(api: web.Client, expected: Best) {
+  var fastest = 1h
+  for _ in 0..5 {
+    began = Clock.monotonic()
+    choice = api.get_json<Choice>("/tiles/deep/best-stack")
+    fastest = min(fastest, Clock.monotonic() - began)
+    if choice.stack != expected { panic("the wrong stack of the deep field was offered") }
+  }
+
+  if fastest >= 100ms {
+    panic("the deep field's best stack took a tenth of a second")
+  }
+}
+
 fn main() {
   url = settings.url("URL") else panic("URL isn't set")
   var api = web.Client { site: web.site(url) }, server = start()
@@ -89,6 +129,9 @@ fn main() {
   arrival = later(today, 30)
   plan_moves(api, ann.id, arrival)
   fill_tile(api, today)
+  deep_ids = fill_deep_field(api, today)
+  batch = Batch { exposures: copy deep_ids[..1000], reason: "x".repeat(500) }
+  turn_50_stacks(api, "/withdrawals", batch)
   api.auth = web.bearer_from_secret(copy ann.token, url)
   new_password = "0123456789abcdef".repeat(256)
   change = NewPassword { old_password: password, new_password }
@@ -109,5 +152,10 @@ fn main() {
   }
 
   if api.get_json<StackView>("/stacks/all").exposures.size != 10_000 { panic("exposures are lost") }
+  check_deep_field(api, Best { id: "d50", seconds: 270_000 })
+  api.auth = web.bearer_from_secret(copy admin.token, url)
+  turn_50_stacks(api, "/reinstatements", batch)
+  api.auth = web.bearer_from_secret(copy login.token, url)
+  check_deep_field(api, Best { id: "d0", seconds: 300_000 })
   if exec.stop(server, :term, 10s) is not :exited(0) { panic("the server didn't stop cleanly") }
 }
