@@ -186,19 +186,26 @@ pub data StackView { summary: Flat<StackSummary>, exposures: List<ExposureView> 
 StackSummary is Json { writes_null = true }
 StackView is Json { writes_null = true }
 
-fn stack_summary(state: State, rights: Rights, id: Str, stack: Stack) -> StackSummary {
-  claim result.blocked == state.is_blocked(stack.tile, id)
-  claim result.withdrawn == withdrawal_view(state.withdrawal(:stack, stack.tile, id))
-  claim result.available
-    == (not result.blocked and rights.applicant.may_use_stack(stack, rights.today))
-  claim (result.opens_on is none) == (result.available or result.blocked)
-  claim if result.opens_on?.day_number() is some(first) {
-    rights.today < first
-      and rights.applicant.may_use_stack(stack, first)
-      and every day in rights.today..first { not rights.applicant.may_use_stack(stack, day) }
-  }
+// Whether the summary has the stack's own facts, and the first day on which it may be used. A
+// blocked stack has no such day.
+spec fn StackSummary.is_true(self, state: State, rights: Rights, stack: Stack) -> Bool {
+  @tile == stack.tile
+    and @seconds == stack.ingredients.value.map(each => each.exposure.seconds).sum()
+    and @blocked == state.is_blocked(@tile, @id)
+    and @withdrawn == withdrawal_view(state.withdrawal(:stack, @tile, @id))
+    and @available == (not @blocked and rights.applicant.may_use_stack(stack, rights.today))
+    and (@opens_on is none) == (@available or @blocked)
+    and if @opens_on?.day_number() is some(first) {
+      rights.today < first
+        and rights.applicant.may_use_stack(stack, first)
+        and every day in rights.today..first { not rights.applicant.may_use_stack(stack, day) }
+    } else {
+      true
+    }
+}
 
-  claim result.id == id and result.tile == stack.tile and result.seconds == stack.depth()
+fn stack_summary(state: State, rights: Rights, id: Str, stack: Stack) -> StackSummary {
+  claim result.id == id and result.is_true(state, rights, stack)
 
   blocked = state.is_blocked(stack.tile, id)
   opens: Day? = if blocked { none } else { rights.stack_opens(stack) }
@@ -214,7 +221,7 @@ fn stack_summary(state: State, rights: Rights, id: Str, stack: Stack) -> StackSu
 }
 
 fn stack_view(state: State, rights: Rights, id: Str, stack: Stack) -> StackView {
-  claim result.summary.value == stack_summary(state, rights, id, stack)
+  claim result.summary.value.id == id and result.summary.value.is_true(state, rights, stack)
   claim result.exposures.size == stack.ingredients.value.size
     and every at, each in stack.ingredients.value {
       result.exposures[at].id == each.id
@@ -241,6 +248,14 @@ pub fn find_stack(state: State, rights: Rights, id: Str) -> StackView {
     fails
   }
 
+  // The harm that must never happen: a stack is said to open, now or later, beside an exposure of
+  // its own that's shown as withdrawn.
+  claim if succeeds
+      and state.knows_spoiled()
+      and result.exposures.any(each => each.withdrawn is not none) {
+    not result.summary.value.available and result.summary.value.opens_on is none
+  }
+
   stack_view(state, rights, id, error.found(state.stacks.get(id)))
 }
 
@@ -256,14 +271,16 @@ fn list_stacks(
 
 pub fn stack_page(state: State, rights: Rights, tile: Str, wanted: Wanted) -> Page<StackSummary> {
   claim every item in result.items {
-    state.stacks.row(item.id) is some(stack)
-      and item == stack_summary(state, rights, item.id, stack)
+    state.stacks.row(item.id) is some(stack) and item.is_true(state, rights, stack)
   }
 
   rows = state.stacks.all_with_key(it => it.tile, tile)
-  page =
-    rows.page(wanted.from, wanted.limit, (id, stack) => stack_summary(state, rights, id, stack))
-  Page { items: page.items, next: page.next }
+  page = rows.page(wanted.from, wanted.limit, (id, _) => copy id)
+  items = page.items.map(id => {
+    stack_summary(state, rights, id, state.stacks.get(id) else panic("it was just listed"))
+  })
+
+  Page { items, next: page.next }
 }
 
 pub data BestView { id: Text, seconds: Int }
@@ -327,6 +344,17 @@ pub fn choice_view(state: State, rights: Rights, tile: Str) -> ChoiceView {
               and declared < left)
         }
       }
+    }
+  }
+
+  // Nor is a stack named, for today or for later, if it or any exposure in it is withdrawn.
+  claim every id: Text {
+    if state.knows_spoiled() and (result.stack?.id == id or result.better?.id == id) {
+      state.stacks.row(id) is some(stack)
+        and state.withdrawal(:stack, tile, id) is none
+        and every each in stack.ingredients.value {
+          state.withdrawal(:exposure, tile, each.id) is none
+        }
     }
   }
 
