@@ -65,6 +65,8 @@ None.
   that it will open.
 - An exposure and a stack may have the same id, and one request may withdraw both.
 - In a withdrawal or a reinstatement, an id that isn't a valid name is just an unknown one.
+- One withdrawal or reinstatement rereads every stack of its exposures' tiles, and gets 422, with
+  nothing saved, if that takes over about a second. 100,000 small stacks take half of that.
 - Notices are in the order that their requests were accepted, even if the clock has stepped back.
 - Anyone may sign up, and see the ids, dates and depths of private data, and the reasons for its
   withdrawal. An account's name isn't verified, so an administrator should get a new member's id

@@ -7,6 +7,8 @@ holds the decisions' facts, and no images.
 - Until then it's open to members, who are the people with a place at an institution.
 - A leaver keeps the exposures taken before they left, for the projects that they had declared.
 - A stack is open only if all of its exposures are.
+- A withdrawn exposure is open to nobody. Nor is a *blocked* stack, which is one that's withdrawn
+  itself or has a withdrawn exposure.
 
 [NOTES.md](NOTES.md) has the rules that must always hold, and the finer ones.
 
@@ -69,18 +71,24 @@ admin "$api/tiles/t1/best-stack?person=$ann"
 
 | For any astronomer | |
 |-|-|
-| `GET /tiles/:tile/best-stack` | The deepest available `stack`, and the `better` one that opens next. Either may be null |
+| `GET /tiles/:tile/best-stack` | The deepest available `stack`, and the `better` one that opens next, among the unblocked ones. Either may be null |
 | `GET /stacks/:id` | Whether it's `available`, or else when it `opens_on`, and the same for each of its exposures |
+| `GET /tiles/:tile/stacks` | The same for each of a tile's stacks, by id, without their exposures |
 | `GET /exposures/:id`, `GET /tiles/:tile/exposures` | The same for an exposure, or for each of a tile's |
+| `GET /notices` | One `{on, action, kind, id, tile, reason}` for each id that was `withdrawn` or `reinstated`, oldest first. `kind` is `exposure` or `stack` |
 | `POST /projects` | Declares `{name, summary}`, if the caller is a member |
 | `GET /people/:id`, `GET /people/:id/projects` | The caller's moves and projects, or for an administrator anyone's |
 | `POST /password` | Takes `{old_password, new_password}`, ends all of the account's tokens, and answers as `POST /login` does. A wrong old password gets 403 `bad_password`, and a new one that `POST /join` would refuse gets 400 |
 | `POST /logout` | Ends the session |
 
-The first three rows take `?person=ID&project=NAME`. An administrator has to give `person`, even if
+The first four rows take `?person=ID&project=NAME`. An administrator has to give `person`, even if
 it's their own id, or gets 400. Other astronomers may leave it out, and can only ask about
 themselves. On these routes, any other name in the query gets 400 `unknown_name`, with that name as
-`field`, except for `limit` and `from` on the list. Names are case-sensitive.
+`field`, except for `limit` and `from` on the lists. Names are case-sensitive.
+
+Beside `available`, each exposure and stack has `withdrawn`, which is the `{on, reason}` of its own
+withdrawal or null, and a stack has `blocked`. What's withdrawn or blocked has `available` false and
+`opens_on` null.
 
 | For administrators | |
 |-|-|
@@ -89,7 +97,8 @@ themselves. On these routes, any other name in the query gets 400 `unknown_name`
 | `GET /people` | Each account's `id` and `name`, and whether it's an `administrator` |
 | `POST /moves` | Makes up to 1,000 `{moves: [{person, to, on, replace}]}`, all or none |
 | `POST /exposures` | Registers up to 1,000 `{exposures: [{id, tile, taken_on, seconds}]}`, all or none |
-| `POST /stacks` | Registers `{id, tile, exposures}`, with up to 10,000 exposure ids |
+| `POST /stacks` | Registers `{id, tile, exposures}`, with up to 10,000 exposure ids, none of them withdrawn |
+| `POST /withdrawals`, `POST /reinstatements` | Withdraws or reinstates `{exposures, stacks, reason}`, all or none. Answers `{stacks: [{id, tile}]}`, with the stacks that it blocked or unblocked, by id |
 
 In a move, `to` is an institution, or null for a departure, and `on` is today if it's left out. A
 move is refused if the person has another on that day or later, unless `replace` is true, which
@@ -101,30 +110,40 @@ they're sent, so send each person's in order of date.
 keeps no exposure that's taken that day, and no project that's declared on it. If someone's last day
 is June 30, send July 1.
 
+A withdrawal or a reinstatement has 1 to 1,000 ids, and may leave out either list. Its `reason` has 1
+to 500 bytes, and **anyone who signs up can read it, for good.** An unknown or repeated id gets 400.
+Otherwise, withdrawing what's itself withdrawn, or reinstating what isn't, gets 409 `no_change`.
+Either names the first id at fault as its `field`, such as `exposures[1]`. Each withdrawal stands
+alone, so reinstating one id reinstates no other. Private periods keep running, and a withdrawn id
+stays in use, so register a correction under a new one. Once anything has been withdrawn, a release
+from before withdrawals won't start on the data.
+
 A list is `{items, next}`, and takes `?limit=N&from=NEXT`. An error is `{error, message}`, with
 details such as the `field` at fault, or for `no_place` the `institution` and the day it's short `on`.
 
 ## What's proved, and what isn't
 
 **Proved of the answers,** from the stored rows, for any day:
-- An exposure is called available exactly when the policy above allows it, and a stack exactly when
-  that's so of every exposure in it, for that person and project. Otherwise, `opens_on` is the first
-  day on which it is.
+- A withdrawn exposure or a blocked stack is never called available, given an `opens_on`, or named
+  as the best or the better stack.
+- Any other exposure is called available exactly when the policy above allows it, and any other
+  stack exactly when that's so of every exposure in it, for that person and project. Otherwise,
+  `opens_on` is the first day on which it is. Withdrawals have no part in that.
 - No stack offered to a leaver for today has a private exposure from after they left, or any private
   exposure if they hadn't declared the project by then. They do keep the older ones for a declared
   project.
 - Someone who has no place on any day of an exposure's private period doesn't get it early, even if
   the clock has stepped back to a day when they had one.
 - If any stack of the tile is available, the reply has one, and none that's available is deeper. The
-  better one is deeper, and is available on its date. No deeper stack opens sooner, and none is
-  missed. A stack's depth is the total of its exposures' seconds.
+  better one is deeper, and is available on its date. No deeper, unblocked stack opens sooner, and
+  none is missed. A stack's depth is the total of its exposures' seconds.
 - The rights that are looked up for an administrator are those of the `person` that was read from
   their query, and none are if there isn't one. Every route that calls `State.rights` goes through
   that check. Reading the query's text, and refusing unknown names, are only tested.
 - Someone else's moves or declarations make no difference to what an astronomer is told about
-  exposures, stacks or their own moves, or to whether they may declare a project. That includes
-  refusals. Their list of projects has only their own. That its pages give nothing away is only
-  tested.
+  exposures, stacks, notices or their own moves, or to whether they may declare a project. That
+  includes refusals. Their list of projects has only their own. That its pages give nothing away is
+  only tested.
 
 These proofs stop at the record that's sent as JSON, and take today's date and the signed-in caller
 as given. The one on privacy covers the functions that src/privacy.stet lists, and not how long they
@@ -134,13 +153,18 @@ take. That each route sends what its function returns is only tested.
 fails:
 - No institution has more members than places, today or on any later day. That holds on a new
   server, and each change keeps it so.
-- Only an administrator changes places, members or the catalog.
+- Only an administrator changes places, members, the catalog or what's withdrawn.
 - No route can give someone a place on a past day, backdate or change a declaration, change a
   registered exposure or stack, or save a stack that disagrees with its tile's exposures.
+- No route can backdate a withdrawal or edit one, or change or remove a notice.
 
 The rules on places and dates assume that the clock isn't set back to an earlier day.
 
-**Proved of moves, declarations, exposures and stacks:**
+So that deep fields stay fast, the server saves which stacks have a withdrawn exposure, and its
+answers rely on that. It's proved to be right on a new server, on data from before withdrawals, and
+after every change, but isn't checked as the server runs.
+
+**Proved of moves, declarations, exposures, stacks and withdrawals:**
 - A valid move is accepted, and puts that person where it says from its day on. Nobody else moves.
   `no_place` is only given if the institution would be short.
 - An accepted request makes all of its moves, in order. Each is recorded, unless it cancels one that
@@ -148,7 +172,11 @@ The rules on places and dates assume that the clock isn't set back to an earlier
 - Apart from the limit on projects, a declaration is accepted exactly when it's a member's, and is
   new to them.
 - A new exposure that isn't in the future is accepted, and is private for just the set period.
-- A stack's exposures are accepted exactly when they're all different, registered and of its tile.
+- A stack's exposures are accepted exactly when they're all different, registered, of its tile and
+  not withdrawn.
+- An accepted withdrawal or reinstatement applies to each id that it names, and to no other. It
+  changes no move, project, exposure or stack. A stack is in its reply exactly when it was blocked
+  or unblocked by it.
 
 The compiler also checks that no route reaches the library's calls that set a role, add an
 administrator, or close an account.
@@ -159,9 +187,12 @@ All of the proofs take the store's word for how its tables work.
 administrator may read, reading requests, settings and the clock, saving all else that an accepted
 request asked for, breaking ties, which rows are on a page, the limits on projects, writing JSON,
 and surviving races and crashes. The check on places is proved to let no bad change through, and
-it's only tested that it stops no good one.
+it's only tested that it stops no good one. Which withdrawals and reinstatements are refused, the
+order of their replies, and what their notices say are only tested. That each has a notice is
+checked on every change.
 
 One test compares the server with a separate day-by-day model over random histories, asking both as
 each astronomer and as an archive would. Others play a scene with and without one person's move or
 project, and compare what every route sends to other astronomers. One draws queries, and another
 draws restarts and checks that only the remaining administrators can do more than a new astronomer.
+test/run.stet sends the built server its largest requests, and times the best stack of a deep field.
