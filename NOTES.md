@@ -1,7 +1,12 @@
 # Notes
 
 ## Open questions about the spec
-None.
+- **May a leaver rename a project?** The ticket on corrections lets any astronomer do so. But rights
+  go by a project's name, so a leaver could turn an old declaration into any new project, against
+  rule 3. So that's refused, and a leaver's typo stays until they have a place again. Should an
+  administrator be able to mend it for them?
+- **May a leaver rewrite a summary?** They may, as the ticket says, since no right depends on it. But
+  the earlier one isn't kept, so a summary is no evidence of what was declared before they left.
 
 ## Rules that must always hold
 1. I'm offered a stack only if I may use every exposure in it, for the project that I named.
@@ -29,6 +34,8 @@ None.
     nothing had ever been withdrawn.
 14. Each id that's withdrawn or reinstated gets one notice, which is never changed or removed, and
     doesn't say who sent it.
+15. A correction changes only the project that I named: none of my others, and nobody else's.
+16. After a correction I have as many projects as before, each with the date that it had.
 
 ## Other rules
 - Days are in UTC, by the server's clock. A move takes effect at the start of its day, so a leaver
@@ -47,6 +54,13 @@ None.
   the departure was entered.
 - A transfer isn't a departure.
 - A late departure withdraws rights from its own day on, including projects declared since.
+- A leaver's rights go by the names that their projects had on their last day with a place. So if a
+  late departure is dated on or before the day of a renaming, `?project=` takes the old name for them
+  and not the new one, though their list shows the new one. That lasts until they return.
+- A leaver who renames a project that they had declared before leaving gets 403 `no_membership`, if
+  there's no other refusal. They may rename one that came too late to count.
+- In a correction, a null `name` or `summary` is a bad one. A path with an invalid name is just an
+  undeclared project's.
 - An institution has one number of places, which holds from today on. It can't be cut below the
   members that it has or is due to have, and an institution can't be removed.
 - Declarations are personal: a colleague's project of the same name gives no rights. Each person
