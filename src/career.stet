@@ -52,6 +52,12 @@ pub fn Career.last_member_day(self, today: Day) -> Int? {
   if @moves.get(at + 1) is some(next) { min(next.on, today) - 1 } else { today - 1 }
 }
 
+// Returns the day of a leaver's latest departure. It's none for a member, or one who never was.
+pub fn Career.departure(self, today: Day) -> Int? {
+  if @is_member_on(today) { return none }
+  (try @last_member_day(today)) + 1
+}
+
 // Returns the first day, from `today` on, on which the astronomer has a place.
 pub fn Career.next_member_day(self, today: Day) -> Day? {
   claim if result is some(first) { today <= first and @is_member_on(first) }

@@ -3,7 +3,7 @@ import server/access_test { Customer }
 import server/request_search
 import server/scenarios
 import ./scenes/steps {
-  add_stack, declare, exposure, observe, log_in, log_in_as_admin, move, record, reinstate,
+  add_stack, declare, exposure, observe, log_in, log_in_as_admin, move, record, reinstate, rename,
   set_places, sign_up_and_set_password, with_server, withdraw,
 }
 
@@ -27,7 +27,8 @@ fn set_up_customer(name: Str) -> Customer {
   (admin, person, spare) = (log_in_as_admin(), sign_up_and_set_password(name), log_in(name).client)
   expect set_places(admin, "kavli", 2).status() == 200
   record(admin, [move(person, "kavli", "2027-03-01"), move(person, none, "2027-03-03")])
-  expect declare(person, "{name}-lensing").status() == 201
+  expect declare(person, "{name}-lensnig").status() == 201
+  expect rename(person, "{name}-lensnig", "{name}-lensing").status() == 200
   for path in [
     "/exposures/e1", "/tiles/t1/exposures", "/stacks/s1", "/tiles/t1/stacks",
     "/tiles/t1/best-stack",

@@ -12,6 +12,7 @@ import ./state { database, Project, State, Summary }
 
 pub fn add_routes(edit router: http.Router<Text>) {
   router.write("POST /projects", declare)
+  router.write("PATCH /projects/:name", correct)
   router.read("GET /people/:id/projects", list)
 }
 
@@ -49,17 +50,65 @@ pub fn project_for(state: State, person: Str, new: NewProject, today: Day) -> Pr
     fail error.forbidden("only a member can declare a project", code: "no_membership")
   }
 
-  if state.projects.has((person, new.name)) {
-    fail error.conflict("you have already declared that project", code: "already_declared")
-  }
-
+  check_undeclared(state, person, new.name)
   check_limit(state, person)
   Project { declared_on: today, summary: new.summary }
+}
+
+fn check_undeclared(state: State, person: Str, name: Str) {
+  if state.projects.has((person, name)) {
+    fail error.conflict("you have already declared that project", code: "already_declared")
+  }
 }
 
 fn check_limit(state: State, person: Str) {
   if state.projects.count_under(person) >= max_projects {
     fail error.conflict("you can have {max_projects} projects", code: "too_many_projects")
+  }
+}
+
+pub data Correction { name: Name? = none, summary: Summary? = none }
+  where name is not none or summary is not none, "must have a name or a summary"
+
+Correction is Json { null_is_none = false }
+
+// `name` isn't a `Name`, or a malformed one would get 404 ahead of a bad body's 400.
+fn correct(
+  caller: SignedIn<Text>,
+  request: Request,
+  name: Str,
+  correction: Correction,
+) -> Response {
+  database.write(request, caller, (state, tx) => {
+    http.json_of(200, make_correction(edit state, tx.user_id, name, correction, day_of(tx.now)))
+  })
+}
+
+pub fn make_correction(
+  edit state: State,
+  person: Str,
+  name: Str,
+  correction: Correction,
+  today: Day,
+) -> ProjectView {
+  was = error.found(state.projects.get((person, name)))
+  new_name: Text = correction.name else name
+  if new_name != name {
+    check_renaming(state, person, was, new_name, today)
+    state.projects.remove((person, name))
+  }
+
+  project = Project { ..was, summary: correction.summary else was.summary }
+  state.projects.put((person, new_name), project)
+  view(new_name, project)
+}
+
+fn check_renaming(state: State, person: Str, project: Project, new_name: Str, today: Day) {
+  check_undeclared(state, person, new_name)
+
+  // Rights go by name, so a leaver could otherwise turn an old declaration into any new project.
+  if state.career(person).departure(today) is some(left) and project.declared_on < left {
+    fail error.forbidden("only a member can rename that project", code: "no_membership")
   }
 }
 

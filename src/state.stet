@@ -343,6 +343,16 @@ fn keeps_places(before: State, after: State, today: Day) -> Bool {
   all_counted
 }
 
+// Whether a change leaves as many projects as it found, and each one that it writes has the date of
+// those that it replaces.
+fn only_corrects(before: State, after: State) -> Bool {
+  after.projects.size() == before.projects.size()
+    and after.projects.all_changes(before.projects, (_, _, now) => {
+      written = now else return true
+      after.projects.all_old_rows(before.projects, was => was.declared_on == written.declared_on)
+    })
+}
+
 // Whether a change adds a notice of everything that it withdraws or reinstates.
 fn gives_notice(before: State, after: State) -> Bool {
   added = after.notices.all().from(before.notices.size()).values()
@@ -387,15 +397,18 @@ pub State is saved_state.Stored {
       tx.keeps_rule("nobody is given a place on a day that has passed", past_stands)
     proved require kept_past_stands
 
-    declared_fairly = projects.all_changes(before.projects, ((person, _), was, now) => {
-      was is none
-        and now?.declared_on == today
-        and person == tx.user_id
-        and before.career(person).is_member_on(today)
+    by_owner = projects.all_changes(before.projects, ((person, _), _, _) => person == tx.user_id)
+    kept_by_owner = tx.keeps_rule("an astronomer changes only their own projects", by_owner)
+    proved require kept_by_owner
+
+    only_declares = projects.all_changes(before.projects, ((person, _), was, now) => {
+      was is none and now?.declared_on == today and before.career(person).is_member_on(today)
     })
 
-    kept_declared_fairly =
-      tx.keeps_rule("a member declares their own project, today and for good", declared_fairly)
+    kept_declared_fairly = tx.keeps_rule(
+      "a member declares a project today, and it keeps that date for good",
+      only_declares or only_corrects(before, after),
+    )
     proved require kept_declared_fairly
 
     catalog_stands = exposures.all_old_rows(before.exposures, _ => false)

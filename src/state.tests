@@ -13,6 +13,11 @@ fn State.declare(edit self, person: Str, name: Str, declared_on: Day) {
   @projects.put((person, name), Project { declared_on, summary: "a study" })
 }
 
+fn State.rename(edit self, name: Str, new_name: Str, declared_on: Day) {
+  @projects.remove(("ann", name))
+  @declare("ann", new_name, declared_on)
+}
+
 fn State.observe(edit self, id: Str, taken_on: Day) {
   @exposures.put(id, CatalogEntry {
     tile: "t1",
@@ -104,14 +109,27 @@ test "nobody is given a place on a day that has passed" {
   }) == rule
 }
 
-test "a member declares their own project, today and for good" {
-  rule = "a member declares their own project, today and for good"
-  expect broken_rule("ann", state => state.declare("ann", "quasars", today)) == ""
+test "an astronomer changes only their own projects" {
+  user = each("admin", "ann", "bo")
+  expected = if user == "ann" { "" } else { "an astronomer changes only their own projects" }
+  expect broken_rule(user, state => state.declare("ann", "quasars", today)) == expected
+  expect broken_rule(user, state => state.rename("lensing", "shear", 20)) == expected
+  expect broken_rule(user, state => {
+    state.projects.put(("ann", "lensing"), Project { declared_on: 20, summary: "another study" })
+  }) == expected
+}
+
+test "a member declares a project today, and it keeps that date for good" {
+  rule = "a member declares a project today, and it keeps that date for good"
   expect broken_rule("ann", state => state.declare("ann", "quasars", today - 1)) == rule
   expect broken_rule("ann", state => state.declare("ann", "lensing", today)) == rule
   expect broken_rule("ann", state => state.projects.remove(("ann", "lensing"))) == rule
-  expect broken_rule("admin", state => state.declare("ann", "quasars", today)) == rule
   expect broken_rule("bo", state => state.declare("bo", "quasars", today)) == rule
+  expect broken_rule("ann", state => state.rename("lensing", "shear", each(19, today))) == rule
+  expect broken_rule("ann", state => {
+    state.rename("lensing", "shear", 20)
+    state.declare("ann", "quasars", 20)
+  }) == rule
 }
 
 test "the catalog is only added to" {

@@ -61,6 +61,14 @@ pub fn declare(person: Person, project: Str) -> Reply {
   person.client.post("/projects", body)
 }
 
+pub fn correct(person: Person, project: Str, body: Str) -> Reply {
+  person.client.patch("/projects/{project}", body)
+}
+
+pub fn rename(person: Person, project: Str, new_name: Str) -> Reply {
+  correct(person, project, json.object().put("name", new_name).finish())
+}
+
 // One exposure's JSON.
 pub fn exposure(id: Str, taken_on: Str, seconds: Int, tile: Str = "t1") -> Text {
   json.object()

@@ -1,0 +1,207 @@
+// Correcting a project's name and summary.
+import json
+import server/scenarios { Reply, TestClient, anonymous, day, kill, move_clock, start }
+import ./steps {
+  Person, add_stack, correct, declare, exposure, log_in_as_admin, move, observe, record, rename,
+  set_places, sign_up, with_server,
+}
+
+with scenarios
+
+// It's March 1, and Ann and Cy have places and two projects each. The stack "a" is public, and "b"
+// will be on 2028-02-19.
+fn with_projects(scene: fn(TestClient, Person, Person)) {
+  with_server(() => {
+    (admin, ann, cy) = (log_in_as_admin(), sign_up("ann"), sign_up("cy"))
+    expect set_places(admin, "kavli", 2).status() == 200
+    record(admin, [move(ann, "kavli", none), move(cy, "kavli", none)])
+    observe(admin, [exposure("e1", "2020-01-01", 30), exposure("e2", "2027-02-19", 60)])
+    expect add_stack(admin, "a", ["e1"]).status() == 204
+    expect add_stack(admin, "b", ["e1", "e2"]).status() == 204
+    misspelled = `{"name":"lensnig","summary":"Weak lensing"}`
+    expect ann.client.post("/projects", misspelled).status() == 201
+    expect declare(ann, "dwarfs").status() == 201
+    for name in ["lensnig", "quasars"] { expect declare(cy, name).status() == 201 }
+    scene(admin, ann, cy)
+  })
+}
+
+// One project's JSON.
+fn project(name: Str, summary: Str, declared_on: Str = "2027-03-01") -> Text {
+  json.object().put("name", name).put("summary", summary).put("declared_on", declared_on).finish()
+}
+
+fn dwarfs() -> Text { project("dwarfs", "A study of dwarfs") }
+
+fn expect_list(person: Person, projects: [Text]) {
+  expect person.client.get("/people/{person.id}/projects").json_at("items")
+    == "[{projects.join(",")}]"
+}
+
+fn expect_unchanged(cy: Person) {
+  expect_list(cy, ["lensnig", "quasars"].map(name => project(name, "A study of {name}")))
+}
+
+fn expect_corrected(reply: Reply, project: Str) {
+  expect reply.status() == 200 and reply.body == project
+}
+
+fn expect_refusal(reply: Reply, status: Int, code: Str) {
+  expect reply.status() == status and reply.text_at("error") == code
+}
+
+// The best stack for the project, and the better one if there is one.
+fn offer(person: Person, project: Str) -> Text {
+  reply = person.client.get("/tiles/t1/best-stack?project={project}")
+  best = reply.text_at("stack.id")
+  if reply.json_at("better") == "null" { return best }
+  "{best}, then {reply.text_at("better.id")} on {reply.text_at("better.opens_on")}"
+}
+
+const public_only = "a, then b on 2028-02-19"
+
+// Ann mends her spelling on March 4.
+fn mend_spelling(ann: Person) {
+  move_clock(day * 3)
+  expect_corrected(rename(ann, "lensnig", "lensing"), project("lensing", "Weak lensing"))
+}
+
+test "a renamed project keeps its summary and date, even after a restart" {
+  with_projects((admin, ann, cy) => {
+    mend_spelling(ann)
+    if each(false, true) {
+      kill()
+      start([])
+    }
+
+    for client in [ann.client, admin] {
+      expect_list(Person { id: ann.id, client }, [dwarfs(), project("lensing", "Weak lensing")])
+    }
+
+    expect_unchanged(cy)
+  })
+}
+
+test "a summary is corrected alone or with the name, and sending both again changes nothing" {
+  with_projects((_, ann, _) => {
+    move_clock(day)
+    expect_corrected(
+      correct(ann, "lensnig", `{"summary":"Cosmic shear"}`),
+      project("lensnig", "Cosmic shear"),
+    )
+
+    shear = project("shear", "Shear of clusters")
+    for name in ["lensnig", "shear"] {
+      expect_corrected(correct(ann, name, `{"name":"shear","summary":"Shear of clusters"}`), shear)
+      expect_list(ann, [dwarfs(), shear])
+    }
+  })
+}
+
+test "someone who leaves after a renaming keeps their rights under the new name only" {
+  with_projects((admin, ann, _) => {
+    mend_spelling(ann)
+    record(admin, [move(ann, none, each("2027-03-05", "2027-03-06"))])
+    move_clock(day * 3)
+    expect offer(ann, "lensing") == "b"
+    expect offer(ann, "lensnig") == public_only
+  })
+}
+
+test "the old name is undeclared, and can be declared afresh" {
+  with_projects((_, ann, _) => {
+    mend_spelling(ann)
+    move_clock(day)
+    expect correct(ann, "lensnig", `{"summary":"New"}`).status() == 404
+    afresh = project("lensnig", "A study of lensnig", "2027-03-05")
+    reply = declare(ann, "lensnig")
+    expect reply.status() == 201 and reply.body == afresh
+    expect_list(ann, [dwarfs(), project("lensing", "Weak lensing"), afresh])
+  })
+}
+
+test "a correction that's refused changes nothing" {
+  with_projects((_, ann, cy) => {
+    taken = correct(ann, "lensnig", `{"name":"dwarfs","summary":"New"}`)
+    expect_refusal(taken, 409, "already_declared")
+
+    // A bad body is refused ahead of an undeclared project.
+    for name in ["lensnig", "quasars", ".x"] {
+      expect correct(ann, name, `{}`).status() == 400
+      expect correct(ann, name, `{"name":"lensing","declared_on":"2020-01-01"}`).status() == 400
+      for (body, field) in [
+        (`{"name":".x"}`, "name"),
+        (`{"name":null,"summary":"New"}`, "name"),
+        (`{"name":"lensing","summary":" "}`, "summary"),
+        (`{"name":"dwarfs","summary":null}`, "summary"),
+      ] {
+        reply = correct(ann, name, body)
+        expect reply.status() == 400 and reply.text_at("field") == field
+      }
+    }
+
+    for name in ["quasars", ".x"] { expect rename(ann, name, "dwarfs").status() == 404 }
+    expect anonymous().patch("/projects/lensnig", `{"name":"lensing"}`).status() == 401
+    expect_list(ann, [dwarfs(), project("lensnig", "Weak lensing")])
+    expect_unchanged(cy)
+  })
+}
+
+test "a correction has the limits of a declaration" {
+  with_projects((_, ann, _) => {
+    for (field, most) in [("summary", 4000), ("name", 64)] {
+      for (size, status) in [(0, 400), (most + 1, 400), (most, 200)] {
+        body = json.object().put(field, "a".repeat(size)).finish()
+        expect correct(ann, "lensnig", body).status() == status
+      }
+    }
+  })
+}
+
+test "a new name may be a colleague's, or differ only in case" {
+  with_projects((_, ann, cy) => {
+    expect rename(ann, "lensnig", "quasars").status() == 200
+    expect rename(ann, "dwarfs", "Dwarfs").status() == 200
+    expect_list(ann, [project("Dwarfs", "A study of dwarfs"), project("quasars", "Weak lensing")])
+    expect_unchanged(cy)
+  })
+}
+
+test "someone who has 1,000 projects can correct one" {
+  set_time_limit(120s)
+  with_projects((_, ann, _) => {
+    for number in 0..998 { expect declare(ann, "p{number}").status() == 201 }
+    expect rename(ann, "lensnig", "lensing").status() == 200
+    list = ann.client.get("/people/{ann.id}/projects?limit=1000")
+    expect list.int_at("items.size") == 1000 and list.json_at("next") == "null"
+    expect_refusal(declare(ann, "lensnig"), 409, "too_many_projects")
+  })
+}
+
+test "a leaver can't turn an old project into a new one, until they return" {
+  with_projects((admin, ann, _) => {
+    record(admin, [move(ann, none, "2027-03-02"), move(ann, "kavli", "2027-03-03")])
+    move_clock(day)
+    reply = correct(ann, "lensnig", `{"name":"voids","summary":"A new idea"}`)
+    expect_refusal(reply, 403, "no_membership")
+    expect_refusal(rename(ann, "lensnig", "dwarfs"), 409, "already_declared")
+    expect rename(ann, "quasars", "voids").status() == 404
+    expect_list(ann, [dwarfs(), project("lensnig", "Weak lensing")])
+    expect offer(ann, "voids") == "a, then b on 2027-03-03" and offer(ann, "lensnig") == "b"
+
+    move_clock(day)
+    expect rename(ann, "lensnig", "voids").status() == 200
+  })
+}
+
+test "a leaver may correct what gives no rights: a summary, or a project that came too late" {
+  with_projects((admin, ann, _) => {
+    move_clock(day)
+    expect declare(ann, "viods").status() == 201
+    record(admin, [move(ann, none, none)])
+    body = each(`{"summary":"Cosmic shear"}`, `{"name":"lensnig","summary":"Cosmic shear"}`)
+    expect_corrected(correct(ann, "lensnig", body), project("lensnig", "Cosmic shear"))
+    expect rename(ann, "viods", "voids").status() == 200
+    expect offer(ann, "lensnig") == "b" and offer(ann, "voids") == public_only
+  })
+}
