@@ -95,6 +95,8 @@ pub fn make_correction(
   new_name: Text = correction.name else name
   if new_name != name {
     check_renaming(state, person, was, new_name, today)
+    state.note_renaming(person, name, today)
+    state.note_renaming(person, new_name, today)
     state.projects.remove((person, name))
   }
 
@@ -106,7 +108,7 @@ pub fn make_correction(
 fn check_renaming(state: State, person: Str, project: Project, new_name: Str, today: Day) {
   check_undeclared(state, person, new_name)
 
-  // Rights go by name, so a leaver could otherwise turn an old declaration into any new project.
+  // A leaver's rights can't follow a new name, or an old declaration could become any new project.
   if state.career(person).departure(today) is some(left) and project.declared_on < left {
     fail error.forbidden("only a member can rename that project", code: "no_membership")
   }

@@ -22,6 +22,10 @@ pub type Summary = Text where not it.is_blank() and it.size <= 4000, "must have 
 // One astronomer's declaration. Those who work together each make their own.
 pub data Project { declared_on: Day, summary: Summary }
 
+// A name was given or given up on the day `on`. Until then it was that of a project which was
+// `declared_on` that day, or of none.
+pub data Renaming { on: Day, declared_on: Day? }
+
 // A career is found under each institution that it has ever had or planned a place at.
 pub data CareerIndexes { institution: store.Index<Text> }
 
@@ -61,6 +65,9 @@ pub type State {
   // ingredients between them, which is too many to look up for each question.
   pub spoiled: store.Table<Text, ()> = store.Table(),
   pub notices: store.Table<Int, Notice> = store.Table(),  // numbered from 0, oldest first
+  // By account and name, oldest first. A departure may be entered after a renaming that it
+  // precedes.
+  pub renamings: store.Table<(Text, Text), List<Renaming>> = store.Table(),
 }
 
 pub State is store.Tables
@@ -70,22 +77,47 @@ pub const database = saved_state.Database<State>.new()
 // Someone who has never had a place has no row.
 pub fn State.career(self, person: Str) -> Career { @careers.get(person) else Career {} }
 
+pub fn State.renamings_of(self, person: Str, name: Str) -> List<Renaming> {
+  @renamings.get((person, name)) else []
+}
+
+// The date of the person's project of that name, leaving out any renaming from the day `since` on.
+fn State.declared_on(self, person: Str, name: Str, since: Int?) -> Day? {
+  if since is some(day)
+      and @renamings_of(person, name).first_where(each => each.on >= day) is some(first) {
+    return first.declared_on
+  }
+
+  @projects.get((person, name))?.declared_on
+}
+
+// Call this before a project takes or gives up the name. Only a day's first renaming is kept, since
+// no departure falls between two of them.
+pub fn State.note_renaming(edit self, person: Str, name: Str, today: Day) {
+  earlier = @renamings_of(person, name)
+  if earlier.any(each => each.on >= today) { return }
+  renaming = Renaming { on: today, declared_on: @projects.get((person, name))?.declared_on }
+  @renamings.put((person, name), earlier + [renaming])
+}
+
+// A leaver's rights go by the names that their projects had when they left.
 pub fn State.rights(self, person: Str, project: Str?, today: Day) -> Rights {
   claim result.today == today
   claim result.applicant.career == (@careers.row(person) else Career {})
   claim if project is some(name) {
-    result.applicant.declared_on == @projects.row((person, name))?.declared_on
+    result.applicant.declared_on == @declared_on(person, name, @career(person).departure(today))
   } else {
     result.applicant.declared_on is none
   }
 
+  career = @career(person)
   declared_on = if project is some(name) {
-    @projects.get((person, name))?.declared_on
+    @declared_on(person, name, career.departure(today))
   } else {
     none
   }
 
-  Rights(Applicant { career: @career(person), declared_on }, today)
+  Rights(Applicant { career, declared_on }, today)
 }
 
 pub fn State.tile_of(self, kind: Kind, id: Str) -> Text? {
@@ -353,6 +385,14 @@ fn only_corrects(before: State, after: State) -> Bool {
     })
 }
 
+// Whether each name that a change gives or takes away has a renaming that covers today.
+fn notes_renamings(before: State, after: State, today: Day) -> Bool {
+  after.projects.all_changes(before.projects, ((person, name), was, now) => {
+    was?.declared_on == now?.declared_on
+      or after.renamings_of(person, name).any(each => each.on >= today)
+  })
+}
+
 // Whether a change adds a notice of everything that it withdraws or reinstates.
 fn gives_notice(before: State, after: State) -> Bool {
   added = after.notices.all().from(before.notices.size()).values()
@@ -367,8 +407,18 @@ pub State is saved_state.Stored {
 
   fn rules(before: State, after: State, edit tx: Tx) {
     // A new table won't compile until it's listed here, and should be given a rule.
-    State { institutions, careers, projects, exposures, stacks, withdrawals, spoiled, notices } =
-      after
+    State {
+      institutions,
+      careers,
+      projects,
+      exposures,
+      stacks,
+      withdrawals,
+      spoiled,
+      notices,
+      renamings,
+    } = after
+
     (is_admin, today) = (tx.role >= admin_role, day_of(tx.now))
 
     by_admin = institutions.all_changes(before.institutions, (_, _, _) => is_admin)
@@ -398,6 +448,7 @@ pub State is saved_state.Stored {
     proved require kept_past_stands
 
     by_owner = projects.all_changes(before.projects, ((person, _), _, _) => person == tx.user_id)
+      and renamings.all_changes(before.renamings, ((person, _), _, _) => person == tx.user_id)
     kept_by_owner = tx.keeps_rule("an astronomer changes only their own projects", by_owner)
     proved require kept_by_owner
 
@@ -410,6 +461,15 @@ pub State is saved_state.Stored {
       only_declares or only_corrects(before, after),
     )
     proved require kept_declared_fairly
+
+    noted_truly = (only_declares or notes_renamings(before, after, today))
+      and renamings.all_changes(before.renamings, (key, was, now) => {
+        renaming = Renaming { on: today, declared_on: before.projects.get(key)?.declared_on }
+        now == (was else []) + [renaming]
+      })
+
+    kept_noted_truly = tx.keeps_rule("each renaming is noted, today and for good", noted_truly)
+    proved require kept_noted_truly
 
     catalog_stands = exposures.all_old_rows(before.exposures, _ => false)
       and stacks.all_old_rows(before.stacks, _ => false)

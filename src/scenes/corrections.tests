@@ -205,3 +205,33 @@ test "a leaver may correct what gives no rights: a summary, or a project that ca
     expect offer(ann, "lensnig") == "b" and offer(ann, "voids") == public_only
   })
 }
+
+test "after a late departure, rights go by the name that the project had on the last day" {
+  with_projects((admin, ann, _) => {
+    mend_spelling(ann)
+    move_clock(day)
+    expect rename(ann, "lensing", "viods").status() == 200
+    expect rename(ann, "viods", "voids").status() == 200
+    expect declare(ann, "lensnig").status() == 201
+    move_clock(day)
+    (left_on, kept) = each(
+      ("2027-03-01", "nothing"),
+      ("2027-03-02", "lensnig"),
+      ("2027-03-04", "lensnig"),
+      ("2027-03-05", "lensing"),
+    )
+
+    record(admin, [move(ann, none, left_on, replace: true)])
+    kill()
+    start([])
+    for name in ["lensnig", "lensing", "viods", "voids"] {
+      expect offer(ann, name) == if name == kept { "b" } else { public_only }
+    }
+
+    // Once she has been back, the names are those on her list.
+    record(admin, [move(ann, "kavli", none), move(ann, none, "2027-03-07")])
+    move_clock(day)
+    for name in ["lensnig", "voids"] { expect offer(ann, name) == "b" }
+    for name in ["lensing", "viods"] { expect offer(ann, name) == public_only }
+  })
+}
