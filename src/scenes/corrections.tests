@@ -1,9 +1,10 @@
 // Correcting a project's name and summary.
 import json
+import tasks
 import server/scenarios { Reply, TestClient, anonymous, day, kill, move_clock, start }
 import ./steps {
-  Person, add_stack, correct, declare, exposure, log_in_as_admin, move, observe, record, rename,
-  set_places, sign_up, with_server,
+  Person, add_stack, correct, declare, exposure, log_in_as_admin, move, observe, post_moves, record,
+  rename, set_places, sign_up, with_server,
 }
 
 with scenarios
@@ -233,5 +234,56 @@ test "after a late departure, rights go by the name that the project had on the 
     move_clock(day)
     for name in ["lensnig", "voids"] { expect offer(ann, name) == "b" }
     for name in ["lensing", "viods"] { expect offer(ann, name) == public_only }
+  })
+}
+
+test "whatever fails, a correction is saved whole or not at all, and can be sent again" {
+  with_projects((admin, ann, _) => {
+    move_clock(day)
+    sender = Person { ..ann, client: ann.client.with_header("idempotency-key", "mend") }
+    (body, shear) = (`{"name":"shear","summary":"Cosmic shear"}`, project("shear", "Cosmic shear"))
+    reply = simulate(() => correct(sender, "lensnig", body))
+
+    is_saved = ann.client.get("/people/{ann.id}/projects").contains("shear")
+    if reply.end is :status(200) { expect is_saved }
+    expect_list(ann, [dwarfs(), if is_saved { shear } else { project("lensnig", "Weak lensing") }])
+    expect_corrected(correct(sender, "lensnig", body), shear)
+    record(admin, [move(ann, none, none)])
+    expect offer(ann, "lensnig") == "b" and offer(ann, "shear") == public_only
+  })
+}
+
+test "of the requests that race for one name, just one gets it" {
+  with_projects((_, ann, _) => {
+    replies = simulate(only: [], () => tasks.map_index(3, i => match i {
+      0 => rename(ann, "dwarfs", "voids")
+      1 => rename(ann, "lensnig", "voids")
+      else => declare(ann, "voids")
+    }))
+
+    lensnig = project("lensnig", "Weak lensing")
+    statuses = replies.map(reply => reply.status())
+    if statuses == [200, 409, 409] {
+      expect_list(ann, [lensnig, project("voids", "A study of dwarfs")])
+    } else if statuses == [409, 200, 409] {
+      expect_list(ann, [dwarfs(), project("voids", "Weak lensing")])
+    } else {
+      expect statuses == [409, 409, 201]
+      expect_list(ann, [dwarfs(), lensnig, project("voids", "A study of voids")])
+    }
+  })
+}
+
+test "a renaming that races with its member's departure neither earns nor loses anything" {
+  with_projects((admin, ann, _) => {
+    move_clock(day)
+    statuses = simulate(only: [], () => tasks.map_index(2, i => match i {
+      0 => rename(ann, "lensnig", "voids").status()
+      else => post_moves(admin, [move(ann, none, none)]).status()
+    }))
+
+    is_saved = ann.client.get("/people/{ann.id}/projects").contains("voids")
+    expect statuses == [if is_saved { 200 } else { 403 }, 204]
+    expect offer(ann, "lensnig") == "b" and offer(ann, "voids") == public_only
   })
 }

@@ -5,8 +5,8 @@ import random { Rng }
 import time { Date }
 import server/scenarios { Reply, TestClient, day, kill, move_clock, start }
 import ./steps {
-  Person, add_stack, declare, exposure, log_in, move, observe, post_moves, reinstate, set_places,
-  sign_up, with_settings, withdraw,
+  Person, add_stack, correct, declare, exposure, log_in, move, observe, post_moves, reinstate,
+  set_places, sign_up, with_settings, withdraw,
 }
 
 with scenarios
@@ -22,11 +22,14 @@ data Shot { tile: Text, taken: Int, seconds: Int }
 
 data Notice { on: Int, withdraws: Bool, kind: Text, at: Int, reason: Text }
 
+data Project { on: Int, summary: Text }
+
 data Model {
   today: Int = 0,
   places: Map<Text, Int> = Map(),
-  calendars: List<List<Text?>>,             // by person and day
-  declared: Map<(Int, Text), Int> = Map(),  // by person and project
+  calendars: List<List<Text?>>,  // by person and day
+  declared: Map<(Int, Text), Project> = Map(),  // by person and project
+  evenings: List<Set<(Int, Text)>> = [],  // The keys of `declared`, at the end of each past day.
   shots: List<Shot> = [],
   stacks: List<List<Int>> = [],
   notices: List<Notice> = [],  // What's withdrawn is worked out from these.
@@ -63,7 +66,8 @@ fn Model.may_use(self, who: Int, project: Str, shot: Shot, on: Int) -> Bool {
   calendar = @calendars[who]
   if on - shot.taken >= private_days or calendar[on] is not none { return true }
   departure = (calendar[..on].find_last_where(place => place is not none) else return false) + 1
-  shot.taken < departure and @declared.get((who, project)) is some(when) and when < departure
+  had_project = @evenings.get(departure - 1)?.has((who, project)) else @declared.has((who, project))
+  shot.taken < departure and had_project
 }
 
 fn Model.withdrawal(self, kind: Str, at: Int) -> Notice? {
@@ -168,7 +172,49 @@ fn try_declaring(edit model: Model, people: [Person], who: Int, project: Str) {
   }
 
   expect declare(people[who], project).status() == expected
-  if expected == 201 { model.declared[(who, project)] = model.today }
+  if expected == 201 {
+    model.declared[(who, project)] = Project { on: model.today, summary: "A study of {project}" }
+  }
+}
+
+fn project_json(name: Str, project: Project) -> Text {
+  json.object()
+    .put("name", name)
+    .put("summary", project.summary)
+    .put("declared_on", date(project.on))
+    .finish()
+}
+
+// Sends a name, a summary, both or neither.
+fn try_correcting(edit model: Model, edit rng: Rng, people: [Person]) {
+  (who, name) = (rng.below(people.size), projects[rng.below(2)])
+  sent_name: Text? = projects.get(rng.below(5) / 2)
+  summary: Text? = if rng.below(2) == 0 { "summary {rng.below(100)}" } else { none }
+  var body = json.object()
+  if sent_name is some(text) { body = body.put("name", text) }
+  if summary is some(text) { body = body.put("summary", text) }
+  reply = correct(people[who], name, body.finish())
+
+  (new_name, calendar) = (sent_name else name, model.calendars[who])
+  was = model.declared.get((who, name))
+  if sent_name is none and summary is none {
+    expect reply.status() == 400
+  } else if was is some(project) {
+    keeps_as_leaver = calendar[model.today] is none
+      and calendar[project.on..model.today].any(place => place is not none)
+    if new_name != name and model.declared.has((who, new_name)) {
+      expect reply.status() == 409 and reply.text_at("error") == "already_declared"
+    } else if new_name != name and keeps_as_leaver {
+      expect reply.status() == 403 and reply.text_at("error") == "no_membership"
+    } else {
+      corrected = Project { on: project.on, summary: summary else project.summary }
+      expect reply.status() == 200 and reply.body == project_json(new_name, corrected)
+      _ = model.declared.swap_remove((who, name))
+      model.declared[(who, new_name)] = corrected
+    }
+  } else {
+    expect reply.status() == 404
+  }
 }
 
 // Adds an exposure, and a stack of it and some of its tile's others.
@@ -359,6 +405,15 @@ fn compare_moves(model: Model, asker: Asker, person: Person) {
   }
 }
 
+fn compare_projects(model: Model, asker: Asker, person: Person) {
+  expected = projects.filter_map(name => {
+    model.declared.get((asker.who, name)).map(project => project_json(name, project))
+  })
+
+  expect asker.client.get("/people/{person.id}/projects").json_at("items")
+    == "[{expected.join(",")}]"
+}
+
 test "the server agrees with a calendar" (seed: u32) {
   set_time_limit(5m)
   with_settings(["PRIVATE_DAYS={private_days}"], () => {
@@ -382,10 +437,12 @@ test "the server agrees with a calendar" (seed: u32) {
         else => {
           move_clock(day)
           model.today += 1
+          model.evenings.push(Set.of(model.declared.keys()))
         }
       }
 
       if has_withdrawals and rng.below(4) == 0 { try_withdrawing(edit model, edit rng, admin) }
+      for _ in 0..2 { try_correcting(edit model, edit rng, people) }
       if step == step_count / 2 {
         kill()
         start([])
@@ -398,6 +455,7 @@ test "the server agrees with a calendar" (seed: u32) {
         // The other routes are compared for one person at each step.
         if who != step % people.size { continue }
         compare_moves(model, asker, person)
+        compare_projects(model, asker, person)
         if not model.stacks.is_empty() {
           compare_catalog(model, asker, rng.below(model.stacks.size))
         }

@@ -3,7 +3,7 @@
 import server/scenarios { TestClient, anonymous, day, move_clock }
 import server/two_worlds { Worlds }
 import ./steps {
-  Person, add_stack, declare, exposure, log_in_as_admin, move, observe, post_moves, record,
+  Person, add_stack, declare, exposure, log_in_as_admin, move, observe, post_moves, record, rename,
   set_places, sign_up, sign_up_and_set_password, with_server,
 }
 
@@ -58,5 +58,14 @@ test "no other astronomer can tell that Ann has declared a project, even by decl
     Survey { ann, bo, others, .. } = set_up(edit worlds)
     _ = worlds.secretly(ann.client, others, () => declare(ann, "quasars"))
     expect declare(bo, "quasars").status() == 201
+  })
+}
+
+test "no other astronomer can tell that Ann has renamed a project, even by doing the same" {
+  set_time_limit(5m)
+  two_worlds.run(with_server, worlds => {
+    Survey { ann, bo, others, .. } = set_up(edit worlds)
+    _ = worlds.secretly(ann.client, others, () => rename(ann, "lensing", "quasars"))
+    expect rename(bo, "lensing", "quasars").status() == 200
   })
 }
