@@ -22,6 +22,8 @@ data Choice is Json { stack: Best, better: Better? }
 data Batch is Json { exposures: List<Text>, reason: Text }
 data TurnedStack is Json { id: Text }
 data Turned is Json { stacks: List<TurnedStack> }
+data Project is Json { name: Text, summary: Text }
+data Projects is Json { items: List<Project>, next: Text? }
 
 const password = "a long password"
 
@@ -119,6 +121,29 @@ fn check_deep_field(api: web.Client, expected: Best) {
   }
 }
 
+// Gives the caller a place and 1,000 of the largest projects, and corrects the first of them.
+// Returns the projects that they should then have.
+fn correct_full_list(api: web.Client, person: Str, today: Date) -> List<Project> {
+  places = web.Body.json(json.encode(Places { places: 1 }))
+  _ = api.request("/institutions/kavli", web.Request { method: "PUT", body: places })
+  post(api, "/moves", Moves { moves: [Move { person, to: "kavli", on: today }] })
+  projects = List.filled_by(1001, i => Project { name: long_name(i), summary: i.zero_pad(4000) })
+  for project in projects[..1000] { post(api, "/projects", project) }
+  body = web.Body.json(json.encode(projects[1000]))
+  _ = api.request("/projects/{projects[0].name}", web.Request { method: "PATCH", body })
+  copy projects[1..]
+}
+
+// Pages end early when their summaries are long.
+fn list_projects(api: web.Client, person: Str) -> List<Project> {
+  var projects = List<Project>(), from = ""
+  loop {
+    page = api.get_json<Projects>("/people/{person}/projects?limit=1000&from={from}")
+    projects.extend(page.items)
+    from = page.next else return projects
+  }
+}
+
 fn main() {
   url = settings.url("URL") else panic("URL isn't set")
   var api = web.Client { site: web.site(url) }, server = start()
@@ -132,6 +157,7 @@ fn main() {
   deep_ids = fill_deep_field(api, today)
   batch = Batch { exposures: copy deep_ids[..1000], reason: "x".repeat(500) }
   turn_50_stacks(api, "/withdrawals", batch)
+  projects = correct_full_list(api, admin.id, today)
   api.auth = web.bearer_from_secret(copy ann.token, url)
   new_password = "0123456789abcdef".repeat(256)
   change = NewPassword { old_password: password, new_password }
@@ -154,6 +180,8 @@ fn main() {
   if api.get_json<StackView>("/stacks/all").exposures.size != 10_000 { panic("exposures are lost") }
   check_deep_field(api, Best { id: "d50", seconds: 270_000 })
   api.auth = web.bearer_from_secret(copy admin.token, url)
+  if list_projects(api, admin.id) != projects { panic("the correction is lost") }
+
   turn_50_stacks(api, "/reinstatements", batch)
   api.auth = web.bearer_from_secret(copy login.token, url)
   check_deep_field(api, Best { id: "d0", seconds: 300_000 })
