@@ -54,6 +54,14 @@ pub fn Career.last_member_day(self, today: Day) -> Int? {
 
 // Returns the day of a leaver's latest departure. It's none for a member, or one who never was.
 pub fn Career.departure(self, today: Day) -> Int? {
+  claim if result is some(left) {
+    left <= today
+      and @is_member_on(left - 1)
+      and every day in left..=today { not @is_member_on(day) }
+  } else {
+    @is_member_on(today) or every day: Int { day > today or not @is_member_on(day) }
+  }
+
   if @is_member_on(today) { return none }
   (try @last_member_day(today)) + 1
 }

@@ -8,8 +8,8 @@ import ./name { Name }
 import ./notices { NoticeView }
 import ./paging { Page, Wanted }
 import ./people { PersonView }
-import ./projects { NewProject, ProjectView }
-import ./state { Project, State }
+import ./projects { Correction, NewProject, ProjectView }
+import ./state { Project, Renaming, State }
 
 // Each route that reads the stored data for an astronomer. Add a case for each new one.
 pub type Route =
@@ -22,6 +22,7 @@ pub type Route =
   | person
   | projects(Wanted)
   | declare(NewProject)
+  | correct(name: Text, correction: Correction)
 
 // `access.subject` only gives an astronomer the Subject for themselves.
 pub data Question { route: Route, viewer: Subject, project: Name?, today: Day }
@@ -36,6 +37,7 @@ type Outcome =
   | person(PersonView)
   | projects(Page<ProjectView>)
   | declared(Project)
+  | corrected(ProjectView)
   | refused(error.Error)
 
 fn reply_to(state: State, question: Question) -> Outcome {
@@ -51,6 +53,12 @@ fn reply_to(state: State, question: Question) -> Outcome {
     :person => :person(people.person_view(state, viewer, today))
     :projects(wanted) => :projects(projects.project_page(state, viewer, wanted))
     :declare(new) => :declared(projects.project_for(state, viewer.id, new, today))
+    :correct(name, correction) => {
+      var draft = copy state
+
+      // allow(lost-edit): only the reply is compared.
+      :corrected(projects.make_correction(edit draft, viewer.id, name, correction, today))
+    }
   }
 }
 
@@ -74,20 +82,22 @@ pub fn hides_moves(
   proof_only(identical(before, after))
 }
 
-// Nor does someone else's declaration. This leaves out the list of projects, since a proof doesn't
-// know where a page ends. `project_page` claims that its items are the viewer's own.
+// Nor does someone else's declaration or renaming. This leaves out the list of projects, since a
+// proof doesn't know where a page ends. `project_page` claims that its items are the viewer's own.
 pub fn hides_projects(
   edit state: State,
   question: Question,
   other: Str,
   name: Str,
   project: Project,
+  renamings: List<Renaming>,
 ) -> ProofOnly<Bool> fails nothing {
   claim result
 
   if other == question.viewer.id or question.route is :projects(_) { return proof_only(true) }
   before = outcome_of(state, question)
   state.projects.put((other, name), project)
+  state.renamings.put((other, name), renamings)
   after = outcome_of(state, question)
   proof_only(identical(before, after))
 }

@@ -91,6 +91,41 @@ pub fn make_correction(
   correction: Correction,
   today: Day,
 ) -> ProjectView {
+  spec target = correction.name else name
+
+  // It's refused only for an undeclared project, a name that's taken, or a leaver's renaming.
+  claim succeeds
+    == ((old state).projects.row((person, name)) is some(before)
+      and (target == name
+        or ((old state).projects.row((person, target)) is none
+          and not (state.career(person).departure(today) is some(left)
+            and before.declared_on < left))))
+
+  // The project is as the correction says, keeps its date, and is no longer under any other name.
+  claim if succeeds {
+    (old state).projects.row((person, name)) is some(before)
+      and state.projects.row((person, target)) is some(after)
+      and after.declared_on == before.declared_on
+      and after.summary == (correction.summary else before.summary)
+      and result == view(target, after)
+      and (target == name or state.projects.row((person, name)) is none)
+  }
+
+  // No other project is changed, and nobody gains or loses one.
+  claim every key: (Text, Text) {
+    if key != (person, name)
+        and ((old state).projects.row(key) is not none or key != (person, target)) {
+      state.projects.row(key) == (old state).projects.row(key)
+    }
+  }
+
+  claim state.projects.count_under(person) == (old state).projects.count_under(person)
+  claim identical(state, State {
+    ..old state,
+    projects: state.projects,
+    renamings: state.renamings,
+  })
+
   was = error.found(state.projects.get((person, name)))
   new_name: Text = correction.name else name
   if new_name != name {

@@ -83,12 +83,21 @@ pub fn State.renamings_of(self, person: Str, name: Str) -> List<Renaming> {
 
 // The date of the person's project of that name, leaving out any renaming from the day `since` on.
 fn State.declared_on(self, person: Str, name: Str, since: Int?) -> Day? {
+  claim if since is none or @renamings_of(person, name).all(each => each.on < (since else 0)) {
+    result == @projects.row((person, name))?.declared_on
+  }
+
   if since is some(day)
       and @renamings_of(person, name).first_where(each => each.on >= day) is some(first) {
     return first.declared_on
   }
 
   @projects.get((person, name))?.declared_on
+}
+
+// Whether the person had a project of that name as the day began.
+pub spec fn State.had_project(self, person: Str, name: Str, day: Int) -> Bool {
+  @declared_on(person, name, day) is some(declared) and declared < day
 }
 
 // Call this before a project takes or gives up the name. Only a day's first renaming is kept, since
@@ -470,6 +479,15 @@ pub State is saved_state.Stored {
 
     kept_noted_truly = tx.keeps_rule("each renaming is noted, today and for good", noted_truly)
     proved require kept_noted_truly
+
+    // The harm that must never happen: a name comes to count for a departure that's past, or stops
+    // counting. That includes a departure which hasn't been entered yet.
+    if not tx.skips_proof {
+      proved require every person: Text, name: Text, left: Int {
+        left > today
+          or after.had_project(person, name, left) == before.had_project(person, name, left)
+      }
+    }
 
     catalog_stands = exposures.all_old_rows(before.exposures, _ => false)
       and stacks.all_old_rows(before.stacks, _ => false)
