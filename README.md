@@ -32,8 +32,8 @@ error. No request gives or takes away the role.
 
 The server trusts its clock. If that's set back over midnight (UTC), that day's leavers are members
 again until it catches up. They get no newer exposure, but after a step of over a minute they can
-declare a project, which they keep, and an institution whose places were just cut shows too many
-members.
+declare or rename a project, which they keep, and an institution whose places were just cut shows
+too many members.
 
 In another shell, register two exposures and two stacks, and ask on behalf of Ann:
 
@@ -77,6 +77,7 @@ admin "$api/tiles/t1/best-stack?person=$ann"
 | `GET /exposures/:id`, `GET /tiles/:tile/exposures` | The same for an exposure, or for each of a tile's |
 | `GET /notices` | One `{on, action, kind, id, tile, reason}` for each id that was `withdrawn` or `reinstated`, oldest first. `kind` is `exposure` or `stack` |
 | `POST /projects` | Declares `{name, summary}`, if the caller is a member |
+| `PATCH /projects/:name` | Corrects the `{name, summary}` of one of the caller's projects, and answers `{name, summary, declared_on}` |
 | `GET /people/:id`, `GET /people/:id/projects` | The caller's moves and projects, or for an administrator anyone's |
 | `POST /password` | Takes `{old_password, new_password}`, ends all of the account's tokens, and answers as `POST /login` does. A wrong old password gets 403 `bad_password`, and a new one that `POST /join` would refuse gets 400 |
 | `POST /logout` | Ends the session |
@@ -89,6 +90,19 @@ themselves. On these routes, any other name in the query gets 400 `unknown_name`
 Beside `available`, each exposure and stack has `withdrawn`, which is the `{on, reason}` of its own
 withdrawal or null, and a stack has `blocked`. What's withdrawn or blocked has `available` false and
 `opens_on` null.
+
+A correction has the limits of a declaration, and may leave out either field, which then stays as it
+is. The project keeps its `declared_on`, and its old name is undeclared again. These are refused, in
+this order:
+- a body with neither field (400), or with a bad one (400, with that `field`)
+- a project that the caller hasn't declared (404)
+- a new name that another of their projects has (409 `already_declared`)
+- a leaver's new name for a project that they declared before leaving (403 `no_membership`)
+
+**Mend a name before you leave,** since a leaver's rights go by the names that their projects had on
+their last day with a place. That's so even if the departure is entered after the renaming:
+`?project=` then takes the old name, though the list shows the new one. Once anything has been
+renamed, a release from before corrections won't start on the data.
 
 | For administrators | |
 |-|-|
@@ -140,10 +154,10 @@ details such as the `field` at fault, or for `no_place` the `institution` and th
 - The rights that are looked up for an administrator are those of the `person` that was read from
   their query, and none are if there isn't one. Every route that calls `State.rights` goes through
   that check. Reading the query's text, and refusing unknown names, are only tested.
-- Someone else's moves or declarations make no difference to what an astronomer is told about
-  exposures, stacks, notices or their own moves, or to whether they may declare a project. That
-  includes refusals. Their list of projects has only their own. That its pages give nothing away is
-  only tested.
+- Someone else's moves, declarations or renamings make no difference to what an astronomer is told
+  about exposures, stacks, notices or their own moves, or to whether they may declare or correct a
+  project. That includes refusals. Their list of projects has only their own. That its pages give
+  nothing away is only tested.
 
 These proofs stop at the record that's sent as JSON, and take today's date and the signed-in caller
 as given. The one on privacy covers the functions that src/privacy.stet lists, and not how long they
@@ -154,8 +168,13 @@ fails:
 - No institution has more members than places, today or on any later day. That holds on a new
   server, and each change keeps it so.
 - Only an administrator changes places, members, the catalog or what's withdrawn.
-- No route can give someone a place on a past day, backdate or change a declaration, change a
-  registered exposure or stack, or save a stack that disagrees with its tile's exposures.
+- No route can give someone a place on a past day, change a registered exposure or stack, or save a
+  stack that disagrees with its tile's exposures.
+- No route can change someone else's projects, backdate a declaration, change its date, or leave its
+  owner with fewer projects.
+- Each renaming is noted, with the date that each of its names had. From that it's proved, but not
+  checked, that no route changes which names count for a departure dated today or earlier, whenever
+  it's entered.
 - No route can backdate a withdrawal or edit one, or change or remove a notice.
 
 The rules on places and dates assume that the clock isn't set back to an earlier day.
@@ -164,13 +183,17 @@ So that deep fields stay fast, the server saves which stacks have a withdrawn ex
 answers rely on that. It's proved to be right on a new server, on data from before withdrawals, and
 after every change, but isn't checked as the server runs.
 
-**Proved of moves, declarations, exposures, stacks and withdrawals:**
+**Proved of moves, declarations, corrections, exposures, stacks and withdrawals:**
 - A valid move is accepted, and puts that person where it says from its day on. Nobody else moves.
   `no_place` is only given if the institution would be short.
 - An accepted request makes all of its moves, in order. Each is recorded, unless it cancels one that
   was. A request without `replace` leaves all of its own moves on record, and all earlier ones.
 - Apart from the limit on projects, a declaration is accepted exactly when it's a member's, and is
   new to them.
+- A well-formed correction is accepted unless the project is undeclared, the new name is taken, or
+  it's a leaver's renaming of a project from before they left. The project then has the name and
+  summary that were sent, keeps the rest, and is in the reply. No other project changes, and its
+  owner has as many as before.
 - A new exposure that isn't in the future is accepted, and is private for just the set period.
 - A stack's exposures are accepted exactly when they're all different, registered, of its tile and
   not withdrawn.
@@ -186,10 +209,10 @@ All of the proofs take the store's word for how its tables work.
 **Only tested:** signing in, changing a password, removing an administrator, which routes only an
 administrator may read, reading requests, settings and the clock, saving all else that an accepted
 request asked for, breaking ties, which rows are on a page, the limits on projects, writing JSON,
-and surviving races and crashes. The check on places is proved to let no bad change through, and
-it's only tested that it stops no good one. Which withdrawals and reinstatements are refused, the
-order of their replies, and what their notices say are only tested. That each has a notice is
-checked on every change.
+the status and order of a correction's refusals, and surviving races and crashes. The check on
+places is proved to let no bad change through, and it's only tested that it stops no good one. Which
+withdrawals and reinstatements are refused, the order of their replies, and what their notices say
+are only tested. That each has a notice is checked on every change.
 
 One test compares the server with a separate day-by-day model over random histories, asking both as
 each astronomer and as an archive would. Others play a scene with and without one person's move or
