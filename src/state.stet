@@ -22,8 +22,8 @@ pub type Summary = Text where not it.is_blank() and it.size <= 4000, "must have 
 // One astronomer's declaration. Those who work together each make their own.
 pub data Project { declared_on: Day, summary: Summary }
 
-// A name was given or given up on the day `on`. Until then it was that of a project which was
-// `declared_on` that day, or of none.
+// A project took or gave up a name on the day `on`. `declared_on` is the date of the project that
+// had the name just before, and is none if it was free.
 pub data Renaming { on: Day, declared_on: Day? }
 
 // A career is found under each institution that it has ever had or planned a place at.
