@@ -418,8 +418,8 @@ test "the server agrees with a calendar" (seed: u32) {
   set_time_limit(5m)
   with_settings(["PRIVATE_DAYS={private_days}"], () => {
     // The administrator has a career too, which mustn't affect what they're told about others.
-    people = [log_in("admin"), sign_up("ann"), sign_up("bo"), sign_up("cy")]
-    admin = people[0].client
+    var people = [log_in("admin"), sign_up("ann"), sign_up("bo"), sign_up("cy")]
+    var admin = people[0].client
     var rng = random.new(seed)
     var model = Model {
       calendars: List.filled(people.size, List<Text?>.filled(calendar_days, none)),
@@ -438,6 +438,12 @@ test "the server agrees with a calendar" (seed: u32) {
           move_clock(day)
           model.today += 1
           model.evenings.push(Set.of(model.declared.keys()))
+
+          // A token lasts 30 days, and a run may be longer.
+          if model.today % 20 == 0 {
+            people = [log_in("admin"), log_in("ann"), log_in("bo"), log_in("cy")]
+            admin = people[0].client
+          }
         }
       }
 
