@@ -143,21 +143,25 @@ details such as the `field` at fault, or for `no_place` the `institution` and th
 - Any other exposure is called available exactly when the policy above allows it, and any other
   stack exactly when that's so of every exposure in it, for that person and project. Otherwise,
   `opens_on` is the first day on which it is. Withdrawals have no part in that.
-- No stack offered to a leaver for today has a private exposure from after they left, or any private
-  exposure if they hadn't declared the project by then. They do keep the older ones for a declared
-  project.
-- Someone who has no place on any day of an exposure's private period doesn't get it early, even if
+- No stack offered to a leaver for today has a private exposure from after they left. They keep the
+  older ones just for the projects that they had declared by then, going by name (see below).
+- Someone who never has a place during an exposure's private period doesn't get it early, even if
   the clock has stepped back to a day when they had one.
 - If any stack of the tile is available, the reply has one, and none that's available is deeper. The
   better one is deeper, and is available on its date. No deeper, unblocked stack opens sooner, and
   none is missed. A stack's depth is the total of its exposures' seconds.
-- The rights that are looked up for an administrator are those of the `person` that was read from
-  their query, and none are if there isn't one. Every route that calls `State.rights` goes through
-  that check. Reading the query's text, and refusing unknown names, are only tested.
+- The rights that are looked up for an administrator are those of the `person` whom they named, and
+  none are if they named nobody. Every route that calls `State.rights` goes through that check.
+  Reading the query's text, and refusing unknown names, are only tested.
 - Someone else's moves, declarations or renamings make no difference to what an astronomer is told
   about exposures, stacks, notices or their own moves, or to whether they may declare or correct a
   project. That includes refusals. Their list of projects has only their own. That its pages give
   nothing away is only tested.
+
+**For a leaver, these proofs are about a project's name, and not the project that has it now.** The
+two can differ if a departure is entered after a renaming, and dated on or before it. The renamed
+project then gets only public data under its new name. Its old name keeps the rights, even if it now
+belongs to a project that was declared after they left. [REVIEWS.md](REVIEWS.md) has that as a bug.
 
 These proofs stop at the record that's sent as JSON, and take today's date and the signed-in caller
 as given. The one on privacy covers the functions that src/privacy.stet lists, and not how long they
@@ -172,12 +176,11 @@ fails:
   stack that disagrees with its tile's exposures.
 - No route can change someone else's projects, backdate a declaration, change its date, or leave its
   owner with fewer projects.
-- Each renaming is noted, with the date that each of its names had. From that it's proved, but not
-  checked, that no route changes which names count for a departure dated today or earlier, whenever
-  it's entered.
+- No renaming changes which names give rights to someone who left that day or earlier, even if their
+  departure is entered later. The check on each change is only that the renaming is recorded.
 - No route can backdate a withdrawal or edit one, or change or remove a notice.
 
-The rules on places and dates assume that the clock isn't set back to an earlier day.
+The rules on places, dates and renamings assume that the clock isn't set back to an earlier day.
 
 So that deep fields stay fast, the server saves which stacks have a withdrawn exposure, and its
 answers rely on that. It's proved to be right on a new server, on data from before withdrawals, and
@@ -201,18 +204,25 @@ after every change, but isn't checked as the server runs.
   changes no move, project, exposure or stack. A stack is in its reply exactly when it was blocked
   or unblocked by it.
 
+Here, "accepted" means that the survey's rules allow it. The server may still refuse a request that
+takes too long, or that it has no room to save. For a new declaration, exposure or stack, the proofs
+cover whether it's accepted and what its record says. That it's then saved is only tested.
+
 The compiler also checks that no route reaches the library's calls that set a role, add an
 administrator, or close an account.
 
 All of the proofs take the store's word for how its tables work.
 
-**Only tested:** signing in, changing a password, removing an administrator, which routes only an
-administrator may read, reading requests, settings and the clock, saving all else that an accepted
-request asked for, breaking ties, which rows are on a page, the limits on projects, writing JSON,
-the status and order of a correction's refusals, and surviving races and crashes. The check on
-places is proved to let no bad change through, and it's only tested that it stops no good one. Which
-withdrawals and reinstatements are refused, the order of their replies, and what their notices say
-are only tested. That each has a notice is checked on every change.
+**Only tested:**
+- Signing in, changing a password, removing an administrator, and which routes only an administrator
+  may read.
+- Reading requests, settings and the clock, writing JSON, and surviving races and crashes.
+- That an institution's number of places, and a withdrawal's reason, are saved as they were sent.
+- Breaking ties between stacks, and which rows are on a page.
+- The limits on projects, and the status and order of a correction's refusals.
+- That the check on places, which is made on every change, stops no good one.
+- Which withdrawals and reinstatements are refused, the order of their replies, and what their
+  notices say. That each has a notice is checked on every change.
 
 One test compares the server with a separate day-by-day model over random histories, asking both as
 each astronomer and as an archive would. Others play a scene with and without one person's move or
