@@ -60,3 +60,52 @@ README.md or NOTES.md names each of these, apart from the last. Each was seen.
    `b` once the clock has caught up.
 5. **Should renamings have a limit?** One member made 1.6 million in four minutes, and each is kept
    for good. The server then used about 70 MB after a restart, and still worked.
+
+## 2027-01-09, a second review, of 67f5067
+
+No new bug, and six more things for the owner to decide. The code is as it was for the review above,
+so that one's bug and questions are still open.
+
+### What was tried
+- **On the built server:** changes to plans that have later plans behind them, the years 0 and 9999,
+  overlong ids, bad UTF-8, repeated query names, another person's cursor, and odd values of
+  `PRIVATE_DAYS`. Replacing an administrator among 550 accounts.
+- **Its data:** full memory, a file that can't grow, a folder behind a link, a folder that's replaced
+  while in use, and going back to the release before corrections. Nothing that was confirmed was lost.
+- **At size:** a million exposures in 1,000 tiles, with one withdrawal across all of them. 32 callers
+  at once on a deep field, 200 people on a weekly rota for ten years, and one person's 11,000 moves.
+- **In scenes that aren't committed:** a one-day return and its undoing, a leaver's new account, and
+  two projects that swap names between two departures.
+
+### For the owner to decide
+Each was seen. The likeliest to hurt come first.
+1. **Should a postponement that postpones nothing get 204?** Bo is due to arrive on 2027-03-01 and
+   leave on 2029-03-01. To put off his start, an administrator sends his arrival again, with `on`
+   2027-06-01. That gets 409 `later_move`, and then with `replace` it gets 204. But his only move is
+   now the arrival on **March 1**, so he gets private data three months early, and never leaves.
+   Likewise, putting off a departure keeps its old date, and drops a planned return. With no later
+   plan, the same request gets 409 `no_change`. README.md and rule 8 allow this, as a canceled plan,
+   but neither says how to postpone. What works is to cancel the move on its own day, and send the
+   new one and the later plans after it.
+2. **Should a lost password cost a leaver their rights?** NOTES.md says that it can't be reset. A new
+   account gets only public data, and can't be given the old days of membership (400). The only cure
+   is a new place, which gives too much, as in the next item.
+3. **Should a one-day return open everything?** Ann leaves on March 2, and has a place again for just
+   March 12. From then on she keeps a private exposure of March 10, both for her old projects and for
+   one that she declared on that day. NOTES.md says so, but SPEC.md says that a leaver "gains no
+   private exposure taken after departure".
+4. **Should a slip be able to shorten a private period for good?** A server that ran with
+   `PRIVATE_DAYS=730` is restarted with it unset or empty. New exposures then get 365 days, and
+   neither the log nor the 204 says so. An exposure of 2027-01-08 that's sent as 2026-01-08 is public
+   at once. Neither can be corrected, other than by withdrawing it and using new ids for it and its
+   stacks.
+5. **Should the server accept more than it can restart with?** With `STET_MEMORY=1G`, register 10,000
+   exposures with 36-character ids, and 750 stacks of all of them. Each gets 204. After a clean stop,
+   the server exits with 2 as it starts, and asks for more memory. With 700 stacks it starts, but a
+   login gets 503 and a withdrawal 507. With 600 it works. A higher limit brings it all back, and the
+   log warns once half is used, so this is counted as the library's way of starting. README.md says
+   nothing of memory, which takes about 100 bytes for each exposure in each stack.
+6. **Should a tile be able to outgrow withdrawals?** The 422 in NOTES.md was reached with 12,000
+   stacks of about 10,000 such exposures in one tile (12 GB), though not with 9,000. Withdrawing just
+   one exposure that's late in their lists failed on all four tries, with "ask for less at once", so
+   it stayed in use. A stack could still be withdrawn by its own id.
