@@ -3,25 +3,17 @@ import json
 import tasks
 import server/scenarios { Reply, TestClient, anonymous, day, kill, move_clock, start }
 import ./steps {
-  Person, add_stack, correct, declare, exposure, log_in_as_admin, move, observe, post_moves, record,
-  rename, set_places, sign_up, with_server,
+  Person, correct, declare, expect_refusal, move, offer, post_moves, public_only, record, rename,
+  sign_up, with_survey,
 }
 
 with scenarios
 
-// It's March 1, and Ann and Cy have places and two projects each. The stack "a" is public, and "b"
-// will be on 2028-02-19.
+// Cy has a place and two projects too.
 fn with_projects(scene: fn(TestClient, Person, Person)) {
-  with_server(() => {
-    (admin, ann, cy) = (log_in_as_admin(), sign_up("ann"), sign_up("cy"))
-    expect set_places(admin, "kavli", 2).status() == 200
-    record(admin, [move(ann, "kavli", none), move(cy, "kavli", none)])
-    observe(admin, [exposure("e1", "2020-01-01", 30), exposure("e2", "2027-02-19", 60)])
-    expect add_stack(admin, "a", ["e1"]).status() == 204
-    expect add_stack(admin, "b", ["e1", "e2"]).status() == 204
-    misspelled = `{"name":"lensnig","summary":"Weak lensing"}`
-    expect ann.client.post("/projects", misspelled).status() == 201
-    expect declare(ann, "dwarfs").status() == 201
+  with_survey((admin, ann, _) => {
+    cy = sign_up("cy")
+    record(admin, [move(cy, "kavli", none)])
     for name in ["lensnig", "quasars"] { expect declare(cy, name).status() == 201 }
     scene(admin, ann, cy)
   })
@@ -32,7 +24,7 @@ fn project(name: Str, summary: Str, declared_on: Str = "2027-03-01") -> Text {
   json.object().put("name", name).put("summary", summary).put("declared_on", declared_on).finish()
 }
 
-fn dwarfs() -> Text { project("dwarfs", "A study of dwarfs") }
+fn dwarfs() -> Text { project("dwarfs", "Faint galaxies") }
 
 fn expect_list(person: Person, projects: [Text]) {
   expect person.client.get("/people/{person.id}/projects").json_at("items")
@@ -46,20 +38,6 @@ fn expect_unchanged(cy: Person) {
 fn expect_corrected(reply: Reply, project: Str) {
   expect reply.status() == 200 and reply.body == project
 }
-
-fn expect_refusal(reply: Reply, status: Int, code: Str) {
-  expect reply.status() == status and reply.text_at("error") == code
-}
-
-// The best stack for the project, and the better one if there is one.
-fn offer(person: Person, project: Str) -> Text {
-  reply = person.client.get("/tiles/t1/best-stack?project={project}")
-  best = reply.text_at("stack.id")
-  if reply.json_at("better") == "null" { return best }
-  "{best}, then {reply.text_at("better.id")} on {reply.text_at("better.opens_on")}"
-}
-
-const public_only = "a, then b on 2028-02-19"
 
 // Ann mends her spelling on March 4.
 fn mend_spelling(ann: Person) {
@@ -163,7 +141,7 @@ test "a new name may be a colleague's, or differ only in case" {
   with_projects((_, ann, cy) => {
     expect rename(ann, "lensnig", "quasars").status() == 200
     expect rename(ann, "dwarfs", "Dwarfs").status() == 200
-    expect_list(ann, [project("Dwarfs", "A study of dwarfs"), project("quasars", "Weak lensing")])
+    expect_list(ann, [project("Dwarfs", "Faint galaxies"), project("quasars", "Weak lensing")])
     expect_unchanged(cy)
   })
 }
@@ -264,7 +242,7 @@ test "of the requests that race for one name, just one gets it" {
     lensnig = project("lensnig", "Weak lensing")
     statuses = replies.map(reply => reply.status())
     if statuses == [200, 409, 409] {
-      expect_list(ann, [lensnig, project("voids", "A study of dwarfs")])
+      expect_list(ann, [lensnig, project("voids", "Faint galaxies")])
     } else if statuses == [409, 200, 409] {
       expect_list(ann, [dwarfs(), project("voids", "Weak lensing")])
     } else {

@@ -2,10 +2,9 @@
 // with it. The model keeps a calendar of where everyone is on each day.
 import json
 import random { Rng }
-import time { Date }
 import server/scenarios { Reply, TestClient, day, kill, move_clock, start }
 import ./steps {
-  Person, add_stack, correct, declare, exposure, log_in, move, observe, post_moves, reinstate,
+  Person, add_stack, correct, date, declare, exposure, log_in, move, observe, post_moves, reinstate,
   set_places, sign_up, with_settings, withdraw,
 }
 
@@ -33,10 +32,6 @@ data Model {
   shots: List<Shot> = [],
   stacks: List<List<Int>> = [],
   notices: List<Notice> = [],  // What's withdrawn is worked out from these.
-}
-
-fn date(number: Int) -> Text {
-  "{Date { year: 2027, month: 3, day: 1 }.plus_days(number) else panic("it's near 2027")}"
 }
 
 fn Model.first_short_day(self, institution: Str) -> Int? {

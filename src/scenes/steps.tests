@@ -1,6 +1,7 @@
 // Steps that the scenes share. A scene runs the real server on a simulated network, disk and clock,
 // which starts on 2027-03-01.
 import json
+import time { Date }
 import server/scenarios { Reply, TestClient, anonymous, as_user }
 import /src/main
 
@@ -12,6 +13,15 @@ pub fn with_settings(take settings: List<Text>, scene: fn()) {
     settings: settings + ["ADMIN_NAME=admin", "ADMIN_PASSWORD=admin password"],
     scene,
   )
+}
+
+// The date that many days after a scene starts.
+pub fn date(number: Int) -> Text {
+  "{Date { year: 2027, month: 3, day: 1 }.plus_days(number) else panic("it's near 2027")}"
+}
+
+pub fn expect_refusal(reply: Reply, status: Int, code: Str) {
+  expect reply.status() == status and reply.text_at("error") == code
 }
 
 pub data Person { id: Text, client: TestClient }
@@ -131,3 +141,34 @@ pub fn with_two_stacks(scene: fn(Cast)) {
     scene(Cast { admin, ann, bo })
   })
 }
+
+// Ann has a place and two projects, and Bo has neither. The stack "a" is public, and "b" will be on
+// day 355.
+pub fn with_survey(scene: fn(TestClient, Person, Person)) {
+  with_server(() => {
+    (admin, ann, bo) = (log_in_as_admin(), sign_up("ann"), sign_up("bo"))
+    expect set_places(admin, "kavli", 5).status() == 200
+    record(admin, [move(ann, "kavli", none)])
+    observe(admin, [exposure("e1", "2020-01-01", 30), exposure("e2", date(-10), 60)])
+    expect add_stack(admin, "a", ["e1"]).status() == 204
+    expect add_stack(admin, "b", ["e1", "e2"]).status() == 204
+    for (name, summary) in [("lensnig", "Weak lensing"), ("dwarfs", "Faint galaxies")] {
+      body = json.object().put("name", name).put("summary", summary).finish()
+      expect ann.client.post("/projects", body).status() == 201
+    }
+
+    scene(admin, ann, bo)
+  })
+}
+
+// The best stack for the project, and the better one if there is one.
+pub fn offer(person: Person, project: Str? = none) -> Text {
+  query: Text = if project is some(name) { "?project={name}" } else { "" }
+  reply = person.client.get("/tiles/t1/best-stack{query}")
+  best = reply.text_at("stack.id")
+  if reply.json_at("better") == "null" { return best }
+  "{best}, then {reply.text_at("better.id")} on {reply.text_at("better.opens_on")}"
+}
+
+// What someone with no rights is offered in `with_survey`.
+pub const public_only = "a, then b on 2028-02-19"
