@@ -1,0 +1,64 @@
+// Canceling and postponing moves. Days are counted from the start of the scene.
+import server/scenarios { Reply, day, move_clock }
+import ./steps { Person, date, expect_refusal, move, offer, post_moves, record, with_survey }
+
+with scenarios
+
+// The person arrives at Kavli and leaves it in turn, on just these days.
+fn expect_moves(person: Person, days: [Int]) {
+  var moves = List<Text>()
+  for at, on in days {
+    moves.push("\{\"on\":\"{date(on)}\",\"to\":{if at % 2 == 0 { `"kavli"` } else { "null" }}}")
+  }
+
+  expect person.client.get("/people/{person.id}").json_at("moves") == "[{moves.join(",")}]"
+}
+
+fn expect_no_change(reply: Reply, person: Person, on: Int) {
+  expect_refusal(reply, 409, "no_change")
+  expect reply.text_at("person") == person.id and reply.text_at("on") == date(on)
+}
+
+test "an arrival is postponed by canceling it on its own day, and not by sending it again" {
+  with_survey((admin, _, bo) => {
+    departure = move(bo, none, date(780))
+    record(admin, [move(bo, "kavli", date(50)), departure])
+    again = move(bo, "kavli", date(140), replace: each(true, false))
+    expect_no_change(post_moves(admin, [again]), bo, 140)
+    expect_moves(bo, [50, 780])
+
+    cancellation = move(bo, none, date(50), replace: true)
+    record(admin, [cancellation, move(bo, "kavli", date(140)), departure])
+    expect_moves(bo, [140, 780])
+    expect offer(bo) == "a, then b on {date(140)}"
+  })
+}
+
+test "a plan is canceled on its own day or today, and not by a later departure" {
+  with_survey((admin, ann, _) => {
+    record(admin, [move(ann, none, date(10)), move(ann, "kavli", date(100))])
+    move_clock(day)
+    expect_no_change(post_moves(admin, [move(ann, none, date(20), replace: true)]), ann, 20)
+    expect_moves(ann, [0, 10, 100])
+
+    record(admin, [move(ann, none, date(100), replace: true)])
+    expect_moves(ann, [0, 10])
+    expect_refusal(post_moves(admin, [move(ann, "kavli", none)]), 409, "later_move")
+    record(admin, [move(ann, "kavli", none, replace: true)])
+    expect_moves(ann, [0])
+  })
+}
+
+test "a departure that's dated before its arrival is refused, and its request saves nothing" {
+  with_survey((admin, ann, bo) => {
+    move_clock(day * 4)
+    moves = [move(bo, "kavli", date(4)), move(ann, none, date(-361), replace: true)]
+    expect_no_change(post_moves(admin, moves), ann, -361)
+    expect_moves(bo, [])
+    expect_moves(ann, [0])
+    expect offer(ann) == "b"
+
+    record(admin, [move(ann, none, date(0), replace: true)])
+    expect_moves(ann, [])
+  })
+}
