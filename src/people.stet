@@ -62,6 +62,30 @@ spec fn NewMove.is_recorded(self, state: State, today: Day) -> Bool {
   @to is some(to) and state.career(@person).moves.has(Move { on: @day(today), to })
 }
 
+// Whether the move would drop `other`, if that were recorded.
+spec fn NewMove.replaces(self, other: NewMove, today: Day) -> Bool {
+  @replace and @person == other.person and @day(today) <= other.day(today)
+}
+
+// Whether the move has a date that a cancellation may have: today, or the day of one of its
+// person's moves, on record or among `earlier`.
+spec fn NewMove.may_cancel(self, state: State, earlier: [NewMove], today: Day) -> Bool {
+  @replace
+    and (@day(today) == today
+      or state.career(@person).moves.any(move => move.on == @day(today))
+      or earlier.any(move => move.person == @person and move.day(today) == @day(today)))
+}
+
+// Whether each move is on record for its day, unless it's a cancellation or a later one replaced
+// it.
+spec fn records_moves(before: State, after: State, moves: [NewMove], today: Day) -> Bool {
+  every i in 0..moves.size {
+    moves[i].is_recorded(after, today)
+      or moves[i].may_cancel(before, moves[..i], today)
+      or any j in i + 1..moves.size { moves[j].replaces(moves[i], today) }
+  }
+}
+
 // Whether, on each day, everyone is where the last of `moves` that has begun for them says. Without
 // one, they're where they were before.
 spec fn follows_moves(before: State, after: State, moves: [NewMove], today: Day) -> Bool {
@@ -106,6 +130,9 @@ fn make_moves(edit state: State, tx: Tx, moves: [NewMove]) {
   // All of the moves are made, in order, and nothing else about anyone changes.
   claim if succeeds { follows_moves(old state, state, moves, today) }
 
+  // The harm that must never happen: a move is confirmed, and isn't on record for its day.
+  claim if succeeds { records_moves(old state, state, moves, today) }
+
   // Unless a move asks to replace others, none is lost, from this request or from an earlier one.
   claim if succeeds and moves.all(move => not move.replace) {
     (every move in moves { move.is_recorded(state, today) }) and keeps_moves(old state, state)
@@ -121,6 +148,14 @@ fn make_moves(edit state: State, tx: Tx, moves: [NewMove]) {
     }
 
     invariant follows_moves(old state, state, moves[..at], today)
+    invariant records_moves(old state, state, moves[..at], today)
+    invariant every person: Text {
+      every made in state.career(person).moves {
+        (old state).career(person).moves.has(made)
+          or moves[..at].any(each => each.person == person and each.day(today) == made.on)
+      }
+    }
+
     invariant if moves.all(each => not each.replace) {
       (every i in 0..at { moves[i].is_recorded(state, today) }) and keeps_moves(old state, state)
     }
@@ -154,13 +189,30 @@ fn record_move(edit state: State, tx: Tx, new: NewMove, field: Str) {
     }
   }
 
-  // A move that's accepted is recorded, unless it cancels one that was.
+  // A move that's accepted is recorded, unless it cancels one that was, today or on a recorded day.
   claim if succeeds {
     new.is_recorded(state, day_of(tx.now))
-      or (new.replace and (old state).career(new.person).moves.any(move => move.on >= on))
+      or (new.may_cancel(old state, [], day_of(tx.now))
+        and (old state).career(new.person).moves.any(move => move.on >= on))
   }
 
-  claim if succeeds and not new.replace { keeps_moves(old state, state) }
+  // It drops only the moves that it asks to replace, and records none but its own.
+  claim if succeeds {
+    every person: Text {
+      every move in (old state).career(person).moves {
+        state.career(person).moves.has(move)
+          or (new.replace and person == new.person and move.on >= on)
+      }
+    }
+  }
+
+  claim if succeeds {
+    every person: Text {
+      every move in state.career(person).moves {
+        (old state).career(person).moves.has(move) or (person == new.person and move.on == on)
+      }
+    }
+  }
 
   // Only a departure is backdated, no plan is dropped unasked, a move has to change something, and
   // any other move is accepted.

@@ -133,13 +133,17 @@ fn settle(edit model: Model, take after: Model, reply: Reply, status_if_made: In
 fn try_moves(edit model: Model, edit rng: Rng, admin: TestClient, people: [Person]) {
   var after = copy model, moves = List<Text>(), refusals = List<(Int, Text)>()
   for _ in 0..1 + rng.below(2) {
-    (who, on) = (rng.below(people.size), max(model.today + rng.below(5) - 1, 0))
+    (who, near) = (rng.below(people.size), max(model.today + rng.below(5) - 1, 0))
+    on = if rng.below(6) == 0 { rng.below(model.today + 1) } else { near }
     to: Text? = institutions.get(rng.below(3))
     sent_on: Text? = if on == model.today and rng.below(2) == 0 { none } else { date(on) }
     replaces = rng.below(2) == 0
     moves.push(move(people[who], to, sent_on, replace: replaces))
     if on < model.today and to is not none { refusals.push((400, "bad_request")) }
-    clashes = after.move_days(who).any(other => other >= on)
+    days = after.move_days(who)
+    stays = to == if on == 0 { none } else { after.calendars[who][on - 1] }
+    if stays and on != model.today and not days.has(on) { refusals.push((409, "no_change")) }
+    clashes = days.any(other => other >= on)
     if clashes and not replaces { refusals.push((409, "later_move")) }
     if not clashes and after.calendars[who][on] == to { refusals.push((409, "no_change")) }
     for later in on..calendar_days { after.calendars[who][later] = to }
