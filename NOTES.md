@@ -21,8 +21,8 @@
    exposure's dates or a stack's ingredients.
 7. Only an administrator changes places, members, the catalog or what's withdrawn, and no other
    astronomer sees my record.
-8. A move that was confirmed stands, until one with `replace` drops it. One that only cancels a plan
-   leaves no record.
+8. A move that's confirmed is recorded for the day that I sent, and stands until one with `replace`
+   drops it. Only a cancellation leaves no record, and it's dated today or on a recorded move's day.
 9. An administrator is only ever told the rights of the person whom they named.
 10. A removed administrator can do nothing that an ordinary astronomer can't, and no request over
     HTTP gives or takes away that role.
@@ -49,7 +49,9 @@
 - A leaver keeps exposures from before they joined too. After a return, even for one day, it's the
   latest departure that counts, for all of their projects.
 - Only a departure may be backdated, so people who left before the service started can't be given
-  rights.
+  rights. Any other backdated move gets 400, even if it's to where the person was anyway.
+- Each move of a request is judged by the record as the moves before it have left it. So a move that
+  the request has just made can be canceled on its day, and one that it has just dropped can't.
 - A project that's declared on the day of departure doesn't count, even if it was accepted before
   the departure was entered.
 - A transfer isn't a departure.

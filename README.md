@@ -116,9 +116,25 @@ renamed, a release from before corrections won't start on the data.
 
 In a move, `to` is an institution, or null for a departure, and `on` is today if it's left out. A
 move is refused if the person has another on that day or later, unless `replace` is true, which
-drops those. So to cancel a plan, replace it with a move to where they already are. A move to where
-they'd be anyway that cancels nothing is refused with `no_change`. Moves are read in the order that
-they're sent, so send each person's in order of date.
+drops those. Moves are read in the order that they're sent, so send each person's in order of date.
+
+**To cancel a plan,** replace it with a move to where the person would be anyway, dated today or on
+the day of one of their recorded moves. On any other day, or if there's nothing to cancel, such a
+move gets 409 `no_change`, with or without `replace`.
+
+**To postpone a move,** cancel it on its own day. That drops the later plans too, so send them again
+after the new move, in the same request. This puts off an arrival from March 1 to June 1, and keeps
+the departure that was planned:
+
+```json
+{"moves": [
+  {"person": "ID", "to": null, "on": "2028-03-01", "replace": true},
+  {"person": "ID", "to": "kavli", "on": "2028-06-01"},
+  {"person": "ID", "to": null, "on": "2030-03-01"}]}
+```
+
+To put off a departure, the first move is to the institution that they're leaving. **A departure
+that's dated before today can't be put off or undone,** since nobody is given a place on a past day.
 
 **A departure's `on` is the first day without a place, and not the last day with one.** The leaver
 keeps no exposure that's taken that day, and no project that's declared on it. If someone's last day
@@ -189,8 +205,10 @@ after every change, but isn't checked as the server runs.
 **Proved of moves, declarations, corrections, exposures, stacks and withdrawals:**
 - A valid move is accepted, and puts that person where it says from its day on. Nobody else moves.
   `no_place` is only given if the institution would be short.
-- An accepted request makes all of its moves, in order. Each is recorded, unless it cancels one that
-  was. A request without `replace` leaves all of its own moves on record, and all earlier ones.
+- An accepted request makes all of its moves, in order. Each is then on record for the day that was
+  sent, unless a later one replaced it, or it's a cancellation, dated today or on the day of one of
+  that person's moves. A request without `replace` leaves all of its own moves on record, and all
+  earlier ones.
 - Apart from the limit on projects, a declaration is accepted exactly when it's a member's, and is
   new to them.
 - A well-formed correction is accepted unless the project is undeclared, the new name is taken, or

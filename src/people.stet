@@ -214,13 +214,14 @@ fn record_move(edit state: State, tx: Tx, new: NewMove, field: Str) {
     }
   }
 
-  // Only a departure is backdated, no plan is dropped unasked, a move has to change something, and
-  // any other move is accepted.
+  // Only a departure is backdated, no plan is dropped unasked, a move to where the person would be
+  // anyway has to be a cancellation, and any other move is accepted.
   claim succeeds
     == (new.to is some(to)
       and tx.members.get(new.person) is not none
       and (if (old state).career(new.person).moves.any(move => move.on >= on) {
-        new.replace
+        new.may_cancel(old state, [], day_of(tx.now))
+          or (new.replace and (old state).career(new.person).institution_on(on) != to)
       } else {
         (old state).career(new.person).institution_on(on) != to
       })
@@ -240,15 +241,17 @@ fn record_move(edit state: State, tx: Tx, new: NewMove, field: Str) {
   }
 
   career = state.career(new.person)
-  if career.moves.last() is some(last) and last.on >= move.on {
-    if not new.replace {
-      details = person_and_day(new.person, last.on)
-      fail refusal.conflict("later_move", "this would replace a move that's recorded", details)
-    }
-  } else if career.institution_on(move.on) == to {
-    // It wouldn't be recorded, so an earlier move that's sent after it would undo it unnoticed.
+  next = career.moves.first_where(other => other.on >= move.on)
+  may_cancel = next is not none and (move.on == today or move.on == next?.on)
+  if career.institution_on(move.on) == to and not may_cancel {
+    // It wouldn't be recorded, so confirming it would hide a mistaken date or order of moves.
     details = person_and_day(new.person, move.on)
     fail refusal.conflict("no_change", "that's where the person would be anyway", details)
+  }
+
+  if career.moves.last() is some(last) and last.on >= move.on and not new.replace {
+    details = person_and_day(new.person, last.on)
+    fail refusal.conflict("later_move", "this would replace a move that's recorded", details)
   }
 
   state.careers.put(new.person, career.after(move))
