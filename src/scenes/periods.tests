@@ -1,37 +1,82 @@
 // The private period, as PRIVATE_DAYS changes from one start to the next.
-import server/scenarios { TestClient, becomes_true, send_sigterm, start_command }
+import server/scenarios { becomes_true, run_command, send_sigterm, start_command }
 import ./steps { date, exposure, observe, with_survey }
 
 with scenarios
 
-// Runs the stopped server for the length of `scene`. PRIVATE_DAYS is unset if `setting` is none,
-// which `start` can't arrange, since its variables last.
-fn run_with(setting: Str?, scene: fn()) {
-  server = start_command(if setting is some(value) { "PRIVATE_DAYS={value}" } else { "" })
+// Runs the stopped server for the length of `scene`. Unlike those of `start`, these variables are
+// unset again afterward.
+fn run_with(variables: Str, is_killed: Bool = false, scene: fn()) {
+  server = start_command(variables)
   expect becomes_true(10s, () => server.stdout().contains("ready"))
   scene()
-  server.signal(:term)
-  expect server.wait_for_exit(30s) == 0
+  server.signal(if is_killed { :kill } else { :term })
+  exit_code = server.wait_for_exit(30s) else panic("the server didn't stop")
+  expect is_killed or exit_code == 0
 }
 
 test "a start without a private period keeps the last one that was given" {
   with_survey((admin, _, bo) => {
     send_sigterm()
-    run_with("730", () => {})
-    for (setting, id) in [(none, "e3"), (some(""), "e4")] {
-      run_with(setting, () => {
+    run_with("PRIVATE_DAYS=730", () => {})
+    for (variables, id) in [("", "e3"), ("PRIVATE_DAYS=", "e4")] {
+      run_with(variables, () => {
         observe(admin, [exposure(id, date(-400), 30)])
         shown = bo.client.get("/exposures/{id}")
         expect shown.text_at("public_on") == date(330) and shown.json_at("available") == "false"
       })
     }
 
-    run_with("100", () => {})
-    run_with(none, () => {
+    run_with("PRIVATE_DAYS=100", () => {})
+    run_with("", () => {
       observe(admin, [exposure("e5", date(-400), 30)])
       for (id, on) in [("e5", -300), ("e2", 355), ("e3", 330)] {
         expect bo.client.get("/exposures/{id}").text_at("public_on") == date(on)
       }
     })
+  })
+}
+
+type Days = Int where 0 <= it <= 36_500
+type Setting = unset | empty | given(Days) | too_long | beside_bad_removal(Days)
+
+fn Setting.variables(self) -> Text {
+  match self {
+    :unset => ""
+    :empty => "PRIVATE_DAYS="
+    :given(days) => "PRIVATE_DAYS={days}"
+    :too_long => "PRIVATE_DAYS=36501"
+    :beside_bad_removal(days) => "PRIVATE_DAYS={days} REMOVE_ADMIN=nobody"
+  }
+}
+
+data Start { setting: Setting, registers: Bool, is_killed: Bool }
+type Starts = List<Start> where it.size <= 6
+
+test "after any starts, an exposure is private for the period that was last given" (
+  starts: Starts,
+) {
+  set_time_limit(5m)
+  all_starts = starts + [Start { setting: :unset, registers: true, is_killed: false }]
+  with_survey((admin, _, bo) => {
+    send_sigterm()
+    var period = 365, public_days = Map<Text, Int>()
+    public_days["e2"] = 355
+    for at, Start { setting, registers, is_killed } in all_starts {
+      if setting is :too_long | :beside_bad_removal(_) {
+        expect run_command(setting.variables()).exit_code == 2
+        continue
+      }
+
+      if setting is :given(days) { period = days }
+      run_with(setting.variables(), is_killed, () => {
+        if not registers { return }
+        observe(admin, [exposure("n{at}", date(0), 30)])
+        public_days["n{at}"] = period
+        for id, on in public_days {
+          expect bo.client.get("/exposures/{id}").text_at("public_on") == date(on)
+        }
+      })
+    }
   })
 }
