@@ -36,6 +36,7 @@
     doesn't say who sent it.
 15. A correction changes only the project that I named: none of my others, and nobody else's.
 16. After a correction I have as many projects as before, each with the date that it had.
+17. The private period changes only when a start gives a new one.
 
 ## Other rules
 - Days are in UTC, by the server's clock. A move takes effect at the start of its day, so a leaver
@@ -44,7 +45,9 @@
   is closed to members too, until its day.
 - Someone who moves counts only at the new institution on the day of the move. So a place can be
   handed over on one day, and two full institutions can swap members.
-- The private period is a setting, and a stack's depth is its total exposure time.
+- A stack's depth is its total exposure time.
+- A start that's refused for a bad setting, such as `REMOVE_ADMIN`, leaves the private period as it
+  was. One that only fails to listen has already saved its own.
 - A member needs no project. Projects only matter to leavers.
 - A leaver keeps exposures from before they joined too. After a return, even for one day, it's the
   latest departure that counts, for all of their projects.

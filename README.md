@@ -21,9 +21,12 @@ holds the decisions' facts, and no images.
 |-|-|-|
 | `ADMIN_NAME`, `ADMIN_PASSWORD` | | Adds an administrator, the first time that the name is given. It never resets a password |
 | `REMOVE_ADMIN` | | Makes the account with that name an ordinary astronomer's, for good |
-| `PRIVATE_DAYS` | 365 | The private period of exposures that are registered from now on |
+| `PRIVATE_DAYS` | the last one given, or else 365 | The private period of exposures that are registered from now on |
 | `HOST`, `PORT` | 127.0.0.1, 8080 | Where it listens |
 | `DATA` | data | The folder for its data |
+
+`PRIVATE_DAYS` is saved with the data, and a start that leaves it unset or empty keeps it. Releases
+that didn't save it left none on record, so **give it once when you upgrade,** unless it's 365.
 
 `REMOVE_ADMIN` applies after `ADMIN_NAME`, so one restart can replace an administrator. It holds for
 the account's existing tokens too, and leaves its password, moves and projects as they are. If
@@ -190,6 +193,7 @@ fails:
 - Only an administrator changes places, members, the catalog or what's withdrawn.
 - No route can give someone a place on a past day, change a registered exposure or stack, or save a
   stack that disagrees with its tile's exposures.
+- No signed-in caller changes the private period, and each new exposure gets the one on record.
 - No route can change someone else's projects, backdate a declaration, change its date, or leave its
   owner with fewer projects.
 - No renaming changes which names give rights to someone who left that day or earlier, even if their
@@ -227,7 +231,8 @@ takes too long, or that it has no room to save. For a new declaration, exposure 
 cover whether it's accepted and what its record says. That it's then saved is only tested.
 
 The compiler also checks that no route reaches the library's calls that set a role, add an
-administrator, or close an account.
+administrator, or close an account. Nor does one reach the call that saves a private period, which is
+proved to get only what `PRIVATE_DAYS` gave.
 
 All of the proofs take the store's word for how its tables work.
 
@@ -235,7 +240,8 @@ All of the proofs take the store's word for how its tables work.
 - Signing in, changing a password, removing an administrator, and which routes only an administrator
   may read.
 - Reading requests, settings and the clock, writing JSON, and surviving races and crashes.
-- That an institution's number of places, and a withdrawal's reason, are saved as they were sent.
+- That an institution's number of places, a withdrawal's reason and a start's private period are
+  saved as they were given, and that a start without a period keeps the last.
 - Breaking ties between stacks, and which rows are on a page.
 - The limits on projects, and the status and order of a correction's refusals.
 - That the check on places, which is made on every change, stops no good one.
@@ -246,4 +252,5 @@ One test compares the server with a separate day-by-day model over random histor
 each astronomer and as an archive would. Others play a scene with and without one person's move or
 project, and compare what every route sends to other astronomers. One draws queries, and another
 draws restarts and checks that only the remaining administrators can do more than a new astronomer.
+A third draws starts with and without a private period, and checks each exposure's `public_on`.
 test/run.stet sends the built server its largest requests, and times the best stack of a deep field.

@@ -1,9 +1,9 @@
 // The routes by which administrators tell the service what the survey has observed.
 import error
 import json { Json }
-import settings
 import time { Date }
 import server/http { Request, Response, Staff }
+import server/rules
 import server/verbs { Verbs }
 import ./career { Day, day_of }
 import ./name { Name }
@@ -16,16 +16,23 @@ pub fn add_routes(edit router: http.Router<Text>) {
   router.write("POST /stacks", add_stack)
 }
 
+// Saves the period that the server was started with, so that it outlasts starts that give none.
+pub fn save_private_period(period: PrivatePeriod) {
+  database.change(rules.no_caller(), (state, tx) => {
+    tx.allow_when_full()
+    state.private_period = period
+  })
+}
+
 data NewExposure is Json { id: Name, tile: Name, taken_on: Date, seconds: Seconds }
 type Batch = List<NewExposure> where 1 <= it.size <= 1000
 data NewExposures is Json { exposures: Batch }
 
 // Adds all of the exposures or none.
 fn add_exposures(caller: Staff<Text>, request: Request, batch: NewExposures) -> Response {
-  period = settings.Given<PrivatePeriod>.get()
   database.write(request, caller, (state, tx) => {
     for at, new in batch.exposures {
-      entry = entry_for(state, new, at, period, day_of(tx.now))
+      entry = entry_for(state, new, at, day_of(tx.now))
       state.exposures.insert(new.id, entry)
     }
 
@@ -34,19 +41,13 @@ fn add_exposures(caller: Staff<Text>, request: Request, batch: NewExposures) -> 
 }
 
 // `at` is where the exposure is in the request, for errors.
-fn entry_for(
-  state: State,
-  new: NewExposure,
-  at: Int,
-  period: PrivatePeriod,
-  today: Day,
-) -> CatalogEntry {
+fn entry_for(state: State, new: NewExposure, at: Int, today: Day) -> CatalogEntry {
   claim succeeds == (new.taken_on.day_number() <= today and state.exposures.row(new.id) is none)
   claim if succeeds {
     result.tile == new.tile
       and result.exposure.seconds == new.seconds
       and result.exposure.taken_on == new.taken_on.day_number()
-      and result.exposure.public_on - result.exposure.taken_on == period.days
+      and result.exposure.public_on - result.exposure.taken_on == state.private_period.days
   }
 
   taken_on = new.taken_on.day_number()
@@ -59,7 +60,7 @@ fn entry_for(
     fail refusal.conflict("already_registered", "that exposure's id is in use", details)
   }
 
-  CatalogEntry { tile: new.tile, exposure: period.exposure(taken_on, new.seconds) }
+  CatalogEntry { tile: new.tile, exposure: state.private_period.exposure(taken_on, new.seconds) }
 }
 
 type ExposureIds = List<Name> where 1 <= it.size <= 10_000

@@ -25,6 +25,11 @@ import ./withdrawals
 // So what `decide` claims about whose rights are read holds for every route.
 claim never uses state.State.rights except [decisions.decide]
 
+// The private period changes only to one that this start gave.
+claim before catalog.save_private_period(period) {
+  any settings.int(name, _, _) returned days { name == "PRIVATE_DAYS" and days == period.days }
+}
+
 fn add_routes(edit router: http.Router<Text>) {
   // No request gives or takes away a role, or an account that has one.
   claim never uses members.set_role
@@ -33,6 +38,9 @@ fn add_routes(edit router: http.Router<Text>) {
   claim never uses members.disable
   claim never uses members.remove_account
   claim never uses members.delete_account
+
+  // Nor does one change the private period.
+  claim never uses catalog.save_private_period
 
   accounts.add_routes(edit router)
   institutions.add_routes(edit router)
@@ -53,14 +61,15 @@ fn main() {
   system.private_file_modes()  // so that this machine's other users can't read what it saves
   host = settings.host("HOST") else "127.0.0.1"
   port = settings.port("PORT") else 8080
-  period = PrivatePeriod { days: settings.int("PRIVATE_DAYS", 0, 36_500) else 365 }
+  private_days = settings.int("PRIVATE_DAYS", 0, 36_500)
   admin_to_remove = settings.text("REMOVE_ADMIN") else ""
   http_config = http.Config { max_body: 1 << 20, staff_role: admin_role }
 
   // Check the settings first, since opening the data may upgrade it, and that can't be undone.
   http_config.validate(host)
-  with saved_state.Store = database.open(), settings.Given = settings.give(period) {
+  with saved_state.Store = database.open() {
     administrators.apply_settings(admin_to_remove)
+    if private_days is some(days) { catalog.save_private_period(PrivatePeriod { days }) }
     cores.each(config.core_count(port), _ => {
       http.serve(
         host,

@@ -9,7 +9,7 @@ import ./choice { Choice }
 import ./places
 import ./refusal
 import ./rights { Applicant, Rights }
-import ./sky { Exposure, Stack }
+import ./sky { Exposure, PrivatePeriod, Stack }
 import ./withdrawal { Action, Item, Kind, Notice, Withdrawal }
 
 // The role of the survey's administrators. Astronomers have role 0.
@@ -68,6 +68,8 @@ pub type State {
   // By account and name, oldest first. A departure may be entered after a renaming that it
   // precedes.
   pub renamings: store.Table<(Text, Text), List<Renaming>> = store.Table(),
+  // For the exposures that are registered from now on.
+  pub private_period: PrivatePeriod = PrivatePeriod { days: 365 },
 }
 
 pub State is store.Tables
@@ -426,6 +428,7 @@ pub State is saved_state.Stored {
       spoiled,
       notices,
       renamings,
+      private_period,
     } = after
 
     (is_admin, today) = (tx.role >= admin_role, day_of(tx.now))
@@ -493,6 +496,19 @@ pub State is saved_state.Stored {
       and stacks.all_old_rows(before.stacks, _ => false)
     kept_catalog_stands = tx.keeps_rule("the catalog is only added to", catalog_stands)
     proved require kept_catalog_stands
+
+    period_stands = private_period == before.private_period or tx.user_id == ""
+    kept_period_stands = tx.keeps_rule("no account changes the private period", period_stands)
+    proved require kept_period_stands
+
+    full_period = exposures.all_new_values(
+      before.exposures,
+      entry => entry.exposure,
+      exposure => exposure.public_on - exposure.taken_on == before.private_period.days,
+    )
+
+    kept_full_period = tx.keeps_rule("a new exposure gets the period on record", full_period)
+    proved require kept_full_period
 
     true_ingredients = stacks.all_changes(before.stacks, (_, _, now) => {
       if now is some(stack) { after.matches_catalog(stack) } else { true }

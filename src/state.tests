@@ -50,6 +50,7 @@ fn survey() -> State {
   state.declare("ann", "lensing", 20)
   state.renamings.put(("ann", "lensnig"), [Renaming { on: 25, declared_on: 20 }])
   state.renamings.put(("ann", "lensing"), [Renaming { on: 25, declared_on: none }])
+  state.private_period = PrivatePeriod { days: 370 }
   state.observe("e1", 30)
   state.stacks.put("s1", stack_of("t1", "e1", 30))
   state.withdraw(:stack, "s1", 40)
@@ -158,6 +159,17 @@ test "the catalog is only added to" {
   expect broken_rule("admin", state => state.observe("e1", 29)) == rule
   expect broken_rule("admin", state => state.exposures.remove("e1")) == rule
   expect broken_rule("admin", state => state.stacks.remove("s1")) == rule
+}
+
+test "no account changes the private period" {
+  user = each("admin", "ann", "")
+  expect broken_rule(user, state => state.private_period = PrivatePeriod { days: 365 })
+    == if user == "" { "" } else { "no account changes the private period" }
+}
+
+test "a new exposure gets the period on record" {
+  expect broken_rule("admin", state => state.observe("e2", each(29, 31)))
+    == "a new exposure gets the period on record"
 }
 
 test "a stack is made of its tile's registered exposures" {

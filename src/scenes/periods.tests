@@ -1,6 +1,8 @@
 // The private period, as PRIVATE_DAYS changes from one start to the next.
-import server/scenarios { becomes_true, run_command, send_sigterm, start_command }
-import ./steps { date, exposure, observe, with_survey }
+import server/scenarios {
+  becomes_true, power_loss, run_command, send_sigterm, set_disk_fault, start, start_command,
+}
+import ./steps { date, exposure, observe, offer, with_survey }
 
 with scenarios
 
@@ -34,6 +36,25 @@ test "a start without a private period keeps the last one that was given" {
         expect bo.client.get("/exposures/{id}").text_at("public_on") == date(on)
       }
     })
+  })
+}
+
+test "whatever fails, the period that a server starts with is kept" {
+  with_survey((admin, _, bo) => {
+    simulate(() => start(["PRIVATE_DAYS=730"]))
+    power_loss()
+    start(["PRIVATE_DAYS="])
+    observe(admin, [exposure("e3", date(-400), 30)])
+    expect bo.client.get("/exposures/e3").text_at("public_on") == date(330)
+  })
+}
+
+test "a server that's given the period that it has still starts on a full disk" {
+  with_survey((_, ann, _) => {
+    start(["PRIVATE_DAYS=730"])
+    set_disk_fault(:full, optional: true)
+    start([])
+    expect offer(ann) == "b"
   })
 }
 
