@@ -3,8 +3,8 @@ import json
 import tasks
 import server/scenarios { Reply, TestClient, anonymous, day, kill, move_clock, start }
 import ./steps {
-  Person, correct, declare, expect_refusal, move, offer, post_moves, public_only, record, rename,
-  sign_up, with_survey,
+  Person, correct, date, declare, expect_refusal, move, offer, post_moves, public_only, record,
+  rename, sign_up, with_survey,
 }
 
 with scenarios
@@ -170,6 +170,31 @@ test "a leaver can't turn an old project into a new one, until they return" {
 
     move_clock(day)
     expect rename(ann, "lensnig", "voids").status() == 200
+  })
+}
+
+test "a leaver can't rewrite the summary of an old project, until they return" {
+  with_survey((admin, ann, _) => {
+    record(admin, [move(ann, none, date(2))])
+    move_clock(day * 3)
+    new_idea = `{"summary":"A wholly new idea"}`
+    for body in [new_idea, `{"name":"dwarfs","summary":"New"}`] {
+      expect_refusal(correct(ann, "dwarfs", body), 403, "no_membership")
+    }
+
+    taken = correct(ann, "dwarfs", `{"name":"lensnig","summary":"New"}`)
+    expect_refusal(taken, 409, "already_declared")
+    for body in [`{"name":"dwarfs","summary":"Faint galaxies"}`, `{"summary":"Faint galaxies"}`] {
+      expect_corrected(correct(ann, "dwarfs", body), dwarfs())
+    }
+
+    expect_list(ann, [dwarfs(), project("lensnig", "Weak lensing")])
+    expect offer(ann, "dwarfs") == "b"
+
+    record(admin, [move(ann, "kavli", date(5))])
+    expect_refusal(correct(ann, "dwarfs", new_idea), 403, "no_membership")
+    move_clock(day * 2)
+    expect_corrected(correct(ann, "dwarfs", new_idea), project("dwarfs", "A wholly new idea"))
   })
 }
 
