@@ -83,6 +83,15 @@ pub fn State.renamings_of(self, person: Str, name: Str) -> List<Renaming> {
   @renamings.get((person, name)) else []
 }
 
+// Whether the person has left, and had declared the project before they did.
+pub fn State.left_with(self, person: Str, project: Project, today: Day) -> Bool {
+  claim result
+    == (not @career(person).is_member_on(today)
+      and any day in project.declared_on..today { @career(person).is_member_on(day) })
+
+  @career(person).departure(today) is some(left) and project.declared_on < left
+}
+
 // The date of the person's project of that name, leaving out any renaming from the day `since` on.
 fn State.declared_on(self, person: Str, name: Str, since: Int?) -> Day? {
   claim if since is none or @renamings_of(person, name).all(each => each.on < (since else 0)) {
@@ -473,6 +482,16 @@ pub State is saved_state.Stored {
       only_declares or only_corrects(before, after),
     )
     proved require kept_declared_fairly
+
+    // The harm that must never happen: a leaver's rights come to serve a new project.
+    leavers_stand = projects.all_changes(before.projects, ((person, _), was, now) => {
+      not (was is some(removed) and before.left_with(person, removed, today))
+        and not (now is some(written) and before.left_with(person, written, today))
+    })
+
+    kept_leavers_stand =
+      tx.keeps_rule("the projects that someone left with stay as they are", leavers_stand)
+    proved require kept_leavers_stand
 
     noted_truly = (only_declares or notes_renamings(before, after, today))
       and renamings.all_changes(before.renamings, (key, was, now) => {

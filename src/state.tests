@@ -42,7 +42,7 @@ fn stack_of(tile: Str, id: Str, taken_on: Day) -> Stack {
 }
 
 // Ann has had Kavli's only place since day 10, and has one project, which was "lensnig" until day
-// 25. "s1" is withdrawn.
+// 25. Cy declared one project before leaving on day 5, and one on that day. "s1" is withdrawn.
 fn survey() -> State {
   var state = State {}
   state.institutions.put("kavli", Institution { places: 1 })
@@ -50,6 +50,10 @@ fn survey() -> State {
   state.declare("ann", "lensing", 20)
   state.renamings.put(("ann", "lensnig"), [Renaming { on: 25, declared_on: 20 }])
   state.renamings.put(("ann", "lensing"), [Renaming { on: 25, declared_on: none }])
+  state.move("cy", 1, "kavli")
+  state.move("cy", 5, none)
+  state.declare("cy", "dwarfs", 4)
+  state.declare("cy", "voids", 5)
   state.private_period = PrivatePeriod { days: 370 }
   state.observe("e1", 30)
   state.stacks.put("s1", stack_of("t1", "e1", 30))
@@ -136,6 +140,19 @@ test "a member declares a project today, and it keeps that date for good" {
   expect broken_rule("ann", state => {
     state.rename("lensing", "shear", 20)
     state.declare("ann", "quasars", 20)
+  }) == rule
+}
+
+test "the projects that someone left with stay as they are" {
+  rule = "the projects that someone left with stay as they are"
+  (name, declared_on, expected) = each(("dwarfs", 4, rule), ("voids", 5, ""))
+  expect broken_rule("cy", state => {
+    state.projects.put(("cy", name), Project { declared_on, summary: "a new idea" })
+  }) == expected
+
+  expect broken_rule("cy", state => {
+    state.projects.remove(("cy", "dwarfs"))
+    state.declare("cy", "quasars", 4)
   }) == rule
 }
 

@@ -188,7 +188,7 @@ fn project_json(name: Str, project: Project) -> Text {
 fn try_correcting(edit model: Model, edit rng: Rng, people: [Person]) {
   (who, name) = (rng.below(people.size), projects[rng.below(2)])
   sent_name: Text? = projects.get(rng.below(5) / 2)
-  summary: Text? = if rng.below(2) == 0 { "summary {rng.below(100)}" } else { none }
+  summary: Text? = if rng.below(2) == 0 { "summary {rng.below(3)}" } else { none }
   var body = json.object()
   if sent_name is some(text) { body = body.put("name", text) }
   if summary is some(text) { body = body.put("summary", text) }
@@ -201,12 +201,12 @@ fn try_correcting(edit model: Model, edit rng: Rng, people: [Person]) {
   } else if was is some(project) {
     keeps_as_leaver = calendar[model.today] is none
       and calendar[project.on..model.today].any(place => place is not none)
+    corrected = Project { on: project.on, summary: summary else project.summary }
     if new_name != name and model.declared.has((who, new_name)) {
       expect reply.status() == 409 and reply.text_at("error") == "already_declared"
-    } else if new_name != name and keeps_as_leaver {
+    } else if keeps_as_leaver and (new_name != name or corrected != project) {
       expect reply.status() == 403 and reply.text_at("error") == "no_membership"
     } else {
-      corrected = Project { on: project.on, summary: summary else project.summary }
       expect reply.status() == 200 and reply.body == project_json(new_name, corrected)
       _ = model.declared.swap_remove((who, name))
       model.declared[(who, new_name)] = corrected
