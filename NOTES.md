@@ -1,12 +1,7 @@
 # Notes
 
 ## Open questions about the spec
-- **May a leaver rename a project?** The ticket on corrections lets any astronomer do so. But rights
-  go by a project's name, so a leaver could turn an old declaration into any new project, against
-  rule 3. So that's refused, and a leaver's typo stays until they have a place again. Should an
-  administrator be able to mend it for them?
-- **May a leaver rewrite a summary?** They may, as the ticket says, since no right depends on it. But
-  the earlier one isn't kept, so a summary is no evidence of what was declared before they left.
+None.
 
 ## Rules that must always hold
 1. I'm offered a stack only if I may use every exposure in it, for the project that I named.
@@ -37,6 +32,7 @@
 15. A correction changes only the project that I named: none of my others, and nobody else's.
 16. After a correction I have as many projects as before, each with the date that it had.
 17. The private period changes only when a start gives a new one.
+18. Once my departure is on record and in effect, I can't change the projects that are dated before it.
 
 ## Other rules
 - Days are in UTC, by the server's clock. A move takes effect at the start of its day, so a leaver
@@ -62,8 +58,7 @@
 - A leaver's rights go by the names that their projects had on their last day with a place. So if a
   late departure is dated on or before the day of a renaming, `?project=` takes the old name for them
   and not the new one, though their list shows the new one. That lasts until they return.
-- A leaver who renames a project that they had declared before leaving gets 403 `no_membership`, if
-  there's no other refusal. They may rename one that came too late to count.
+- An administrator can't correct anyone else's project, so a leaver's typo stays until they return.
 - In a correction, a null `name` or `summary` is a bad one. A path with an invalid name is just an
   undeclared project's.
 - An institution has one number of places, which holds from today on. It can't be cut below the

@@ -35,7 +35,7 @@ error. No request gives or takes away the role.
 
 The server trusts its clock. If that's set back over midnight (UTC), that day's leavers are members
 again until it catches up. They get no newer exposure, but after a step of over a minute they can
-declare or rename a project, which they keep, and an institution whose places were just cut shows
+declare or correct a project, which they keep, and an institution whose places were just cut shows
 too many members.
 
 In another shell, register two exposures and two stacks, and ask on behalf of Ann:
@@ -100,7 +100,8 @@ this order:
 - a body with neither field (400), or with a bad one (400, with that `field`)
 - a project that the caller hasn't declared (404)
 - a new name that another of their projects has (409 `already_declared`)
-- a leaver's new name for a project that they declared before leaving (403 `no_membership`)
+- a leaver's new name or summary for a project that they declared before leaving (403
+  `no_membership`). Sending what it already has gets 200
 
 **Mend a name before you leave,** since a leaver's rights go by the names that their projects had on
 their last day with a place. That's so even if the departure is entered after the renaming:
@@ -196,6 +197,8 @@ fails:
 - No signed-in caller changes the private period, and each new exposure gets the one on record.
 - No route can change someone else's projects, backdate a declaration, change its date, or leave its
   owner with fewer projects.
+- Once a departure is on record and in effect, no route can add, change or remove a project of that
+  leaver's that's dated before it.
 - No renaming changes which names give rights to someone who left that day or earlier, even if their
   departure is entered later. The check on each change is only that the renaming is recorded.
 - No route can backdate a withdrawal or edit one, or change or remove a notice.
@@ -216,7 +219,7 @@ after every change, but isn't checked as the server runs.
 - Apart from the limit on projects, a declaration is accepted exactly when it's a member's, and is
   new to them.
 - A well-formed correction is accepted unless the project is undeclared, the new name is taken, or
-  it's a leaver's renaming of a project from before they left. The project then has the name and
+  it would change a leaver's project from before they left. The project then has the name and
   summary that were sent, keeps the rest, and is in the reply. No other project changes, and its
   owner has as many as before.
 - A new exposure that isn't in the future is accepted, and is private for just the set period.

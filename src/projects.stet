@@ -93,13 +93,13 @@ pub fn make_correction(
 ) -> ProjectView {
   spec target = correction.name else name
 
-  // It's refused only for an undeclared project, a name that's taken, or a leaver's renaming.
+  // It's refused only for an undeclared project, a name that's taken, or a change to a project that
+  // its owner left with.
   claim succeeds
     == ((old state).projects.row((person, name)) is some(before)
-      and (target == name
-        or ((old state).projects.row((person, target)) is none
-          and not (state.career(person).departure(today) is some(left)
-            and before.declared_on < left))))
+      and (target == name or (old state).projects.row((person, target)) is none)
+      and ((target == name and (correction.summary else before.summary) == before.summary)
+        or not (state.career(person).departure(today) is some(left) and before.declared_on < left)))
 
   // The project is as the correction says, keeps its date, and is no longer under any other name.
   claim if succeeds {
@@ -128,25 +128,22 @@ pub fn make_correction(
 
   was = error.found(state.projects.get((person, name)))
   new_name: Text = correction.name else name
+  project = Project { ..was, summary: correction.summary else was.summary }
+  if new_name != name { check_undeclared(state, person, new_name) }
+
+  // Or else a leaver's old declaration could become any new project.
+  if (new_name != name or project != was) and state.left_with(person, was, today) {
+    fail error.forbidden("only a member can correct that project", code: "no_membership")
+  }
+
   if new_name != name {
-    check_renaming(state, person, was, new_name, today)
     state.note_renaming(person, name, today)
     state.note_renaming(person, new_name, today)
     state.projects.remove((person, name))
   }
 
-  project = Project { ..was, summary: correction.summary else was.summary }
   state.projects.put((person, new_name), project)
   view(new_name, project)
-}
-
-fn check_renaming(state: State, person: Str, project: Project, new_name: Str, today: Day) {
-  check_undeclared(state, person, new_name)
-
-  // A leaver's rights can't follow a new name, or an old declaration could become any new project.
-  if state.career(person).departure(today) is some(left) and project.declared_on < left {
-    fail error.forbidden("only a member can rename that project", code: "no_membership")
-  }
 }
 
 fn list(caller: SignedIn<Text>, request: Request, id: Str, wanted: Wanted) -> Page<ProjectView> {

@@ -198,13 +198,15 @@ test "a leaver can't rewrite the summary of an old project, until they return" {
   })
 }
 
-test "a leaver may correct what gives no rights: a summary, or a project that came too late" {
+test "a leaver may correct a project that came too late to give rights" {
   with_projects((admin, ann, _) => {
     move_clock(day)
     expect declare(ann, "viods").status() == 201
     record(admin, [move(ann, none, none)])
     body = each(`{"summary":"Cosmic shear"}`, `{"name":"lensnig","summary":"Cosmic shear"}`)
-    expect_corrected(correct(ann, "lensnig", body), project("lensnig", "Cosmic shear"))
+    expect_refusal(correct(ann, "lensnig", body), 403, "no_membership")
+    late = project("viods", "Cosmic voids", date(1))
+    expect_corrected(correct(ann, "viods", `{"summary":"Cosmic voids"}`), late)
     expect rename(ann, "viods", "voids").status() == 200
     expect offer(ann, "lensnig") == "b" and offer(ann, "voids") == public_only
   })
