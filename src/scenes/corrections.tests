@@ -1,10 +1,11 @@
 // Correcting a project's name and summary.
 import json
 import tasks
-import server/scenarios { Reply, TestClient, anonymous, day, kill, move_clock, start }
+import server/scenarios { Reply, TestClient, anonymous, day, kill, move_clock, start, write_file }
+import /src/main
 import ./steps {
-  Person, correct, date, declare, expect_refusal, move, offer, post_moves, public_only, record,
-  rename, sign_up, with_survey,
+  Person, exposure, log_in, log_in_as_admin, observe, correct, date, declare, expect_refusal, move,
+  offer, post_moves, public_only, record, rename, sign_up, with_survey,
 }
 
 with scenarios
@@ -239,6 +240,63 @@ test "after a late departure, rights go by the name that the project had on the 
     move_clock(day)
     for name in ["lensnig", "voids"] { expect offer(ann, name) == "b" }
     for name in ["lensing", "viods"] { expect offer(ann, name) == public_only }
+  })
+}
+
+test "after a late departure, a name that's used again gives the later project no rights" {
+  with_survey((admin, ann, _) => {
+    mend_spelling(ann)
+    move_clock(day)
+    expect declare(ann, "lensnig").status() == 201
+    record(admin, [move(ann, none, date(2))])
+    if each(false, true) {
+      kill()
+      start([])
+    }
+
+    expect offer(ann, "lensing") == "b" and offer(ann, "lensnig") == public_only
+  })
+}
+
+// The data that the last release to keep former names saved, after the steps of the test above.
+const old_files: [(Str, [u8])] = embed "saved_with_renamings/"
+
+test "former names count for nothing in data that an earlier release saved" {
+  scenarios.run(main.main, autostart: false, () => {
+    for (name, bytes) in old_files { write_file("data/{name}", bytes) }
+    move_clock(day * 5)
+    start([])
+    ann = log_in("ann")
+    expect offer(ann, "lensing") == "b" and offer(ann, "lensnig") == public_only
+    afresh = project("lensnig", "A study of lensnig", date(4))
+    expect_list(ann, [dwarfs(), project("lensing", "Weak lensing"), afresh])
+
+    // It has no private period on record.
+    observe(log_in_as_admin(), [exposure("e3", date(0), 30)])
+    expect ann.client.get("/exposures/e3").text_at("public_on") == date(365)
+  })
+}
+
+test "a leaver gains nothing by giving a late project an old one's former name" {
+  with_survey((admin, ann, _) => {
+    mend_spelling(ann)
+    move_clock(day)
+    expect declare(ann, "voids").status() == 201
+    record(admin, [move(ann, none, date(2))])
+    reply = correct(ann, "voids", `{"name":"lensnig","summary":"Voids again"}`)
+    expect_corrected(reply, project("lensnig", "Voids again", date(4)))
+    expect offer(ann, "lensing") == "b" and offer(ann, "lensnig") == public_only
+  })
+}
+
+test "a correction stands if a departure is entered later that day" {
+  with_survey((admin, ann, _) => {
+    move_clock(day * 3)
+    shear = project("lensing", "Cosmic shear")
+    expect_corrected(correct(ann, "lensnig", `{"name":"lensing","summary":"Cosmic shear"}`), shear)
+    record(admin, [move(ann, none, none)])
+    expect_list(ann, [dwarfs(), shear])
+    expect offer(ann, "lensing") == "b" and offer(ann, "lensnig") == public_only
   })
 }
 

@@ -1,0 +1,2 @@
+
+1402194589 7712 19 2 4466
