@@ -130,6 +130,19 @@ pub fn State.rights(self, person: Str, project: Str?, today: Day) -> Rights {
     result.applicant.declared_on is none
   }
 
+  // A leaver has an older private exposure for just the projects that their list dates before they
+  // left.
+  claim if @career(person).departure(today) is some(left) {
+    every exposure: Exposure {
+      if exposure.taken_on < left and today < exposure.public_on {
+        result.applicant.may_use(exposure, today)
+          == (project is some(name)
+            and @projects.row((person, name)) is some(listed)
+            and listed.declared_on < left)
+      }
+    }
+  }
+
   career = @career(person)
   declared_on = if project is some(name) {
     @declared_on(person, name, career.departure(today))

@@ -1,5 +1,6 @@
 // Correcting a project's name and summary.
 import json
+import random { Rng }
 import tasks
 import server/scenarios { Reply, TestClient, anonymous, day, kill, move_clock, start, write_file }
 import /src/main
@@ -297,6 +298,59 @@ test "a correction stands if a departure is entered later that day" {
     record(admin, [move(ann, none, none)])
     expect_list(ann, [dwarfs(), shear])
     expect offer(ann, "lensing") == "b" and offer(ann, "lensnig") == public_only
+  })
+}
+
+const names: List<Text> = ["dwarfs", "lensing", "lensnig", "voids"]
+
+// Sends a few declarations, renamings and new summaries, any of which may be refused.
+fn try_changes(edit rng: Rng, ann: Person) {
+  for _ in 0..4 {
+    name = names[rng.below(names.size)]
+    reply = match rng.below(4) {
+      0 => declare(ann, name)
+      1 => correct(ann, name, json.object().put("summary", "idea {rng.below(3)}").finish())
+      else => rename(ann, name, names[rng.below(names.size)])
+    }
+
+    expect reply.status() is 200 | 201 | 403 | 404 | 409
+  }
+}
+
+// The JSON of each project that the person's list dates before that day, by name.
+fn listed_before(person: Person, on: Int) -> Map<Text, Text> {
+  var found = Map<Text, Text>()
+  list = person.client.get("/people/{person.id}/projects")
+  for i in 0..list.int_at("items.size") {
+    if list.text_at("items.{i}.declared_on") < date(on) {
+      found[list.text_at("items.{i}.name")] = list.json_at("items.{i}")
+    }
+  }
+
+  found
+}
+
+test "after any changes, a leaver's rights are those of their list, and stay so" (seed: u32) {
+  set_time_limit(5m)
+  with_survey((admin, ann, _) => {
+    var rng = random.new(seed)
+    for _ in 0..3 {
+      move_clock(day)
+      try_changes(edit rng, ann)
+    }
+
+    left = 1 + rng.below(3)
+    kept = listed_before(ann, left)
+    record(admin, [move(ann, none, date(left))])
+    for _ in 0..2 {
+      try_changes(edit rng, ann)
+      move_clock(day)
+    }
+
+    expect listed_before(ann, left) == kept
+    for name in names {
+      expect offer(ann, name) == if kept.has(name) { "b" } else { public_only }
+    }
   })
 }
 

@@ -26,9 +26,8 @@ data Project { on: Int, summary: Text }
 data Model {
   today: Int = 0,
   places: Map<Text, Int> = Map(),
-  calendars: List<List<Text?>>,  // by person and day
+  calendars: List<List<Text?>>,                 // by person and day
   declared: Map<(Int, Text), Project> = Map(),  // by person and project
-  evenings: List<Set<(Int, Text)>> = [],  // The keys of `declared`, at the end of each past day.
   shots: List<Shot> = [],
   stacks: List<List<Int>> = [],
   notices: List<Notice> = [],  // What's withdrawn is worked out from these.
@@ -61,8 +60,8 @@ fn Model.may_use(self, who: Int, project: Str, shot: Shot, on: Int) -> Bool {
   calendar = @calendars[who]
   if on - shot.taken >= private_days or calendar[on] is not none { return true }
   departure = (calendar[..on].find_last_where(place => place is not none) else return false) + 1
-  had_project = @evenings.get(departure - 1)?.has((who, project)) else @declared.has((who, project))
-  shot.taken < departure and had_project
+  listed = @declared.get((who, project)) else return false
+  shot.taken < departure and listed.on < departure
 }
 
 fn Model.withdrawal(self, kind: Str, at: Int) -> Notice? {
@@ -436,7 +435,6 @@ test "the server agrees with a calendar" (seed: u32) {
         else => {
           move_clock(day)
           model.today += 1
-          model.evenings.push(Set.of(model.declared.keys()))
 
           // A token lasts 30 days, and a run may be longer.
           if model.today % 20 == 0 {
