@@ -6,8 +6,8 @@ None.
 ## Rules that must always hold
 1. I'm offered a stack only if I may use every exposure in it, for the project that I named.
 2. Once I've left, I get no private exposure that was taken after I left.
-3. Once I've left, I keep older private exposures for the projects that I had already declared, and
-   for no others.
+3. Once I've left, I keep older private exposures for the projects that my list dates before my
+   latest departure, under the names that they have now, and for no others.
 4. My institution never has more members than places, today or on any day that's planned, counting
    all of that day's moves.
 5. Of the unblocked stacks, I'm told the deepest that I may use, and the first day on which a deeper
@@ -55,9 +55,6 @@ None.
   the departure was entered.
 - A transfer isn't a departure.
 - A late departure withdraws rights from its own day on, including projects declared since.
-- A leaver's rights go by the names that their projects had on their last day with a place. So if a
-  late departure is dated on or before the day of a renaming, `?project=` takes the old name for them
-  and not the new one, though their list shows the new one. That lasts until they return.
 - An administrator can't correct anyone else's project, so a leaver's typo stays until they return.
 - In a correction, a null `name` or `summary` is a bad one. A path with an invalid name is just an
   undeclared project's.

@@ -103,10 +103,13 @@ this order:
 - a leaver's new name or summary for a project that they declared before leaving (403
   `no_membership`). Sending what it already has gets 200
 
-**Mend a name before you leave,** since a leaver's rights go by the names that their projects had on
-their last day with a place. That's so even if the departure is entered after the renaming:
-`?project=` then takes the old name, though the list shows the new one. Once anything has been
-renamed, a release from before corrections won't start on the data.
+`?project=` always means the project that has that name in the person's list now. It gives a leaver
+rights exactly when its `declared_on` is before their latest departure. **Mend a project before you
+leave,** since nobody can do that for you afterward.
+
+**An accepted correction stands, even if a departure that's entered afterward precedes it.** Nobody
+can tell a mended typo from a new idea. So until their departure is on record, a leaver can turn an
+old declaration into a new project that keeps its rights. Enter departures in time.
 
 | For administrators | |
 |-|-|
@@ -164,7 +167,7 @@ details such as the `field` at fault, or for `no_place` the `institution` and th
   stack exactly when that's so of every exposure in it, for that person and project. Otherwise,
   `opens_on` is the first day on which it is. Withdrawals have no part in that.
 - No stack offered to a leaver for today has a private exposure from after they left. They keep the
-  older ones just for the projects that they had declared by then, going by name (see below).
+  older ones for just the projects that are now on record with a date before their latest departure.
 - Someone who never has a place during an exposure's private period doesn't get it early, even if
   the clock has stepped back to a day when they had one.
 - If any stack of the tile is available, the reply has one, and none that's available is deeper. The
@@ -177,11 +180,6 @@ details such as the `field` at fault, or for `no_place` the `institution` and th
   about exposures, stacks, notices or their own moves, or to whether they may declare or correct a
   project. That includes refusals. Their list of projects has only their own. That its pages give
   nothing away is only tested.
-
-**For a leaver, these proofs are about a project's name, and not the project that has it now.** The
-two can differ if a departure is entered after a renaming, and dated on or before it. The renamed
-project then gets only public data under its new name. Its old name keeps the rights, even if it now
-belongs to a project that was declared after they left. [REVIEWS.md](REVIEWS.md) has that as a bug.
 
 These proofs stop at the record that's sent as JSON, and take today's date and the signed-in caller
 as given. The one on privacy covers the functions that src/privacy.stet lists, and not how long they
@@ -199,11 +197,9 @@ fails:
   owner with fewer projects.
 - Once a departure is on record and in effect, no route can add, change or remove a project of that
   leaver's that's dated before it.
-- No renaming changes which names give rights to someone who left that day or earlier, even if their
-  departure is entered later. The check on each change is only that the renaming is recorded.
 - No route can backdate a withdrawal or edit one, or change or remove a notice.
 
-The rules on places, dates and renamings assume that the clock isn't set back to an earlier day.
+The rules on places, dates and leavers' projects assume that the clock isn't set back to an earlier day.
 
 So that deep fields stay fast, the server saves which stacks have a withdrawn exposure, and its
 answers rely on that. It's proved to be right on a new server, on data from before withdrawals, and
@@ -255,5 +251,6 @@ One test compares the server with a separate day-by-day model over random histor
 each astronomer and as an archive would. Others play a scene with and without one person's move or
 project, and compare what every route sends to other astronomers. One draws queries, and another
 draws restarts and checks that only the remaining administrators can do more than a new astronomer.
-A third draws starts with and without a private period, and checks each exposure's `public_on`.
+A third draws starts with and without a private period, and checks each exposure's `public_on`. A
+fourth draws corrections around a late departure, and compares the leaver's rights with their list.
 test/run.stet sends the built server its largest requests, and times the best stack of a deep field.

@@ -2,8 +2,7 @@
 import ./career { Career, Day }
 import ./sky { Exposure, Stack }
 
-// `declared_on` is none if the astronomer named no project, or one that they haven't declared. For
-// a leaver, it's as if nothing had been renamed since they left.
+// `declared_on` is none if the astronomer named no project, or one that they haven't declared.
 pub data Applicant { career: Career, declared_on: Day? }
 
 // The policy. An exposure is open to everyone once it's public, and before that to members. A

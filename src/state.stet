@@ -120,12 +120,12 @@ pub fn State.note_renaming(edit self, person: Str, name: Str, today: Day) {
   @renamings.put((person, name), earlier + [renaming])
 }
 
-// A leaver's rights go by the names that their projects had when they left.
+// `project` is the name that one of the person's projects has now.
 pub fn State.rights(self, person: Str, project: Str?, today: Day) -> Rights {
   claim result.today == today
   claim result.applicant.career == (@careers.row(person) else Career {})
   claim if project is some(name) {
-    result.applicant.declared_on == @declared_on(person, name, @career(person).departure(today))
+    result.applicant.declared_on == @projects.row((person, name))?.declared_on
   } else {
     result.applicant.declared_on is none
   }
@@ -143,14 +143,13 @@ pub fn State.rights(self, person: Str, project: Str?, today: Day) -> Rights {
     }
   }
 
-  career = @career(person)
   declared_on = if project is some(name) {
-    @declared_on(person, name, career.departure(today))
+    @projects.get((person, name))?.declared_on
   } else {
     none
   }
 
-  Rights(Applicant { career, declared_on }, today)
+  Rights(Applicant { career: @career(person), declared_on }, today)
 }
 
 pub fn State.tile_of(self, kind: Kind, id: Str) -> Text? {

@@ -214,7 +214,7 @@ test "a leaver may correct a project that came too late to give rights" {
   })
 }
 
-test "after a late departure, rights go by the name that the project had on the last day" {
+test "after a late departure, rights go by the name that the project has now" {
   with_projects((admin, ann, _) => {
     mend_spelling(ann)
     move_clock(day)
@@ -224,9 +224,9 @@ test "after a late departure, rights go by the name that the project had on the 
     move_clock(day)
     (left_on, kept) = each(
       ("2027-03-01", "nothing"),
-      ("2027-03-02", "lensnig"),
-      ("2027-03-04", "lensnig"),
-      ("2027-03-05", "lensing"),
+      ("2027-03-02", "voids"),
+      ("2027-03-04", "voids"),
+      ("2027-03-05", "voids"),
     )
 
     record(admin, [move(ann, none, left_on, replace: true)])
@@ -236,7 +236,7 @@ test "after a late departure, rights go by the name that the project had on the 
       expect offer(ann, name) == if name == kept { "b" } else { public_only }
     }
 
-    // Once she has been back, the names are those on her list.
+    // Once she has been back, the later project counts too.
     record(admin, [move(ann, "kavli", none), move(ann, none, "2027-03-07")])
     move_clock(day)
     for name in ["lensnig", "voids"] { expect offer(ann, name) == "b" }
@@ -366,7 +366,7 @@ test "whatever fails, a correction is saved whole or not at all, and can be sent
     expect_list(ann, [dwarfs(), if is_saved { shear } else { project("lensnig", "Weak lensing") }])
     expect_corrected(correct(sender, "lensnig", body), shear)
     record(admin, [move(ann, none, none)])
-    expect offer(ann, "lensnig") == "b" and offer(ann, "shear") == public_only
+    expect offer(ann, "shear") == "b" and offer(ann, "lensnig") == public_only
   })
 }
 
@@ -401,6 +401,7 @@ test "a renaming that races with its member's departure neither earns nor loses 
 
     is_saved = ann.client.get("/people/{ann.id}/projects").contains("voids")
     expect statuses == [if is_saved { 200 } else { 403 }, 204]
-    expect offer(ann, "lensnig") == "b" and offer(ann, "voids") == public_only
+    (listed, other) = if is_saved { ("voids", "lensnig") } else { ("lensnig", "voids") }
+    expect offer(ann, listed) == "b" and offer(ann, other) == public_only
   })
 }
