@@ -26,7 +26,8 @@ holds the decisions' facts, and no images.
 | `DATA` | data | The folder for its data |
 
 `PRIVATE_DAYS` is saved with the data, and a start that leaves it unset or empty keeps it. Releases
-that didn't save it left none on record, so **give it once when you upgrade,** unless it's 365.
+that didn't save it left none on record, so **give it once when you upgrade,** unless it's 365. Those
+releases won't start on data that this one has written, so take a backup first if you may go back.
 
 `REMOVE_ADMIN` applies after `ADMIN_NAME`, so one restart can replace an administrator. It holds for
 the account's existing tokens too, and leaves its password, moves and projects as they are. If
@@ -176,7 +177,7 @@ details such as the `field` at fault, or for `no_place` the `institution` and th
 - The rights that are looked up for an administrator are those of the `person` whom they named, and
   none are if they named nobody. Every route that calls `State.rights` goes through that check.
   Reading the query's text, and refusing unknown names, are only tested.
-- Someone else's moves, declarations or renamings make no difference to what an astronomer is told
+- Someone else's moves, declarations or corrections make no difference to what an astronomer is told
   about exposures, stacks, notices or their own moves, or to whether they may declare or correct a
   project. That includes refusals. Their list of projects has only their own. That its pages give
   nothing away is only tested.

@@ -66,6 +66,13 @@ pub fn Career.departure(self, today: Day) -> Int? {
   (try @last_member_day(today)) + 1
 }
 
+// Whether the astronomer is a leaver, whose latest departure came after that day.
+pub fn Career.left_after(self, day: Day, today: Day) -> Bool {
+  claim result == (not @is_member_on(today) and any last in day..today { @is_member_on(last) })
+
+  @departure(today) is some(left) and day < left
+}
+
 // Returns the first day, from `today` on, on which the astronomer has a place.
 pub fn Career.next_member_day(self, today: Day) -> Day? {
   claim if result is some(first) { today <= first and @is_member_on(first) }

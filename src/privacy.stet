@@ -9,7 +9,7 @@ import ./notices { NoticeView }
 import ./paging { Page, Wanted }
 import ./people { PersonView }
 import ./projects { Correction, NewProject, ProjectView }
-import ./state { Project, Renaming, State }
+import ./state { Project, State }
 
 // Each route that reads the stored data for an astronomer. Add a case for each new one.
 pub type Route =
@@ -82,7 +82,7 @@ pub fn hides_moves(
   proof_only(identical(before, after))
 }
 
-// Nor does someone else's declaration or renaming. This leaves out the list of projects, since a
+// Nor does someone else's declaration or correction. This leaves out the list of projects, since a
 // proof doesn't know where a page ends. `project_page` claims that its items are the viewer's own.
 pub fn hides_projects(
   edit state: State,
@@ -90,14 +90,13 @@ pub fn hides_projects(
   other: Str,
   name: Str,
   project: Project,
-  renamings: List<Renaming>,
 ) -> ProofOnly<Bool> fails nothing {
   claim result
 
   if other == question.viewer.id or question.route is :projects(_) { return proof_only(true) }
   before = outcome_of(state, question)
   state.projects.put((other, name), project)
-  state.renamings.put((other, name), renamings)
   after = outcome_of(state, question)
+  prove identical(before, after) by { cases question.route }
   proof_only(identical(before, after))
 }

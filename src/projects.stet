@@ -120,11 +120,7 @@ pub fn make_correction(
   }
 
   claim state.projects.count_under(person) == (old state).projects.count_under(person)
-  claim identical(state, State {
-    ..old state,
-    projects: state.projects,
-    renamings: state.renamings,
-  })
+  claim identical(state, State { ..old state, projects: state.projects })
 
   was = error.found(state.projects.get((person, name)))
   new_name: Text = correction.name else name
@@ -132,16 +128,12 @@ pub fn make_correction(
   if new_name != name { check_undeclared(state, person, new_name) }
 
   // Or else a leaver's old declaration could become any new project.
-  if (new_name != name or project != was) and state.left_with(person, was, today) {
+  if (new_name != name or project != was)
+      and state.career(person).left_after(was.declared_on, today) {
     fail error.forbidden("only a member can correct that project", code: "no_membership")
   }
 
-  if new_name != name {
-    state.note_renaming(person, name, today)
-    state.note_renaming(person, new_name, today)
-    state.projects.remove((person, name))
-  }
-
+  if new_name != name { state.projects.remove((person, name)) }
   state.projects.put((person, new_name), project)
   view(new_name, project)
 }

@@ -22,10 +22,6 @@ pub type Summary = Text where not it.is_blank() and it.size <= 4000, "must have 
 // One astronomer's declaration. Those who work together each make their own.
 pub data Project { declared_on: Day, summary: Summary }
 
-// A project took or gave up a name on the day `on`. `declared_on` is the date of the project that
-// had the name just before, and is none if it was free.
-pub data Renaming { on: Day, declared_on: Day? }
-
 // A career is found under each institution that it has ever had or planned a place at.
 pub data CareerIndexes { institution: store.Index<Text> }
 
@@ -65,60 +61,16 @@ pub type State {
   // ingredients between them, which is too many to look up for each question.
   pub spoiled: store.Table<Text, ()> = store.Table(),
   pub notices: store.Table<Int, Notice> = store.Table(),  // numbered from 0, oldest first
-  // By account and name, oldest first. A departure may be entered after a renaming that it
-  // precedes.
-  pub renamings: store.Table<(Text, Text), List<Renaming>> = store.Table(),
   // For the exposures that are registered from now on.
   pub private_period: PrivatePeriod = PrivatePeriod { days: 365 },
 }
 
-pub State is store.Tables
+pub State is store.Tables { removed = ["renamings"] }
 
 pub const database = saved_state.Database<State>.new()
 
 // Someone who has never had a place has no row.
 pub fn State.career(self, person: Str) -> Career { @careers.get(person) else Career {} }
-
-pub fn State.renamings_of(self, person: Str, name: Str) -> List<Renaming> {
-  @renamings.get((person, name)) else []
-}
-
-// Whether the person has left, and had declared the project before they did.
-pub fn State.left_with(self, person: Str, project: Project, today: Day) -> Bool {
-  claim result
-    == (not @career(person).is_member_on(today)
-      and any day in project.declared_on..today { @career(person).is_member_on(day) })
-
-  @career(person).departure(today) is some(left) and project.declared_on < left
-}
-
-// The date of the person's project of that name, leaving out any renaming from the day `since` on.
-fn State.declared_on(self, person: Str, name: Str, since: Int?) -> Day? {
-  claim if since is none or @renamings_of(person, name).all(each => each.on < (since else 0)) {
-    result == @projects.row((person, name))?.declared_on
-  }
-
-  if since is some(day)
-      and @renamings_of(person, name).first_where(each => each.on >= day) is some(first) {
-    return first.declared_on
-  }
-
-  @projects.get((person, name))?.declared_on
-}
-
-// Whether the person had a project of that name as the day began.
-pub spec fn State.had_project(self, person: Str, name: Str, day: Int) -> Bool {
-  @declared_on(person, name, day) is some(declared) and declared < day
-}
-
-// Call this before a project takes or gives up the name. Only a day's first renaming is kept, since
-// no departure falls between two of them.
-pub fn State.note_renaming(edit self, person: Str, name: Str, today: Day) {
-  earlier = @renamings_of(person, name)
-  if earlier.any(each => each.on >= today) { return }
-  renaming = Renaming { on: today, declared_on: @projects.get((person, name))?.declared_on }
-  @renamings.put((person, name), earlier + [renaming])
-}
 
 // `project` is the name that one of the person's projects has now.
 pub fn State.rights(self, person: Str, project: Str?, today: Day) -> Rights {
@@ -417,14 +369,6 @@ fn only_corrects(before: State, after: State) -> Bool {
     })
 }
 
-// Whether each name that a change gives or takes away has a renaming that covers today.
-fn notes_renamings(before: State, after: State, today: Day) -> Bool {
-  after.projects.all_changes(before.projects, ((person, name), was, now) => {
-    was?.declared_on == now?.declared_on
-      or after.renamings_of(person, name).any(each => each.on >= today)
-  })
-}
-
 // Whether a change adds a notice of everything that it withdraws or reinstates.
 fn gives_notice(before: State, after: State) -> Bool {
   added = after.notices.all().from(before.notices.size()).values()
@@ -448,7 +392,6 @@ pub State is saved_state.Stored {
       withdrawals,
       spoiled,
       notices,
-      renamings,
       private_period,
     } = after
 
@@ -481,7 +424,6 @@ pub State is saved_state.Stored {
     proved require kept_past_stands
 
     by_owner = projects.all_changes(before.projects, ((person, _), _, _) => person == tx.user_id)
-      and renamings.all_changes(before.renamings, ((person, _), _, _) => person == tx.user_id)
     kept_by_owner = tx.keeps_rule("an astronomer changes only their own projects", by_owner)
     proved require kept_by_owner
 
@@ -497,31 +439,14 @@ pub State is saved_state.Stored {
 
     // The harm that must never happen: a leaver's rights come to serve a new project.
     leavers_stand = projects.all_changes(before.projects, ((person, _), was, now) => {
-      not (was is some(removed) and before.left_with(person, removed, today))
-        and not (now is some(written) and before.left_with(person, written, today))
+      career = before.career(person)
+      not (was is some(removed) and career.left_after(removed.declared_on, today))
+        and not (now is some(written) and career.left_after(written.declared_on, today))
     })
 
     kept_leavers_stand =
       tx.keeps_rule("the projects that someone left with stay as they are", leavers_stand)
     proved require kept_leavers_stand
-
-    noted_truly = (only_declares or notes_renamings(before, after, today))
-      and renamings.all_changes(before.renamings, (key, was, now) => {
-        renaming = Renaming { on: today, declared_on: before.projects.get(key)?.declared_on }
-        now == (was else []) + [renaming]
-      })
-
-    kept_noted_truly = tx.keeps_rule("each renaming is noted, today and for good", noted_truly)
-    proved require kept_noted_truly
-
-    // The harm that must never happen: a name comes to count for a departure that's past, or stops
-    // counting. That includes a departure which hasn't been entered yet.
-    if not tx.skips_proof {
-      proved require every person: Text, name: Text, left: Int {
-        left > today
-          or after.had_project(person, name, left) == before.had_project(person, name, left)
-      }
-    }
 
     catalog_stands = exposures.all_old_rows(before.exposures, _ => false)
       and stacks.all_old_rows(before.stacks, _ => false)

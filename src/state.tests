@@ -14,7 +14,6 @@ fn State.declare(edit self, person: Str, name: Str, declared_on: Day) {
 }
 
 fn State.rename(edit self, name: Str, new_name: Str, declared_on: Day) {
-  for each in [name, new_name] { @note_renaming("ann", each, today) }
   @projects.remove(("ann", name))
   @declare("ann", new_name, declared_on)
 }
@@ -41,15 +40,13 @@ fn stack_of(tile: Str, id: Str, taken_on: Day) -> Stack {
   Stack { tile, ingredients: Frozen.of([Ingredient { id, exposure }]) }
 }
 
-// Ann has had Kavli's only place since day 10, and has one project, which was "lensnig" until day
-// 25. Cy declared one project before leaving on day 5, and one on that day. "s1" is withdrawn.
+// Ann has had Kavli's only place since day 10, and has one project. Cy declared one before leaving
+// on day 5, and one on that day. "s1" is withdrawn.
 fn survey() -> State {
   var state = State {}
   state.institutions.put("kavli", Institution { places: 1 })
   state.move("ann", 10, "kavli")
   state.declare("ann", "lensing", 20)
-  state.renamings.put(("ann", "lensnig"), [Renaming { on: 25, declared_on: 20 }])
-  state.renamings.put(("ann", "lensing"), [Renaming { on: 25, declared_on: none }])
   state.move("cy", 1, "kavli")
   state.move("cy", 5, none)
   state.declare("cy", "dwarfs", 4)
@@ -126,8 +123,6 @@ test "an astronomer changes only their own projects" {
   expect broken_rule(user, state => {
     state.projects.put(("ann", "lensing"), Project { declared_on: 20, summary: "another study" })
   }) == expected
-
-  expect broken_rule(user, state => state.note_renaming("ann", "lensing", today)) == expected
 }
 
 test "a member declares a project today, and it keeps that date for good" {
@@ -153,21 +148,6 @@ test "the projects that someone left with stay as they are" {
   expect broken_rule("cy", state => {
     state.projects.remove(("cy", "dwarfs"))
     state.declare("cy", "quasars", 4)
-  }) == rule
-}
-
-test "each renaming is noted, today and for good" {
-  rule = "each renaming is noted, today and for good"
-  expect broken_rule("ann", state => state.note_renaming("ann", "lensing", today - 1)) == rule
-  expect broken_rule("ann", state => state.renamings.remove(("ann", "lensing"))) == rule
-  expect broken_rule("ann", state => {
-    state.renamings.put(("ann", "voids"), [Renaming { on: today, declared_on: 20 }])
-  }) == rule
-
-  expect broken_rule("ann", state => {
-    state.note_renaming("ann", each("lensing", "shear"), today)
-    state.projects.remove(("ann", "lensing"))
-    state.declare("ann", "shear", 20)
   }) == rule
 }
 
