@@ -43,7 +43,8 @@ None.
   handed over on one day, and two full institutions can swap members.
 - A stack's depth is its total exposure time.
 - A start that's refused for a bad setting, such as `REMOVE_ADMIN`, leaves the private period as it
-  was. One that only fails to listen has already saved its own.
+  was. One that only fails to listen has already saved its own. If a new period can't be saved, as
+  on a full disk, the server doesn't start.
 - A member needs no project. Projects only matter to leavers.
 - A leaver keeps exposures from before they joined too. After a return, even for one day, it's the
   latest departure that counts, for all of their projects.

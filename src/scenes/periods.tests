@@ -49,12 +49,19 @@ test "whatever fails, the period that a server starts with is kept" {
   })
 }
 
-test "a server that's given the period that it has still starts on a full disk" {
-  with_survey((_, ann, _) => {
+test "on a full disk, a server starts with the period that it has, but not with a new one" {
+  with_survey((admin, ann, _) => {
     start(["PRIVATE_DAYS=730"])
-    set_disk_fault(:full, optional: true)
+    send_sigterm()
+    set_disk_fault(:full)
+    expect run_command("PRIVATE_DAYS=100").exit_code == 1
     start([])
     expect offer(ann) == "b"
+
+    set_disk_fault(:ok)
+    start(["PRIVATE_DAYS="])
+    observe(admin, [exposure("e3", date(-400), 30)])
+    expect ann.client.get("/exposures/e3").text_at("public_on") == date(330)
   })
 }
 
