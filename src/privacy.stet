@@ -89,14 +89,23 @@ pub fn hides_projects(
   question: Question,
   other: Str,
   name: Str,
-  project: Project,
+  project: Project?,
 ) -> ProofOnly<Bool> fails nothing {
   claim result
 
   if other == question.viewer.id or question.route is :projects(_) { return proof_only(true) }
   before = outcome_of(state, question)
-  state.projects.put((other, name), project)
+  if project is some(row) {
+    state.projects.put((other, name), row)
+  } else {
+    state.projects.remove((other, name))
+  }
+
   after = outcome_of(state, question)
-  prove identical(before, after) by { cases question.route }
+  prove identical(before, after) by {
+    cases project is none
+    cases question.route
+  }
+
   proof_only(identical(before, after))
 }
