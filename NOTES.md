@@ -32,7 +32,8 @@ None.
 15. A correction changes only the project that I named: none of my others, and nobody else's.
 16. After a correction I have as many projects as before, each with the date that it had.
 17. The private period changes only when a start gives a new one.
-18. Once my departure is on record and in effect, I can't change the projects that are dated before it.
+18. Once my departure is on record and in effect, I can't change the projects that my list dates
+    before it.
 
 ## Other rules
 - Days are in UTC, by the server's clock. A move takes effect at the start of its day, so a leaver

@@ -25,9 +25,9 @@ holds the decisions' facts, and no images.
 | `HOST`, `PORT` | 127.0.0.1, 8080 | Where it listens |
 | `DATA` | data | The folder for its data |
 
-`PRIVATE_DAYS` is saved with the data, and a start that leaves it unset or empty keeps it. Releases
-that didn't save it left none on record, so **give it once when you upgrade,** unless it's 365. Those
-releases won't start on data that this one has written, so take a backup first if you may go back.
+`PRIVATE_DAYS` is saved with the data, and a start that leaves it unset or empty keeps it. Earlier
+releases left none on record, so **give it once when you upgrade,** unless it's 365. They won't
+start on data that this one has written, so take a backup first if you may go back.
 
 `REMOVE_ADMIN` applies after `ADMIN_NAME`, so one restart can replace an administrator. It holds for
 the account's existing tokens too, and leaves its password, moves and projects as they are. If
@@ -196,11 +196,11 @@ fails:
 - No signed-in caller changes the private period, and each new exposure gets the one on record.
 - No route can change someone else's projects, backdate a declaration, change its date, or leave its
   owner with fewer projects.
-- Once a departure is on record and in effect, no route can add, change or remove a project of that
-  leaver's that's dated before it.
+- While someone is a leaver, no route can add, change or remove a project of theirs that's dated
+  before their latest departure. That starts once the departure is on record and in effect.
 - No route can backdate a withdrawal or edit one, or change or remove a notice.
 
-The rules on places, dates and leavers' projects assume that the clock isn't set back to an earlier day.
+The rules on places, dates and leavers assume that the clock isn't set back to an earlier day.
 
 So that deep fields stay fast, the server saves which stacks have a withdrawn exposure, and its
 answers rely on that. It's proved to be right on a new server, on data from before withdrawals, and
@@ -231,8 +231,8 @@ takes too long, or that it has no room to save. For a new declaration, exposure 
 cover whether it's accepted and what its record says. That it's then saved is only tested.
 
 The compiler also checks that no route reaches the library's calls that set a role, add an
-administrator, or close an account. Nor does one reach the call that saves a private period, which is
-proved to get only what `PRIVATE_DAYS` gave.
+administrator, or close an account. Nor does one reach the call that saves a private period, which
+is proved to get only what `PRIVATE_DAYS` gave.
 
 All of the proofs take the store's word for how its tables work.
 

@@ -1,5 +1,8 @@
 # Reviews
 
+Settled since these were written: the first review's bug and its questions 1 to 3, and the second's
+questions 1 and 4, as far as README.md and NOTES.md now say. The owner left the rest as built.
+
 ## 2027-01-09, of 60f72af
 
 One bug, and five things for the owner to decide.
