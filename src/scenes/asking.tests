@@ -1,6 +1,8 @@
 // Whose rights an answer is about, and which queries are refused.
-import server/scenarios { Reply }
-import ./steps { Cast, Person, with_two_stacks }
+import server/scenarios { Reply, day, move_clock }
+import ./steps {
+  Cast, Person, date, declare, move, offer, public_only, record, with_survey, with_two_stacks,
+}
 
 with scenarios
 
@@ -165,5 +167,20 @@ test "any query is refused for its first fault, or answered for the right person
 ) {
   with_two_stacks(cast => {
     for question in questions { check_answer(cast, question) }
+  })
+}
+
+test "a project's name is case-sensitive, and a + in it has to be escaped" {
+  with_survey((admin, ann, _) => {
+    expect declare(ann, "g+r").status() == 201
+    record(admin, [move(ann, none, date(2))])
+    move_clock(day * 2)
+    expect offer(ann, "g%2Br") == "b" and offer(ann, "G%2Br") == public_only
+    refused = ann.client.get("{best_stack}?project=g+r")
+    expect refused.status() == 400 and refused.text_at("field") == "project"
+
+    // The routes that aren't about rights skip an unknown name.
+    expect ann.client.get("/notices?projct=x").body == `{"items":[],"next":null}`
+    expect ann.client.get("/people/{ann.id}/projects?projct=x").int_at("items.size") == 3
   })
 }

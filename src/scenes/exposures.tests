@@ -1,8 +1,8 @@
 import tasks
 import server/scenarios { anonymous, day, move_clock, send_sigterm, start }
 import ./steps {
-  add_stack, declare, exposure, log_in_as_admin, move, observe, post_exposures, record, set_places,
-  sign_up, with_server,
+  add_stack, date, declare, exposure, log_in_as_admin, move, observe, post_exposures, record,
+  set_places, sign_up, with_server, with_survey,
 }
 
 with scenarios
@@ -122,5 +122,12 @@ test "a leaver gets nothing that's taken afterward, even if the clock steps back
     for path in ["/exposures/after", "/stacks/deep"] {
       expect ann.client.get("{path}?project=lensing").text_at("opens_on") == "2028-03-01"
     }
+  })
+}
+
+test "a future date is refused ahead of an exposure's id that's in use" {
+  with_survey((admin, _, _) => {
+    refused = post_exposures(admin, [exposure("e1", date(1), 30)])
+    expect refused.status() == 400 and refused.text_at("field") == "exposures[0].taken_on"
   })
 }

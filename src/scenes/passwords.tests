@@ -1,8 +1,10 @@
 // Changing a password, which shuts out whoever had the old one or a token.
 import json
 import tasks
-import server/scenarios { Reply, TestClient, anonymous, as_user, kill, start }
-import ./steps { change_password, log_in, set_places, with_two_stacks }
+import server/scenarios { Reply, TestClient, anonymous, as_user, day, kill, move_clock, start }
+import ./steps {
+  change_password, log_in, offer, public_only, set_places, with_survey, with_two_stacks,
+}
 
 with scenarios
 
@@ -121,5 +123,19 @@ test "a password of the wrong length is refused with the limit in its message" {
         .text_at("message")
         .contains(limit)
     }
+  })
+}
+
+test "logging out ends just that token, and the others end after 30 days" {
+  with_survey((_, _, bo) => {
+    second = log_in("bo")
+    move_clock(day * 29)
+    expect second.client.post("/logout", "").status() == 204
+    expect second.client.get(best_stack).status() == 401
+    expect offer(bo) == public_only
+
+    move_clock(day * 2)
+    expect bo.client.get(best_stack).status() == 401
+    expect offer(log_in("bo")) == public_only
   })
 }

@@ -2,7 +2,7 @@
 import server/scenarios {
   becomes_true, power_loss, run_command, send_sigterm, set_disk_fault, start, start_command,
 }
-import ./steps { date, exposure, observe, offer, with_survey }
+import ./steps { add_stack, date, exposure, observe, offer, with_survey }
 
 with scenarios
 
@@ -106,5 +106,15 @@ test "after any starts, an exposure is private for the period that was last give
         }
       })
     }
+  })
+}
+
+test "with a period of 0 days, a new exposure is public at once, and an older one still waits" {
+  with_survey((admin, _, bo) => {
+    start(["PRIVATE_DAYS=0"])
+    observe(admin, [exposure("e3", date(0), 10)])
+    expect add_stack(admin, "c", ["e1", "e3"]).status() == 204
+    expect bo.client.get("/exposures/e3").text_at("public_on") == date(0)
+    expect offer(bo) == "c, then b on {date(355)}"
   })
 }

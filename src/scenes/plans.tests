@@ -1,6 +1,9 @@
 // Canceling and postponing moves. Days are counted from the start of the scene.
 import server/scenarios { Reply, day, move_clock }
-import ./steps { Person, date, expect_refusal, move, offer, post_moves, record, with_survey }
+import ./steps {
+  Person, add_stack, date, expect_refusal, exposure, move, observe, offer, post_moves, public_only,
+  record, rename, set_places, with_survey,
+}
 
 with scenarios
 
@@ -60,5 +63,50 @@ test "a departure that's dated before its arrival is refused, and its request sa
 
     record(admin, [move(ann, none, date(0), replace: true)])
     expect_moves(ann, [])
+  })
+}
+
+test "each move of a request is judged by the record that the moves before it have left" {
+  with_survey((admin, _, bo) => {
+    (arrival, cancellation) = (move(bo, "kavli", date(50)), move(bo, none, date(50), replace: true))
+    record(admin, [arrival, cancellation])
+    expect_moves(bo, [])
+
+    // The cancellation drops his departure, so there's then nothing on its day to cancel.
+    record(admin, [arrival, move(bo, none, date(780))])
+    refused = post_moves(admin, [cancellation, move(bo, none, date(780), replace: true)])
+    expect_no_change(refused, bo, 780)
+    expect_moves(bo, [50, 780])
+  })
+}
+
+test "a backdated move to an institution is refused, even if the person was there anyway" {
+  with_survey((admin, ann, _) => {
+    move_clock(day * 3)
+    refused = post_moves(admin, [move(ann, "kavli", date(1), replace: each(true, false))])
+    expect refused.status() == 400 and refused.text_at("field") == "moves[0].on"
+  })
+}
+
+test "a move that would drop plans unasked is told the day of the last one" {
+  with_survey((admin, ann, _) => {
+    move_clock(day * 3)
+    record(admin, [move(ann, none, date(10)), move(ann, "kavli", date(100))])
+    refused = post_moves(admin, [move(ann, none, date(5))])
+    expect_refusal(refused, 409, "later_move")
+    expect refused.text_at("person") == ann.id and refused.text_at("on") == date(100)
+  })
+}
+
+test "a transfer isn't a departure" {
+  with_survey((admin, ann, bo) => {
+    expect set_places(admin, "leiden", 1).status() == 200
+    record(admin, [move(ann, "leiden", date(2))])
+    move_clock(day * 3)
+    observe(admin, [exposure("e3", date(3), 10)])
+    expect add_stack(admin, "c", ["e1", "e2", "e3"]).status() == 204
+    expect offer(ann) == "c" and offer(bo) == public_only
+    renamed = rename(ann, "lensnig", "lensing")
+    expect renamed.status() == 200 and renamed.text_at("declared_on") == date(0)
   })
 }

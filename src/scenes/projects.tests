@@ -2,8 +2,8 @@ import json
 import tasks
 import server/scenarios { TestClient, day, move_clock }
 import ./steps {
-  Person, declare, exposure, log_in_as_admin, move, observe, post_moves, record, set_places,
-  sign_up, with_server,
+  Person, date, declare, expect_refusal, exposure, log_in_as_admin, move, observe, post_moves,
+  record, set_places, sign_up, with_server, with_survey,
 }
 
 with scenarios
@@ -81,5 +81,13 @@ test "a declaration that races with its member's departure earns nothing" {
     is_saved = bo.client.get("/people/{bo.id}/projects").contains("lensing")
     expect statuses == [if is_saved { 201 } else { 403 }, 204]
     expect bo.client.get("/exposures/e1?project=lensing").json_at("available") == "false"
+  })
+}
+
+test "a leaver who declares a project again is refused as a leaver, and not for its name" {
+  with_survey((admin, ann, _) => {
+    record(admin, [move(ann, none, date(2))])
+    move_clock(day * 2)
+    expect_refusal(declare(ann, "dwarfs"), 403, "no_membership")
   })
 }

@@ -1,7 +1,7 @@
 import server/scenarios { TestClient, day, move_clock }
 import ./steps {
-  add_stack, declare, exposure, log_in_as_admin, move, observe, record, set_places, sign_up,
-  with_server,
+  add_stack, declare, expect_refusal, exposure, log_in_as_admin, move, observe, record, set_places,
+  sign_up, with_server, with_survey,
 }
 
 with scenarios
@@ -101,5 +101,13 @@ test "a tile's stacks are listed by id in pages, without their exposures or anot
         + `"withdrawn":null,"blocked":false}]`
     expect rest.json_at("next") == "null"
     expect cy.get("/tiles/t3/stacks").body == `{"items":[],"next":null}`
+  })
+}
+
+test "a stack's id that's in use is refused ahead of an unknown exposure" {
+  with_survey((admin, _, _) => {
+    refused = add_stack(admin, "a", ["nope"])
+    expect_refusal(refused, 409, "already_registered")
+    expect refused.text_at("stack") == "a"
   })
 }
