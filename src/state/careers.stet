@@ -33,3 +33,13 @@ pub fn State.roster(self, institution: Str) -> List<(Text, Career)> {
 
   @careers.all_with_key(it => it.institution, institution).to_list()
 }
+
+// A day as a member is what earns a leaver's rights, so one can't be added after the fact.
+fn guard_past_days(before: State, after: State, edit tx: Tx, today: Day) {
+  past_stands = after.careers.all_changes(before.careers, (person, _, _) => {
+    after.career(person).adds_no_past_day(before.career(person), today)
+  })
+
+  kept = tx.keeps_rule("nobody is given a place on a day that has passed", past_stands)
+  proved require kept
+}

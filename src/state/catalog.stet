@@ -27,3 +27,19 @@ pub fn State.matches_catalog(self, stack: Stack) -> Bool {
       and entry.exposure == each.exposure
   })
 }
+
+fn guard_catalog_rows(before: State, after: State, edit tx: Tx) {
+  catalog_stands = after.exposures.all_old_rows(before.exposures, _ => false)
+    and after.stacks.all_old_rows(before.stacks, _ => false)
+  kept = tx.keeps_rule("the catalog is only added to", catalog_stands)
+  proved require kept
+}
+
+fn guard_ingredients(before: State, after: State, edit tx: Tx) {
+  true_ingredients = after.stacks.all_changes(before.stacks, (_, _, now) => {
+    if now is some(stack) { after.matches_catalog(stack) } else { true }
+  })
+
+  kept = tx.keeps_rule("a stack is made of its tile's registered exposures", true_ingredients)
+  proved require kept
+}

@@ -109,3 +109,12 @@ fn keeps_places(before: State, after: State, today: Day) -> Bool {
 
   all_counted
 }
+
+fn guard_places(before: State, after: State, edit tx: Tx, today: Day) {
+  tx.guard_rule("no institution has more members than places", keeps_places(before, after, today))
+
+  // No route relies on that guard: each refuses such a change itself.
+  if not tx.skips_proof {
+    proved require if before.has_places(today) { after.has_places(today) }
+  }
+}

@@ -38,6 +38,29 @@ pub fn State.rights(self, person: Str, project: Str?, today: Day) -> Rights {
   Rights(Applicant { career: @career(person), declared_on }, today)
 }
 
+fn guard_project_owners(before: State, after: State, edit tx: Tx) {
+  by_owner =
+    after.projects.all_changes(before.projects, ((person, _), _, _) => person == tx.user_id)
+  kept = tx.keeps_rule("an astronomer changes only their own projects", by_owner)
+  proved require kept
+}
+
+fn guard_project_dates(before: State, after: State, edit tx: Tx, today: Day) {
+  dated_fairly = only_declares(before, after, today) or only_corrects(before, after)
+  kept = tx.keeps_rule(
+    "a member declares a project today, and it keeps that date for good",
+    dated_fairly,
+  )
+  proved require kept
+}
+
+// Whether each project that a change touches is new, is dated today and is a member's.
+fn only_declares(before: State, after: State, today: Day) -> Bool {
+  after.projects.all_changes(before.projects, ((person, _), was, now) => {
+    was is none and now?.declared_on == today and before.career(person).is_member_on(today)
+  })
+}
+
 // Whether a change leaves as many projects as it found, and each one that it writes has the date of
 // those that it replaces.
 fn only_corrects(before: State, after: State) -> Bool {
@@ -46,4 +69,16 @@ fn only_corrects(before: State, after: State) -> Bool {
       written = now else return true
       after.projects.all_old_rows(before.projects, was => was.declared_on == written.declared_on)
     })
+}
+
+// The harm that must never happen: a leaver's rights come to serve a new project.
+fn guard_leavers_projects(before: State, after: State, edit tx: Tx, today: Day) {
+  leavers_stand = after.projects.all_changes(before.projects, ((person, _), was, now) => {
+    career = before.career(person)
+    not (was is some(removed) and career.left_after(removed.declared_on, today))
+      and not (now is some(written) and career.left_after(written.declared_on, today))
+  })
+
+  kept = tx.keeps_rule("the projects that someone left with stay as they are", leavers_stand)
+  proved require kept
 }
