@@ -11,8 +11,7 @@ import ./name { Name }
 import ./paging { Page, Wanted }
 import ./rights { Rights }
 import ./sky { Exposure, Stack }
-import ./state { admin_role, database, State }
-import ./withdrawal { Withdrawal }
+import ./state { admin_role, database, State, Withdrawal }
 
 pub fn add_routes(edit router: http.Router<Text>) {
   router.read("GET /exposures/:id", show_exposure)

@@ -4,8 +4,7 @@ import time { Date }
 import server/http { Request, SignedIn }
 import server/verbs { Verbs }
 import ./paging { Page, Wanted }
-import ./state { database, State }
-import ./withdrawal { Action, Kind }
+import ./state { Action, database, Kind, State }
 
 pub fn add_routes(edit router: http.Router<Text>) { router.read("GET /notices", list) }
 

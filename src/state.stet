@@ -12,7 +12,6 @@ import ./places
 import ./refusal
 import ./rights { Applicant, Rights }
 import ./sky { Exposure, PrivatePeriod, Stack }
-import ./withdrawal { Action, Item, Kind, Notice, Withdrawal }
 
 // The role of the survey's administrators. Astronomers have role 0.
 pub const admin_role = 1

@@ -5,8 +5,7 @@ import server/http { Request, Response, Staff }
 import server/verbs { Verbs }
 import ./career { Day, day_of }
 import ./refusal
-import ./state { database, State }
-import ./withdrawal { Action, Item, Kind, Notice, Reason, Withdrawal }
+import ./state { Action, database, Item, Kind, Notice, Reason, State, Withdrawal }
 
 pub fn add_routes(edit router: http.Router<Text>) {
   router.write("POST /withdrawals", withdraw)
