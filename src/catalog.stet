@@ -3,27 +3,16 @@ import error
 import json { Json }
 import time { Date }
 import server/http { Request, Response, Staff }
-import server/rules
 import server/verbs { Verbs }
 import ./career { Day, day_of }
 import ./name { Name }
 import ./refusal
-import ./sky { Ingredient, PrivatePeriod, Seconds, Stack }
+import ./sky { Ingredient, Seconds, Stack }
 import ./state { CatalogEntry, database, State }
 
 pub fn add_routes(edit router: http.Router<Text>) {
   router.write("POST /exposures", add_exposures)
   router.write("POST /stacks", add_stack)
-}
-
-// Saves the period that the server was started with, so that it outlasts starts that give none.
-pub fn save_private_period(period: PrivatePeriod) {
-  // A full disk can leave the store read-only, and that shouldn't stop an ordinary start.
-  if database.state().private_period == period { return }
-  database.change(rules.no_caller(), (state, tx) => {
-    tx.allow_when_full()
-    state.private_period = period
-  })
 }
 
 data NewExposure is Json { id: Name, tile: Name, taken_on: Date, seconds: Seconds }

@@ -15,6 +15,7 @@ import ./decisions
 import ./institutions
 import ./notices
 import ./people
+import ./periods
 import ./privacy
 import ./projects
 import ./refusal
@@ -26,7 +27,7 @@ import ./withdrawals
 claim never uses state.State.rights except [decisions.decide]
 
 // The private period changes only to one that this start gave.
-claim before catalog.save_private_period(period) {
+claim before periods.save_private_period(period) {
   any settings.int(name, _, _) returned days { name == "PRIVATE_DAYS" and days == period.days }
 }
 
@@ -40,7 +41,7 @@ fn add_routes(edit router: http.Router<Text>) {
   claim never uses members.delete_account
 
   // Nor does one change the private period.
-  claim never uses catalog.save_private_period
+  claim never uses periods.save_private_period
 
   accounts.add_routes(edit router)
   institutions.add_routes(edit router)
@@ -69,7 +70,7 @@ fn main() {
   http_config.validate(host)
   with saved_state.Store = database.open() {
     administrators.apply_settings(admin_to_remove)
-    if private_days is some(days) { catalog.save_private_period(PrivatePeriod { days }) }
+    if private_days is some(days) { periods.save_private_period(PrivatePeriod { days }) }
     cores.each(config.core_count(port), _ => {
       http.serve(
         host,

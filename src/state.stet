@@ -1,6 +1,6 @@
 // The stored data, and the rules that every change to it has to follow. Each topic has a part of
 // its own in state/.
-part state/careers, state/catalog, state/choosing, state/institutions, state/period, state/projects
+part state/careers, state/catalog, state/choosing, state/institutions, state/periods, state/projects
 part state/spoiled, state/withdrawals, proofs/state
 
 import time { Date }
