@@ -1,12 +1,15 @@
-// Signing up, logging in and changing a password. Anyone may have an account, which by itself opens
-// only public data.
+// Signing up, logging in, changing a password and listing the accounts. Anyone may have an account,
+// which by itself opens only public data.
+import json { Json }
 import server/account
-import server/http { Anyone, NoLimit, Request, Response, SignedIn }
+import server/http { Anyone, NoLimit, Request, Response, SignedIn, Staff }
 import server/members
 import server/verbs { Verbs }
-import ./state { database }
+import ./paging { Page, Wanted }
+import ./state { admin_role, database }
 
 pub fn add_routes(edit router: http.Router<Text>) {
+  router.read("GET /people", list)
   router.write("POST /logout", log_out)
 
   // These hash a password, so they get a longer time limit.
@@ -37,4 +40,16 @@ fn change_password(caller: SignedIn<Text>, request: Request) -> Response {
 
 fn log_out(caller: SignedIn<Text>, request: Request) -> Response {
   members.log_out(request, caller, database)
+}
+
+data AccountView is Json { id: Text, name: Text, administrator: Bool }
+
+fn list(_: Staff<Text>, wanted: Wanted) -> Page<AccountView> {
+  page = database.members().list(wanted.from, wanted.limit)
+  Page {
+    items: page.items.map(each => {
+      AccountView { id: each.id, name: each.name, administrator: each.role >= admin_role }
+    }),
+    next: page.next,
+  }
 }

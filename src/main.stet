@@ -13,8 +13,8 @@ import ./administrators
 import ./catalog
 import ./decisions
 import ./institutions
+import ./moves
 import ./notices
-import ./people
 import ./periods
 import ./privacy
 import ./projects
@@ -45,7 +45,7 @@ fn add_routes(edit router: http.Router<Text>) {
 
   accounts.add_routes(edit router)
   institutions.add_routes(edit router)
-  people.add_routes(edit router)
+  moves.add_routes(edit router)
   projects.add_routes(edit router)
   catalog.add_routes(edit router)
   withdrawals.add_routes(edit router)

@@ -4,10 +4,10 @@ import error
 import ./access { Subject }
 import ./career { Career, Day }
 import ./decisions { ChoiceView, ExposureView, StackSummary, StackView }
+import ./moves { PersonView }
 import ./name { Name }
 import ./notices { NoticeView }
 import ./paging { Page, Wanted }
-import ./people { PersonView }
 import ./projects { Correction, NewProject, ProjectView }
 import ./state { Project, State }
 
@@ -50,7 +50,7 @@ fn reply_to(state: State, question: Question) -> Outcome {
     :stacks(tile, wanted) => :stacks(decisions.stack_page(state, rights, tile, wanted))
     :best_stack(tile) => :best_stack(decisions.choice_view(state, rights, tile))
     :notices(wanted) => :notices(notices.notice_page(state, wanted))
-    :person => :person(people.person_view(state, viewer, today))
+    :person => :person(moves.person_view(state, viewer, today))
     :projects(wanted) => :projects(projects.project_page(state, viewer, wanted))
     :declare(new) => :declared(projects.project_for(state, viewer.id, new, today))
     :correct(name, correction) => {

@@ -1,4 +1,4 @@
-// The routes for astronomers, and for their arrivals, transfers and departures.
+// The routes that record and show astronomers' arrivals, transfers and departures.
 import error
 import json { Json }
 import time { Date }
@@ -8,26 +8,12 @@ import server/verbs { Verbs }
 import ./access { Subject }
 import ./career { Day, Move, day_of }
 import ./name { Name }
-import ./paging { Page, Wanted }
 import ./refusal
-import ./state { admin_role, database, headcount_needs_arrival, State }
+import ./state { database, headcount_needs_arrival, State }
 
 pub fn add_routes(edit router: http.Router<Text>) {
-  router.read("GET /people", list)
   router.read("GET /people/:id", show)
   router.write("POST /moves", record_moves)
-}
-
-data AccountView is Json { id: Text, name: Text, administrator: Bool }
-
-fn list(_: Staff<Text>, wanted: Wanted) -> Page<AccountView> {
-  page = database.members().list(wanted.from, wanted.limit)
-  Page {
-    items: page.items.map(each => {
-      AccountView { id: each.id, name: each.name, administrator: each.role >= admin_role }
-    }),
-    next: page.next,
-  }
 }
 
 pub data MoveView { on: Date, to: Text? }
