@@ -6,7 +6,7 @@ import server/http { Request, Response, SignedIn, Staff }
 import server/saved_state { Tx }
 import server/verbs { Verbs }
 import ./access { Subject }
-import ./career { Day, Move, day_of }
+import ./career { Career, Day, Move, day_of }
 import ./name { Name }
 import ./refusal
 import ./state { database, headcount_needs_arrival, State }
@@ -42,6 +42,17 @@ type Batch = List<NewMove> where 1 <= it.size <= 1000
 data NewMoves is Json { moves: Batch }
 
 spec fn NewMove.day(self, today: Day) -> Day { @on?.day_number() else today }
+
+// Whether the move names an account, and is either a departure or to an institution from today on.
+spec fn NewMove.has_good_fields(self, state: State, tx: Tx, today: Day) -> Bool {
+  @to is some(to)
+    and tx.members.get(@person) is not none
+    and if to is some(name) {
+      @day(today) >= today and state.institutions.row(name) is not none
+    } else {
+      true
+    }
+}
 
 // Whether the move is in its person's career.
 spec fn NewMove.is_recorded(self, state: State, today: Day) -> Bool {
@@ -95,15 +106,13 @@ spec fn keeps_moves(before: State, after: State) -> Bool {
 // Makes all of the moves or none.
 fn record_moves(caller: Staff<Text>, request: Request, new: NewMoves) -> Response {
   database.write(request, caller, (state, tx) => {
-    make_moves(edit state, tx, new.moves)
+    make_moves(edit state, tx, new.moves, day_of(tx.now))
     http.empty(204)
   })
 }
 
 // Places are counted at the end, so that members can swap.
-fn make_moves(edit state: State, tx: Tx, moves: [NewMove]) {
-  spec today = day_of(tx.now)
-
+fn make_moves(edit state: State, tx: Tx, moves: [NewMove], today: Day) {
   // Moves that are each valid are accepted exactly when they leave everyone a place.
   claim if succeeds and (old state).has_places(today) { state.has_places(today) }
   claim if record_move never failed and state.has_places(today) { succeeds }
@@ -146,10 +155,10 @@ fn make_moves(edit state: State, tx: Tx, moves: [NewMove]) {
       (every i in 0..at { moves[i].is_recorded(state, today) }) and keeps_moves(old state, state)
     }
 
-    record_move(edit state, tx, move, "moves[{at}]")
+    record_move(edit state, tx, move, "moves[{at}]", today)
   }
 
-  for institution in destinations { state.check_places(institution, day_of(tx.now)) }
+  for institution in destinations { state.check_places(institution, today) }
   prove every name: Text, day: Int {
     if not destinations.has(name) {
       state.headcount(name, day) <= (old state).headcount(name, day)
@@ -160,8 +169,20 @@ fn make_moves(edit state: State, tx: Tx, moves: [NewMove]) {
 }
 
 // `field` is where the move is in the request, for errors.
-fn record_move(edit state: State, tx: Tx, new: NewMove, field: Str) {
-  spec on = new.day(day_of(tx.now))
+fn record_move(edit state: State, tx: Tx, new: NewMove, field: Str, today: Day) {
+  spec on = new.day(today)
+  spec was = (old state).career(new.person)
+  spec would_drop_moves = was.moves.any(move => move.on >= on)
+  spec goes_somewhere = new.to != some(was.institution_on(on))
+  spec is_cancellation = would_drop_moves and new.may_cancel(old state, [], today)
+
+  // No plan is dropped unasked, a move to where the person would be anyway has to be a
+  // cancellation, and any other move with good fields is accepted.
+  claim succeeds
+    == (new.has_good_fields(state, tx, today)
+      and (is_cancellation or (goes_somewhere and (new.replace or not would_drop_moves))))
+
+  claim if succeeds { new.is_recorded(state, today) or is_cancellation }
 
   // The person is where the request says from its day on, and nothing else about anyone changes.
   claim if succeeds {
@@ -173,13 +194,6 @@ fn record_move(edit state: State, tx: Tx, new: NewMove, field: Str) {
           (old state).career(person).institution_on(day)
         }
     }
-  }
-
-  // A move that's accepted is recorded, unless it cancels one that was, today or on a recorded day.
-  claim if succeeds {
-    new.is_recorded(state, day_of(tx.now))
-      or (new.may_cancel(old state, [], day_of(tx.now))
-        and (old state).career(new.person).moves.any(move => move.on >= on))
   }
 
   // It drops only the moves that it asks to replace, and records none but its own.
@@ -200,22 +214,14 @@ fn record_move(edit state: State, tx: Tx, new: NewMove, field: Str) {
     }
   }
 
-  // Only a departure is backdated, no plan is dropped unasked, a move to where the person would be
-  // anyway has to be a cancellation, and any other move is accepted.
-  claim succeeds
-    == (new.to is some(to)
-      and tx.members.get(new.person) is not none
-      and (if (old state).career(new.person).moves.any(move => move.on >= on) {
-        new.may_cancel(old state, [], day_of(tx.now))
-          or (new.replace and (old state).career(new.person).institution_on(on) != to)
-      } else {
-        (old state).career(new.person).institution_on(on) != to
-      })
-      and if to is some(name) {
-        on >= day_of(tx.now) and state.institutions.row(name) is not none
-      })
+  move = check_fields(state, tx, new, field, today)
+  career = state.career(new.person)
+  check_against_career(career, move, new, today)
+  state.careers.put(new.person, career.after(move))
+}
 
-  today = day_of(tx.now)
+// Returns the move that was asked for, or refuses its first bad field.
+fn check_fields(state: State, tx: Tx, new: NewMove, field: Str, today: Day) -> Move {
   to = error.check_field("{field}.to", new.to, "is needed, and is null for a departure")
   move = Move { on: new.on?.day_number() else today, to }
   _ = error.check_field("{field}.person", tx.members.get(new.person), "isn't an account's id")
@@ -226,10 +232,15 @@ fn record_move(edit state: State, tx: Tx, new: NewMove, field: Str) {
     }
   }
 
-  career = state.career(new.person)
+  move
+}
+
+// `no_change` comes first, since `later_move` invites the sender to add `replace`, and that
+// wouldn't mend a move which goes nowhere on the wrong day.
+fn check_against_career(career: Career, move: Move, new: NewMove, today: Day) {
   next = career.moves.first_where(other => other.on >= move.on)
-  may_cancel = next is not none and (move.on == today or move.on == next?.on)
-  if career.institution_on(move.on) == to and not may_cancel {
+  is_day_to_cancel = next is not none and (move.on == today or move.on == next?.on)
+  if career.institution_on(move.on) == move.to and not is_day_to_cancel {
     // It wouldn't be recorded, so confirming it would hide a mistaken date or order of moves.
     details = person_and_day(new.person, move.on)
     fail refusal.conflict("no_change", "that's where the person would be anyway", details)
@@ -239,8 +250,6 @@ fn record_move(edit state: State, tx: Tx, new: NewMove, field: Str) {
     details = person_and_day(new.person, last.on)
     fail refusal.conflict("later_move", "this would replace a move that's recorded", details)
   }
-
-  state.careers.put(new.person, career.after(move))
 }
 
 fn person_and_day(person: Str, day: Day) -> List<(Text, Text)> {
