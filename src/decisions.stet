@@ -61,7 +61,12 @@ fn withdrawal_view(withdrawal: Withdrawal?) -> WithdrawalView? {
   withdrawal.map(own => WithdrawalView { on: Date.from_day_number(own.on), reason: own.reason })
 }
 
-// `opens_on` is null for what's available today, and for what's withdrawn.
+// A reply's `available` and `opens_on`, given the first day on which something may be used, if
+// there is one. The date is null for what's available today, and for what's withdrawn or blocked.
+fn availability(opens: Day?, today: Day) -> (Bool, Date?) {
+  if opens == today { (true, none) } else { (false, opens.map(on => Date.from_day_number(on))) }
+}
+
 pub data ExposureView {
   id: Text,
   tile: Text,
@@ -106,14 +111,15 @@ fn exposure_view(
 
   withdrawal = state.withdrawal(:exposure, tile, id)
   opens: Day? = if withdrawal is none { rights.exposure_opens(exposure) } else { none }
+  (available, opens_on) = availability(opens, rights.today)
   ExposureView {
     id,
     tile,
     taken_on: Date.from_day_number(exposure.taken_on),
     public_on: Date.from_day_number(exposure.public_on),
     seconds: exposure.seconds,
-    available: opens == rights.today,
-    opens_on: if opens == rights.today { none } else { opens.map(on => Date.from_day_number(on)) },
+    available,
+    opens_on,
     withdrawn: withdrawal_view(withdrawal),
   }
 }
@@ -208,12 +214,13 @@ fn stack_summary(state: State, rights: Rights, id: Str, stack: Stack) -> StackSu
 
   blocked = state.is_blocked(stack.tile, id)
   opens: Day? = if blocked { none } else { rights.stack_opens(stack) }
+  (available, opens_on) = availability(opens, rights.today)
   StackSummary {
     id,
     tile: stack.tile,
     seconds: stack.depth(),
-    available: opens == rights.today,
-    opens_on: if opens == rights.today { none } else { opens.map(on => Date.from_day_number(on)) },
+    available,
+    opens_on,
     withdrawn: withdrawal_view(state.withdrawal(:stack, stack.tile, id)),
     blocked,
   }
