@@ -280,6 +280,9 @@ pub fn stack_page(state: State, rights: Rights, tile: Str, wanted: Wanted) -> Pa
     state.stacks.row(item.id) is some(stack) and item.is_true(state, rights, stack)
   }
 
+  // Unlike `exposure_page`, this pages just the ids. With `stack_summary` in the closure, the claim
+  // isn't proved, as the prover can't rule out an overflow in a stack's depth. And `page` calls its
+  // closure for one row past the end, which would be costly for a deep stack.
   rows = state.stacks.all_with_key(it => it.tile, tile)
   page = rows.page(wanted.from, wanted.limit, (id, _) => copy id)
   items = page.items.map(id => {
