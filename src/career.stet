@@ -42,7 +42,7 @@ pub fn Career.after(self, move: Move) -> Career {
 }
 
 // Returns the latest day before `today` on which the astronomer had a place.
-pub fn Career.last_member_day(self, today: Day) -> Int? {
+fn Career.last_member_day(self, today: Day) -> Int? {
   claim if result is some(last) { last < today and @is_member_on(last) }
   claim every day: Int {
     if day < today and @is_member_on(day) { result is some(last) and day <= last }
@@ -52,7 +52,8 @@ pub fn Career.last_member_day(self, today: Day) -> Int? {
   if @moves.get(at + 1) is some(next) { min(next.on, today) - 1 } else { today - 1 }
 }
 
-// Returns the day of a leaver's latest departure. It's none for a member, or one who never was.
+// Returns the day of a leaver's latest departure, which is their first without a place. It's none
+// for a member, or one who never was.
 pub fn Career.departure(self, today: Day) -> Int? {
   claim if result is some(left) {
     left <= today

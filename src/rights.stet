@@ -29,18 +29,18 @@ pub spec fn Applicant.may_use_stack(self, stack: Stack, day: Int) -> Bool {
 pub type Rights {
   pub readonly applicant: Applicant,
   pub readonly today: Day,
-  last_member_day: Int?,
+  departure: Int?,
   pub readonly next_member_day: Day?,
 }
-  claim @last_member_day == @applicant.career.last_member_day(@today)
+  claim @departure == @applicant.career.departure(@today)
   claim @next_member_day == @applicant.career.next_member_day(@today)
 
 pub fn Rights.new(take applicant: Applicant, today: Day) -> Rights {
   claim result.applicant == applicant and result.today == today
 
-  last_member_day = applicant.career.last_member_day(today)
+  departure = applicant.career.departure(today)
   next_member_day = applicant.career.next_member_day(today)
-  Rights { applicant, today, last_member_day, next_member_day }
+  Rights { applicant, today, departure, next_member_day }
 }
 
 // Returns the first day on which the exposure may be used, which is today if it's available now.
@@ -61,11 +61,13 @@ pub fn Rights.exposure_opens(self, exposure: Exposure) -> Day {
   if as_member is some(day) { min(day, exposure.public_on) } else { exposure.public_on }
 }
 
+// Whether the applicant is a leaver, who left after both the declaration and the exposure. It's
+// `Career.left_after` for each of those, with the departure worked out once.
 fn Rights.keeps(self, exposure: Exposure) -> Bool {
-  @last_member_day is some(last)
+  @departure is some(left)
     and @applicant.declared_on is some(declared)
-    and declared <= last
-    and exposure.taken_on <= last
+    and declared < left
+    and exposure.taken_on < left
 }
 
 // Returns the first day on which all of the stack's exposures may be used.
