@@ -3,8 +3,8 @@ import server/access_test { Customer }
 import server/request_search
 import server/scenarios
 import ./scenes/steps {
-  add_stack, declare, exposure, observe, log_in, log_in_as_admin, move, record, reinstate, rename,
-  set_places, sign_up_and_set_password, with_server, withdraw,
+  add_stack, best_stack, declare, exposure, log_in, log_in_as_admin, move, observe, record,
+  reinstate, rename, set_places, sign_up_and_set_password, with_server, withdraw,
 }
 
 with scenarios
@@ -30,8 +30,11 @@ fn set_up_customer(name: Str) -> Customer {
   expect declare(person, "{name}-lensnig").status() == 201
   expect rename(person, "{name}-lensnig", "{name}-lensing").status() == 200
   for path in [
-    "/exposures/e1", "/tiles/t1/exposures", "/stacks/s1", "/tiles/t1/stacks",
-    "/tiles/t1/best-stack",
+    "/exposures/e1",
+    "/tiles/t1/exposures",
+    "/stacks/s1",
+    "/tiles/t1/stacks",
+    best_stack,
   ] {
     expect person.client.get("{path}?person={person.id}&project={name}-lensing").status() == 200
   }

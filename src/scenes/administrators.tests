@@ -3,11 +3,9 @@ import server/scenarios {
   TestClient, anonymous, fill_in_path, power_loss, program_is_running, run_command, send_sigterm,
   served_routes, start,
 }
-import ./steps { declare, log_in, set_places, sign_up, with_two_stacks }
+import ./steps { best_stack, declare, log_in, set_places, sign_up, with_two_stacks }
 
 with scenarios
-
-const best_stack = "/tiles/t1/best-stack"
 
 // Restarts the server with these two settings. An empty one is the same as none.
 fn restart(add: Str = "", remove: Str = "") {

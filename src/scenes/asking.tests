@@ -1,24 +1,24 @@
 // Whose rights an answer is about, and which queries are refused.
 import server/scenarios { Reply, day, move_clock }
 import ./steps {
-  Cast, Person, date, declare, move, offer, public_only, record, with_survey, with_two_stacks,
+  Cast, Person, best_stack, date, declare, expect_bad_field, expect_refusal, move, offer,
+  public_only, record, with_survey, with_two_stacks,
 }
 
 with scenarios
 
-const best_stack = "/tiles/t1/best-stack"
 const exposure_list = "/tiles/t1/exposures"
 const lists: List<Text> = [exposure_list, "/tiles/t1/stacks"]
 const paths: List<Text> = [best_stack, "/stacks/deep", "/exposures/e2"] + lists
 
 fn expect_unknown(reply: Reply, name: Str) {
-  expect reply.status() == 400
-  expect reply.text_at("error") == "unknown_name" and reply.text_at("field") == name
+  expect_refusal(reply, 400, "unknown_name")
+  expect_bad_field(reply, name)
 }
 
 fn expect_person_needed(reply: Reply) {
-  expect reply.status() == 400
-  expect reply.text_at("error") == "bad_request" and reply.text_at("field") == "person"
+  expect_refusal(reply, 400, "bad_request")
+  expect_bad_field(reply, "person")
 }
 
 test "an administrator who misspells `person` or leaves it out is refused" {
@@ -61,8 +61,7 @@ test "an astronomer's unknown names are refused too, and only the lists have pag
 test "an empty project is refused" {
   with_two_stacks(cast => {
     for path in paths {
-      refused = cast.ann.client.get("{path}?project=")
-      expect refused.status() == 400 and refused.text_at("field") == "project"
+      expect_bad_field(cast.ann.client.get("{path}?project="), "project")
     }
   })
 }
@@ -176,8 +175,7 @@ test "a project's name is case-sensitive, and a + in it has to be escaped" {
     record(admin, [move(ann, none, date(2))])
     move_clock(day * 2)
     expect offer(ann, "g%2Br") == "b" and offer(ann, "G%2Br") == public_only
-    refused = ann.client.get("{best_stack}?project=g+r")
-    expect refused.status() == 400 and refused.text_at("field") == "project"
+    expect_bad_field(ann.client.get("{best_stack}?project=g+r"), "project")
 
     // The routes that aren't about rights skip an unknown name.
     expect ann.client.get("/notices?projct=x").body == `{"items":[],"next":null}`

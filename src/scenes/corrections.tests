@@ -5,8 +5,9 @@ import tasks
 import server/scenarios { Reply, TestClient, anonymous, day, kill, move_clock, start, write_file }
 import /src/main
 import ./steps {
-  Person, exposure, log_in, log_in_as_admin, observe, correct, date, declare, expect_refusal, move,
-  offer, post_moves, public_only, record, rename, sign_up, with_survey,
+  Person, correct, date, declare, expect_bad_field, expect_refusal, exposure, log_in,
+  log_in_as_admin, move, observe, offer, post_moves, public_only, record, rename, sign_up,
+  with_survey,
 }
 
 with scenarios
@@ -116,8 +117,7 @@ test "a correction that's refused changes nothing" {
         (`{"name":"lensing","summary":" "}`, "summary"),
         (`{"name":"dwarfs","summary":null}`, "summary"),
       ] {
-        reply = correct(ann, name, body)
-        expect reply.status() == 400 and reply.text_at("field") == field
+        expect_bad_field(correct(ann, name, body), field)
       }
     }
 

@@ -1,8 +1,8 @@
 import tasks
 import server/scenarios { anonymous, day, move_clock, send_sigterm, start }
 import ./steps {
-  add_stack, date, declare, exposure, log_in_as_admin, move, observe, post_exposures, record,
-  set_places, sign_up, with_server, with_survey,
+  add_stack, best_stack, date, declare, expect_bad_field, exposure, log_in_as_admin, move, observe,
+  post_exposures, record, set_places, sign_up, with_server, with_survey,
 }
 
 with scenarios
@@ -116,7 +116,7 @@ test "a leaver gets nothing that's taken afterward, even if the clock steps back
     expect add_stack(admin, "deep", ["before", "after"]).status() == 204
 
     move_clock(each(-30s, -5m))
-    choice = ann.client.get("/tiles/t1/best-stack?project=lensing")
+    choice = ann.client.get("{best_stack}?project=lensing")
     expect choice.text_at("today") == "2027-03-01" and choice.text_at("stack.id") == "shallow"
     expect choice.json_at("better") == `{"id":"deep","seconds":60,"opens_on":"2028-03-01"}`
     for path in ["/exposures/after", "/stacks/deep"] {
@@ -127,7 +127,6 @@ test "a leaver gets nothing that's taken afterward, even if the clock steps back
 
 test "a future date is refused ahead of an exposure's id that's in use" {
   with_survey((admin, _, _) => {
-    refused = post_exposures(admin, [exposure("e1", date(1), 30)])
-    expect refused.status() == 400 and refused.text_at("field") == "exposures[0].taken_on"
+    expect_bad_field(post_exposures(admin, [exposure("e1", date(1), 30)]), "exposures[0].taken_on")
   })
 }

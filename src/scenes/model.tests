@@ -4,8 +4,8 @@ import json
 import random { Rng }
 import server/scenarios { Reply, TestClient, day, kill, move_clock, start }
 import ./steps {
-  Person, add_stack, correct, date, declare, exposure, log_in, move, observe, post_moves, reinstate,
-  set_places, sign_up, with_settings, withdraw,
+  Person, add_stack, correct, date, declare, expect_bad_field, expect_refusal, exposure, log_in,
+  move, observe, post_moves, reinstate, set_places, sign_up, with_settings, withdraw,
 }
 
 with scenarios
@@ -122,7 +122,7 @@ fn settle(edit model: Model, take after: Model, reply: Reply, status_if_made: In
     expect reply.status() == status_if_made
     model = after
   } else {
-    expect reply.status() == 409 and reply.text_at("error") == "no_place"
+    expect_refusal(reply, 409, "no_place")
     expect after.first_short_day(reply.text_at("institution")).map(on => date(on))
       == reply.text_at("on")
   }
@@ -150,7 +150,7 @@ fn try_moves(edit model: Model, edit rng: Rng, admin: TestClient, people: [Perso
 
   reply = post_moves(admin, moves)
   (status, code) = refusals.first() else return settle(edit model, after, reply, 204)
-  expect reply.status() == status and reply.text_at("error") == code
+  expect_refusal(reply, status, code)
 }
 
 fn try_places(edit model: Model, admin: TestClient, name: Str, places: Int) {
@@ -202,9 +202,9 @@ fn try_correcting(edit model: Model, edit rng: Rng, people: [Person]) {
       and calendar[project.on..model.today].any(place => place is not none)
     corrected = Project { on: project.on, summary: summary else project.summary }
     if new_name != name and model.declared.has((who, new_name)) {
-      expect reply.status() == 409 and reply.text_at("error") == "already_declared"
+      expect_refusal(reply, 409, "already_declared")
     } else if keeps_as_leaver and (new_name != name or corrected != project) {
-      expect reply.status() == 403 and reply.text_at("error") == "no_membership"
+      expect_refusal(reply, 403, "no_membership")
     } else {
       expect reply.status() == 200 and reply.body == project_json(new_name, corrected)
       _ = model.declared.swap_remove((who, name))
@@ -229,8 +229,7 @@ fn add_data(edit model: Model, edit rng: Rng, admin: TestClient) {
   model.shots.push(shot)
   id = stack_id(model.stacks.size)
   if shots.find_where(at => model.withdrawal("exposure", at) is not none) is some(bad) {
-    refused = add_stack(admin, id, shots.map(at => shot_id(at)), tile)
-    expect refused.status() == 400 and refused.text_at("field") == "exposures[{bad}]"
+    expect_bad_field(add_stack(admin, id, shots.map(at => shot_id(at)), tile), "exposures[{bad}]")
     shots.retain(at => model.withdrawal("exposure", at) is none)
   }
 
@@ -275,7 +274,7 @@ fn try_withdrawing(edit model: Model, edit rng: Rng, admin: TestClient) {
   if shots.is_empty() and stacks.is_empty() {
     expect reply.status() == 400
   } else if bad.first() is some(field) {
-    expect reply.status() == 400 and reply.text_at("field") == field
+    expect_bad_field(reply, field)
   } else if unchanged.first() is some(field) {
     expect reply.status() == 409 and reply.text_at("field") == field
   } else {

@@ -3,14 +3,13 @@ import json
 import tasks
 import server/scenarios { Reply, TestClient, anonymous, as_user, day, kill, move_clock, start }
 import ./steps {
-  change_password, log_in, offer, public_only, set_places, with_survey, with_two_stacks,
+  best_stack, change_password, expect_refusal, log_in, offer, public_only, set_places, with_survey,
+  with_two_stacks,
 }
 
 with scenarios
 
-const best_stack = "/tiles/t1/best-stack"
-
-fn enter(path: Str, name: Str, password: Str) -> Reply {
+fn send_password(path: Str, name: Str, password: Str) -> Reply {
   anonymous().post(path, json.object().put("name", name).put("password", password).finish())
 }
 
@@ -24,11 +23,11 @@ test "a new password ends the old one and every earlier token, even after a rest
     for _ in 0..2 {
       for client in earlier { expect client.get(best_stack).status() == 401 }
       expect client_of(changed).get(best_stack).text_at("stack.id") == "deep"
-      expect enter("/login", "ann", "ann password").status() == 401
+      expect send_password("/login", "ann", "ann password").status() == 401
       expect cast.bo.client.get(best_stack).status() == 200
 
       // The two replies differ only in their tokens.
-      login = enter("/login", "ann", "a better secret")
+      login = send_password("/login", "ann", "a better secret")
       expect login.status() == 200
       expect login.body.replace(login.text_at("token"), changed.text_at("token")) == changed.body
       kill()
@@ -40,17 +39,17 @@ test "a new password ends the old one and every earlier token, even after a rest
 test "a refused change of password changes nothing" {
   with_two_stacks(cast => {
     wrong = change_password(cast.ann.client, "a wrong guess", "a better secret")
-    expect wrong.status() == 403 and wrong.text_at("error") == "bad_password"
+    expect_refusal(wrong, 403, "bad_password")
     for weak in ["a", "", "password", "x".repeat(4097)] {
-      expect enter("/join", "cy", weak).status() == 400
+      expect send_password("/join", "cy", weak).status() == 400
       expect change_password(cast.ann.client, "ann password", weak).status() == 400
     }
 
     expect cast.ann.client.post("/password", `{"new_password":"a better secret"}`).status() == 400
     expect change_password(anonymous(), "ann password", "a better secret").status() == 401
     expect cast.ann.client.get(best_stack).text_at("stack.id") == "deep"
-    expect enter("/login", "ann", "ann password").status() == 200
-    expect enter("/login", "ann", "a better secret").status() == 401
+    expect send_password("/login", "ann", "ann password").status() == 200
+    expect send_password("/login", "ann", "a better secret").status() == 401
   })
 }
 
@@ -58,8 +57,8 @@ test "ADMIN_PASSWORD doesn't undo an administrator's change of password" {
   with_two_stacks(cast => {
     expect change_password(cast.admin.client, "admin password", "a better secret").status() == 200
     start([])
-    expect enter("/login", "admin", "admin password").status() == 401
-    admin = client_of(enter("/login", "admin", "a better secret"))
+    expect send_password("/login", "admin", "admin password").status() == 401
+    admin = client_of(send_password("/login", "admin", "a better secret"))
     expect set_places(admin, "kavli", 3).status() == 200
   })
 }
@@ -72,7 +71,7 @@ test "a thief who logs in as the password is changed, or repeats an old login, i
     replies = simulate(only: [], () => tasks.map_index(3, i => if i == 0 {
       change_password(cast.ann.client, "ann password", "a better secret")
     } else {
-      enter("/login", "ann", "ann password")
+      send_password("/login", "ann", "ann password")
     }))
 
     expect client_of(replies[0]).get(best_stack).status() == 200
@@ -93,7 +92,7 @@ test "of two changes at once, only one is confirmed, and only its password works
 
     expect replies.count(reply => reply.status() == 200) == 1
     for i, reply in replies {
-      expect enter("/login", "ann", "secret number {i}").status()
+      expect send_password("/login", "ann", "secret number {i}").status()
         == if reply.status() == 200 { 200 } else { 401 }
     }
   })
@@ -104,10 +103,10 @@ test "whatever fails, the password and the tokens change together, and stay so o
     spare = log_in("ann").client
     reply = simulate(() => change_password(cast.ann.client, "ann password", "a better secret"))
 
-    is_changed = enter("/login", "ann", "a better secret").status() == 200
+    is_changed = send_password("/login", "ann", "a better secret").status() == 200
     if reply.end is :status(200) { expect is_changed }
     expected = if is_changed { 401 } else { 200 }
-    expect enter("/login", "ann", "ann password").status() == expected
+    expect send_password("/login", "ann", "ann password").status() == expected
     for client in [cast.ann.client, spare] { expect client.get(best_stack).status() == expected }
   })
 }
@@ -118,7 +117,7 @@ test "a password of the wrong length is refused with the limit in its message" {
       ("a", "at least 8 characters"),
       ("x".repeat(4097), "at most 4096 bytes"),
     ] {
-      expect enter("/join", "cy", weak).text_at("message").contains(limit)
+      expect send_password("/join", "cy", weak).text_at("message").contains(limit)
       expect change_password(cast.ann.client, "ann password", weak)
         .text_at("message")
         .contains(limit)

@@ -2,7 +2,8 @@ import json
 import tasks
 import server/scenarios { TestClient, anonymous, day, move_clock }
 import ./steps {
-  Person, log_in_as_admin, move, post_moves, record, set_places, sign_up, with_server,
+  Person, expect_bad_field, expect_refusal, log_in_as_admin, move, post_moves, record, set_places,
+  sign_up, with_server,
 }
 
 with scenarios
@@ -32,7 +33,7 @@ test "a place can be taken on the day that it's given up, and no sooner" {
   with_two_places((admin, ann, bo) => {
     record(admin, [move(ann, none, "2027-06-01")])
     refused = post_moves(admin, [move(bo, "kavli", "2027-05-31")])
-    expect refused.status() == 409 and refused.text_at("error") == "no_place"
+    expect_refusal(refused, 409, "no_place")
     expect refused.text_at("institution") == "kavli" and refused.text_at("on") == "2027-05-31"
     record(admin, [move(bo, "kavli", "2027-06-01")])
 
@@ -74,7 +75,7 @@ test "a planned move is only replaced on request" {
   with_two_places((admin, ann, _) => {
     record(admin, [move(ann, none, "2027-06-01")])
     for on in ["2027-04-01", "2027-06-01"] {
-      expect post_moves(admin, [move(ann, "leiden", on)]).text_at("error") == "later_move"
+      expect_refusal(post_moves(admin, [move(ann, "leiden", on)]), 409, "later_move")
     }
 
     record(admin, [move(ann, "kavli", "2027-06-01", replace: true)])
@@ -88,7 +89,7 @@ test "a departure that's sent before its arrival is refused, so that it isn't lo
     departure = move(bo, none, "2027-06-01", replace: each(false, true))
     moves: List<Text> = each([departure, arrival], [departure])
     refused = post_moves(admin, moves)
-    expect refused.status() == 409 and refused.text_at("error") == "no_change"
+    expect_refusal(refused, 409, "no_change")
     expect refused.text_at("person") == bo.id and refused.text_at("on") == "2027-06-01"
     expect moves_of(bo) == "[]"
 
@@ -100,8 +101,7 @@ test "a departure that's sent before its arrival is refused, so that it isn't lo
 test "a return that's sent before its departure is refused, so that it isn't lost" {
   with_two_places((admin, ann, _) => {
     (departure, comeback) = (move(ann, none, "2027-06-01"), move(ann, "kavli", "2027-09-01"))
-    refused = post_moves(admin, [comeback, departure])
-    expect refused.status() == 409 and refused.text_at("error") == "no_change"
+    expect_refusal(post_moves(admin, [comeback, departure]), 409, "no_change")
 
     record(admin, [departure, comeback])
     expect ann.client.get("/people/{ann.id}").text_at("moves.2.on") == "2027-09-01"
@@ -117,8 +117,7 @@ test "a bad move is refused, and its field is named" {
       (move(bo, "leiden", "2027-02-28"), "on"),
       (move(bo, "leiden", "2027-02-30"), "on"),
     )
-    refused = post_moves(admin, [body])
-    expect refused.status() == 400 and refused.text_at("field") == "moves[0].{field}"
+    expect_bad_field(post_moves(admin, [body]), "moves[0].{field}")
   })
 }
 
@@ -141,7 +140,7 @@ test "a past departure can be made earlier, but not later" {
     record(admin, [move(ann, none, "2027-03-05")])
     expect post_moves(admin, [move(ann, "kavli", "2027-03-05", replace: true)]).status() == 400
     later = post_moves(admin, [move(ann, none, "2027-03-08", replace: true)])
-    expect later.status() == 409 and later.text_at("error") == "no_change"
+    expect_refusal(later, 409, "no_change")
     expect admin.get("/people/{ann.id}").text_at("moves.1.on") == "2027-03-05"
     record(admin, [move(ann, none, "2027-03-03", replace: true)])
     expect admin.get("/people/{ann.id}").text_at("moves.1.on") == "2027-03-03"

@@ -1,8 +1,8 @@
 // Canceling and postponing moves. Days are counted from the start of the scene.
 import server/scenarios { Reply, day, move_clock }
 import ./steps {
-  Person, add_stack, date, expect_refusal, exposure, move, observe, offer, post_moves, public_only,
-  record, rename, set_places, with_survey,
+  Person, add_stack, date, expect_bad_field, expect_refusal, exposure, move, observe, offer,
+  post_moves, public_only, record, rename, set_places, with_survey,
 }
 
 with scenarios
@@ -17,7 +17,7 @@ fn expect_moves(person: Person, days: [Int]) {
   expect person.client.get("/people/{person.id}").json_at("moves") == "[{moves.join(",")}]"
 }
 
-fn expect_no_change(reply: Reply, person: Person, on: Int) {
+fn expect_goes_nowhere(reply: Reply, person: Person, on: Int) {
   expect_refusal(reply, 409, "no_change")
   expect reply.text_at("person") == person.id and reply.text_at("on") == date(on)
 }
@@ -27,7 +27,7 @@ test "an arrival is postponed by canceling it on its own day, and not by sending
     departure = move(bo, none, date(780))
     record(admin, [move(bo, "kavli", date(50)), departure])
     again = move(bo, "kavli", date(140), replace: each(true, false))
-    expect_no_change(post_moves(admin, [again]), bo, 140)
+    expect_goes_nowhere(post_moves(admin, [again]), bo, 140)
     expect_moves(bo, [50, 780])
 
     cancellation = move(bo, none, date(50), replace: true)
@@ -41,7 +41,7 @@ test "a plan is canceled on its own day or today, and not by a later departure" 
   with_survey((admin, ann, _) => {
     record(admin, [move(ann, none, date(10)), move(ann, "kavli", date(100))])
     move_clock(day)
-    expect_no_change(post_moves(admin, [move(ann, none, date(20), replace: true)]), ann, 20)
+    expect_goes_nowhere(post_moves(admin, [move(ann, none, date(20), replace: true)]), ann, 20)
     expect_moves(ann, [0, 10, 100])
 
     record(admin, [move(ann, none, date(100), replace: true)])
@@ -56,7 +56,7 @@ test "a departure that's dated before its arrival is refused, and its request sa
   with_survey((admin, ann, bo) => {
     move_clock(day * 4)
     moves = [move(bo, "kavli", date(4)), move(ann, none, date(-361), replace: true)]
-    expect_no_change(post_moves(admin, moves), ann, -361)
+    expect_goes_nowhere(post_moves(admin, moves), ann, -361)
     expect_moves(bo, [])
     expect_moves(ann, [0])
     expect offer(ann) == "b"
@@ -75,7 +75,7 @@ test "each move of a request is judged by the record that the moves before it ha
     // The cancellation drops his departure, so there's then nothing on its day to cancel.
     record(admin, [arrival, move(bo, none, date(780))])
     refused = post_moves(admin, [cancellation, move(bo, none, date(780), replace: true)])
-    expect_no_change(refused, bo, 780)
+    expect_goes_nowhere(refused, bo, 780)
     expect_moves(bo, [50, 780])
   })
 }
@@ -84,7 +84,7 @@ test "a backdated move to an institution is refused, even if the person was ther
   with_survey((admin, ann, _) => {
     move_clock(day * 3)
     refused = post_moves(admin, [move(ann, "kavli", date(1), replace: each(true, false))])
-    expect refused.status() == 400 and refused.text_at("field") == "moves[0].on"
+    expect_bad_field(refused, "moves[0].on")
   })
 }
 

@@ -3,8 +3,8 @@
 import server/scenarios { TestClient, anonymous, day, move_clock }
 import server/two_worlds { Worlds }
 import ./steps {
-  Person, add_stack, declare, exposure, log_in_as_admin, move, observe, post_moves, record, rename,
-  set_places, sign_up, sign_up_and_set_password, with_server,
+  Person, add_stack, best_stack, declare, exposure, log_in_as_admin, move, observe, post_moves,
+  record, rename, set_places, sign_up, sign_up_and_set_password, with_server,
 }
 
 with scenarios
@@ -29,8 +29,11 @@ fn set_up(edit worlds: Worlds) -> Survey {
   expect add_stack(admin, "s1", ["e1"]).status() == 204
   expect add_stack(admin, "s2", ["e1", "e2"]).status() == 204
   for path in [
-    "/exposures/e2", "/tiles/t1/exposures", "/stacks/s2", "/tiles/t1/stacks",
-    "/tiles/t1/best-stack",
+    "/exposures/e2",
+    "/tiles/t1/exposures",
+    "/stacks/s2",
+    "/tiles/t1/stacks",
+    best_stack,
   ] {
     worlds.also_get(["{path}?project=quasars", "{path}?project=quasars&person={ann.id}"])
   }

@@ -64,7 +64,7 @@ test "each member may have 1,000 projects" {
   set_time_limit(120s)
   with_members((_, ann, bo) => {
     for number in 0..1000 { expect declare(ann, "p{number}").status() == 201 }
-    expect declare(ann, "another").text_at("error") == "too_many_projects"
+    expect_refusal(declare(ann, "another"), 409, "too_many_projects")
     expect declare(bo, "another").status() == 201
   })
 }

@@ -1,7 +1,7 @@
 import server/scenarios { TestClient, day, move_clock }
 import ./steps {
-  add_stack, declare, expect_refusal, exposure, log_in_as_admin, move, observe, record, set_places,
-  sign_up, with_server, with_survey,
+  add_stack, best_stack, declare, expect_bad_field, expect_refusal, exposure, log_in_as_admin, move,
+  observe, record, set_places, sign_up, with_server, with_survey,
 }
 
 with scenarios
@@ -41,8 +41,7 @@ test "one private exposure closes a whole stack, wherever it's listed" {
 test "a stack is made of different, known exposures of its own tile" {
   with_exposures(admin => {
     for bad in ["old", "missing", "elsewhere"] {
-      refused = add_stack(admin, "s1", ["old", bad])
-      expect refused.status() == 400 and refused.text_at("field") == "exposures[1]"
+      expect_bad_field(add_stack(admin, "s1", ["old", bad]), "exposures[1]")
     }
 
     expect add_stack(admin, "s1", []).status() == 400
@@ -71,7 +70,7 @@ test "a member, a leaver and an outsider are each given their own deepest stack"
     expect add_stack(admin, "middle", ["old", "new"]).status() == 204
     expect add_stack(admin, "deep", ["old", "newest", "new"]).status() == 204
 
-    path = "/tiles/t1/best-stack?project=lensing"
+    path = "{best_stack}?project=lensing"
     expect bo.client.get(path).body
       == `{"today":"2027-03-02","stack":{"id":"deep","seconds":100},"better":null}`
     for_ann = ann.client.get(path)
@@ -80,7 +79,7 @@ test "a member, a leaver and an outsider are each given their own deepest stack"
     for_cy = cy.client.get(path)
     expect for_cy.text_at("stack.id") == "shallow"
     expect for_cy.json_at("better") == `{"id":"middle","seconds":90,"opens_on":"2027-03-03"}`
-    expect ann.client.get("/tiles/t1/best-stack?project=other").body == for_cy.body
+    expect ann.client.get("{best_stack}?project=other").body == for_cy.body
     expect bo.client.get("/tiles/t2/best-stack").body.ends_with(`"stack":null,"better":null}`)
   })
 }

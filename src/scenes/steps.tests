@@ -24,6 +24,10 @@ pub fn expect_refusal(reply: Reply, status: Int, code: Str) {
   expect reply.status() == status and reply.text_at("error") == code
 }
 
+pub fn expect_bad_field(reply: Reply, field: Str) {
+  expect reply.status() == 400 and reply.text_at("field") == field
+}
+
 pub data Person { id: Text, client: TestClient }
 
 fn enter(path: Str, name: Str) -> Person {
@@ -161,11 +165,13 @@ pub fn with_survey(scene: fn(TestClient, Person, Person)) {
   })
 }
 
+pub const best_stack = "/tiles/t1/best-stack"
+
 // The best stack for the project, and the better one if there is one.
 pub fn offer(person: Person, project: Str? = none) -> Text {
   query: Text = if project is some(name) { "?project={name}" } else { "" }
-  reply = person.client.get("/tiles/t1/best-stack{query}")
-  best = reply.text_at("stack.id")
+  reply = person.client.get("{best_stack}{query}")
+  best: Text = if reply.json_at("stack") == "null" { "nothing" } else { reply.text_at("stack.id") }
   if reply.json_at("better") == "null" { return best }
   "{best}, then {reply.text_at("better.id")} on {reply.text_at("better.opens_on")}"
 }

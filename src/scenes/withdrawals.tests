@@ -2,8 +2,8 @@
 import tasks
 import server/scenarios { Reply, anonymous, day, kill, move_clock, start }
 import ./steps {
-  Cast, Person, add_stack, declare, exposure, log_in, move, observe, post_exposures, record,
-  reinstate, set_places, sign_up, with_server, withdraw,
+  Cast, Person, add_stack, declare, expect_bad_field, expect_refusal, exposure, log_in, move,
+  observe, offer, post_exposures, record, reinstate, set_places, sign_up, with_server, withdraw,
 }
 
 with scenarios
@@ -36,21 +36,10 @@ fn turned(reply: Reply) -> List<Text> {
   List.filled_by(reply.int_at("stacks.size"), at => reply.text_at("stacks.{at}.id"))
 }
 
-fn expect_bad_id(reply: Reply, field: Str) {
-  expect reply.status() == 400 and reply.text_at("field") == field
-}
-
-fn expect_no_change(reply: Reply, field: Str) {
-  expect reply.status() == 409
-  expect reply.text_at("error") == "no_change" and reply.text_at("field") == field
-}
-
-// The best stack, and the better one if there is one.
-fn offer(person: Person, query: Str = "") -> Text {
-  reply = person.client.get("/tiles/t1/best-stack{query}")
-  best: Text = if reply.json_at("stack") == "null" { "nothing" } else { reply.text_at("stack.id") }
-  if reply.json_at("better") == "null" { return best }
-  "{best}, then {reply.text_at("better.id")} on {reply.text_at("better.opens_on")}"
+// The id in `field` is already as the request would leave it.
+fn expect_needless_id(reply: Reply, field: Str) {
+  expect_refusal(reply, 409, "no_change")
+  expect reply.text_at("field") == field
 }
 
 fn notices(person: Person) -> List<Text> {
@@ -102,7 +91,7 @@ test "a withdrawn stack gives way to its rebuilt twin, and its exposures stay op
     expect shown.json_at("withdrawn") == `{"on":"2027-03-01","reason":"seams"}`
 
     again = add_stack(admin, "c", ["e1", "e2", "e3"])
-    expect again.status() == 409 and again.text_at("error") == "already_registered"
+    expect_refusal(again, 409, "already_registered")
     expect turned(withdraw(admin, ["e1"], [])) == ["a", "b", "c2", "d"]
     expect offer(cast.ann) == "nothing" and offer(cast.bo) == "nothing"
   })
@@ -115,9 +104,9 @@ test "a leaver gets back what was withdrawn when she left, for her declared proj
     expect turned(withdraw(admin, ["e3"], [])) == ["c"]
     record(admin, [move(ann, none, "2027-03-02")])
     move_clock(day * 2)
-    expect offer(ann, "?project=lensing") == "d" and offer(ann) == "b, then d on 2028-02-29"
+    expect offer(ann, "lensing") == "d" and offer(ann) == "b, then d on 2028-02-29"
     expect turned(reinstate(admin, ["e3"], [])) == ["c"]
-    expect offer(ann, "?project=lensing") == "c" and offer(ann) == "b, then c on 2028-02-19"
+    expect offer(ann, "lensing") == "c" and offer(ann) == "b, then c on 2028-02-19"
   })
 }
 
@@ -150,10 +139,8 @@ test "a tile's list of stacks has the blocked ones too" {
       == `[{"id":"d","tile":"t1","seconds":80,"available":false,"opens_on":"2028-02-29",`
         + `"withdrawn":null,"blocked":false}]`
     expect admin.get("{path}&person={bo.id}").body == first.body
-    unnamed = admin.get(path)
-    expect unnamed.status() == 400 and unnamed.text_at("field") == "person"
-    misspelled = admin.get("{path}&person_id={bo.id}")
-    expect misspelled.status() == 400 and misspelled.text_at("error") == "unknown_name"
+    expect_bad_field(admin.get(path), "person")
+    expect_refusal(admin.get("{path}&person_id={bo.id}"), 400, "unknown_name")
     expect cast.ann.client.get("{path}&person={bo.id}").status() == 404
     expect bo.client.get("/tiles/t2/stacks").json_at("items") == "[]"
   })
@@ -186,11 +173,11 @@ test "a request that's refused changes nothing" {
   with_four_stacks(cast => {
     admin = cast.admin.client
     expect turned(withdraw(admin, ["e2"], [])) == ["b", "c"]
-    expect_no_change(withdraw(admin, ["e1", "e2"], []), "exposures[1]")
-    expect_bad_id(withdraw(admin, ["e2", "nope"], []), "exposures[1]")
-    expect_bad_id(withdraw(admin, [], ["a", "a"]), "stacks[1]")
-    expect_no_change(reinstate(admin, [], ["b"]), "stacks[0]")
-    expect_bad_id(add_stack(admin, "new", ["e1", "e2"]), "exposures[1]")
+    expect_needless_id(withdraw(admin, ["e1", "e2"], []), "exposures[1]")
+    expect_bad_field(withdraw(admin, ["e2", "nope"], []), "exposures[1]")
+    expect_bad_field(withdraw(admin, [], ["a", "a"]), "stacks[1]")
+    expect_needless_id(reinstate(admin, [], ["b"]), "stacks[0]")
+    expect_bad_field(add_stack(admin, "new", ["e1", "e2"]), "exposures[1]")
     expect withdraw(admin, [], []).status() == 400
     expect withdraw(admin, List.filled_by(1001, at => "e{at}"), []).status() == 400
     for reason in ["", " \n", "é".repeat(250) + "."] {
@@ -212,14 +199,14 @@ test "a refusal names the first id at fault, exposures before stacks" {
   with_four_stacks(cast => {
     admin = cast.admin.client
     for unknown in ["nope", "a", "", "a/b", "e".repeat(10_000)] {
-      expect_bad_id(withdraw(admin, ["e1", unknown, "e1", ".."], ["nope"]), "exposures[1]")
+      expect_bad_field(withdraw(admin, ["e1", unknown, "e1", ".."], ["nope"]), "exposures[1]")
     }
 
-    expect_bad_id(withdraw(admin, ["e1", "e1", "nope"], []), "exposures[1]")
-    expect_bad_id(reinstate(admin, ["e1"], ["a", "e1"]), "stacks[1]")
+    expect_bad_field(withdraw(admin, ["e1", "e1", "nope"], []), "exposures[1]")
+    expect_bad_field(reinstate(admin, ["e1"], ["a", "e1"]), "stacks[1]")
     expect turned(withdraw(admin, ["e2"], ["a"])) == ["a", "b", "c"]
-    expect_no_change(withdraw(admin, ["e1", "e2"], ["a"]), "exposures[1]")
-    expect_no_change(reinstate(admin, ["e2"], ["a", "b", "c"]), "stacks[1]")
+    expect_needless_id(withdraw(admin, ["e1", "e2"], ["a"]), "exposures[1]")
+    expect_needless_id(reinstate(admin, ["e2"], ["a", "b", "c"]), "stacks[1]")
   })
 }
 
@@ -239,10 +226,10 @@ test "a withdrawn id stays in use, and can be stacked again once it's reinstated
   with_four_stacks(cast => {
     admin = cast.admin.client
     expect turned(withdraw(admin, ["e4"], ["a"])) == ["a", "d"]
-    expect add_stack(admin, "a", ["e1"]).text_at("error") == "already_registered"
-    expect post_exposures(admin, [exposure("e4", "2027-03-01", 50)]).text_at("error")
-      == "already_registered"
-    expect_bad_id(add_stack(admin, "new", ["e4"]), "exposures[0]")
+    expect_refusal(add_stack(admin, "a", ["e1"]), 409, "already_registered")
+    again = post_exposures(admin, [exposure("e4", "2027-03-01", 50)])
+    expect_refusal(again, 409, "already_registered")
+    expect_bad_field(add_stack(admin, "new", ["e4"]), "exposures[0]")
     expect turned(reinstate(admin, ["e4"], [])) == ["d"]
     expect add_stack(admin, "new", ["e4"]).status() == 204
   })
@@ -282,11 +269,11 @@ test "of requests that race, one withdraws an exposure, and no stack of it slips
 
     expect replies[1].json_at("items.1.blocked") == replies[1].json_at("items.2.blocked")
     (won, lost) = if replies[2].status() == 200 { (2, 3) } else { (3, 2) }
-    expect_no_change(replies[lost], "exposures[0]")
+    expect_needless_id(replies[lost], "exposures[0]")
     if replies[0].status() == 204 {
       expect turned(replies[won]) == ["b", "c", "new"]
     } else {
-      expect_bad_id(replies[0], "exposures[1]")
+      expect_bad_field(replies[0], "exposures[1]")
       expect turned(replies[won]) == ["b", "c"]
     }
 
