@@ -1,9 +1,10 @@
 // Who is an administrator, as the settings change from one start to the next.
 import server/scenarios {
-  TestClient, anonymous, fill_in_path, power_loss, program_is_running, run_command, send_sigterm,
-  served_routes, start,
+  fill_in_path, power_loss, program_is_running, run_command, send_sigterm, served_routes, start,
 }
-import ./steps { best_stack, declare, log_in, set_places, sign_up, with_two_stacks }
+import ./steps {
+  Person, best_stack, declare, log_in, set_places, sign_up, stranger, with_two_stacks,
+}
 
 with scenarios
 
@@ -20,7 +21,7 @@ fn expect_no_start(add: Str = "", remove: Str) {
 }
 
 // The names that `GET /people` lists as administrators, in the order that they joined.
-fn administrators(caller: TestClient) -> List<Text> {
+fn administrators(caller: Person) -> List<Text> {
   listed = caller.get("/people")
   var names = List<Text>()
   for i in 0..listed.int_at("items.size") {
@@ -34,13 +35,13 @@ fn administrators(caller: TestClient) -> List<Text> {
 
 test "a removed administrator is an ordinary astronomer for good, even with an old token" {
   with_two_stacks(cast => {
-    removed = cast.admin.client
+    removed = cast.admin
     for (add, remove) in [("second", "admin"), ("second", "admin"), ("admin", "")] {
       restart(add, remove)
       expect set_places(removed, "kavli", 3).status() == 403
       expect removed.get("{best_stack}?person={cast.bo.id}").status() == 404
       expect removed.get(best_stack).text_at("stack.id") == "deep"
-      expect administrators(log_in("second").client) == ["second"]
+      expect administrators(log_in("second")) == ["second"]
     }
   })
 }
@@ -50,10 +51,10 @@ test "the server doesn't start if it's to remove the last administrator, or an u
     expect_no_start(remove: "admin")
     expect_no_start(remove: "nobody")
     restart()
-    expect set_places(cast.admin.client, "kavli", 3).status() == 200
+    expect set_places(cast.admin, "kavli", 3).status() == 200
 
     restart(remove: "ann")
-    expect cast.ann.client.get(best_stack).text_at("stack.id") == "deep"
+    expect cast.ann.get(best_stack).text_at("stack.id") == "deep"
   })
 }
 
@@ -61,14 +62,14 @@ test "whatever fails, a removal lasts, and leaves the account's password, moves 
   with_two_stacks(cast => {
     expect declare(cast.admin, "lensing").status() == 201
     paths = ["/people/{cast.admin.id}", "/people/{cast.admin.id}/projects"]
-    before = paths.map(path => cast.admin.client.get(path).body)
+    before = paths.map(path => cast.admin.get(path).body)
     simulate(() => restart(add: "second", remove: "admin"))
-    expect cast.admin.client.get("/people").status() == 403
+    expect cast.admin.get("/people").status() == 403
 
     power_loss()
     restart(add: "admin")
-    expect administrators(log_in("second").client) == ["second"]
-    expect paths.map(path => log_in("admin").client.get(path).body) == before
+    expect administrators(log_in("second")) == ["second"]
+    expect paths.map(path => log_in("admin").get(path).body) == before
   })
 }
 
@@ -76,27 +77,27 @@ test "REMOVE_ADMIN finds a name that has an @, or is in another case" {
   with_two_stacks(cast => {
     _ = sign_up("cy@example.org")
     restart(add: "di@example.org", remove: "cy@example.org")
-    expect administrators(cast.admin.client) == ["admin", "di@example.org"]
+    expect administrators(cast.admin) == ["admin", "di@example.org"]
     restart(remove: "DI@example.org")
-    expect administrators(cast.admin.client) == ["admin"]
+    expect administrators(cast.admin) == ["admin"]
   })
 }
 
 test "nobody becomes an administrator by asking to as they sign up" {
   with_two_stacks(cast => {
     body = `{"name":"cy","password":"cy password","role":1,"administrator":true}`
-    expect anonymous().post("/join", body).status() == 200
-    expect administrators(cast.admin.client) == ["admin"]
+    expect stranger().post("/join", body).status() == 200
+    expect administrators(cast.admin) == ["admin"]
   })
 }
 
 // The status of each route for this caller, when it's asked about someone else.
-fn statuses(caller: TestClient, other: Str) -> List<Text> {
+fn statuses(caller: Person, other: Str) -> List<Text> {
   var found = List<Text>()
   for (method, pattern) in served_routes() {
     if pattern == "/logout" { continue }  // The caller's token is needed again.
     for path in fill_in_path("{pattern}?person=:id", [other]) {
-      reply = caller.call(method, path, if method == "GET" { "" } else { "\{}" })
+      reply = caller.client.call(method, path, if method == "GET" { "" } else { "\{}" })
       found.push("{method} {pattern} {reply.status()}")
     }
   }
@@ -133,17 +134,16 @@ test "after any starts, only the administrators can do more than a new astronome
 ) {
   set_time_limit(5m)
   with_two_stacks(cast => {
-    ordinary = statuses(sign_up("newcomer").client, cast.bo.id)
-    var clients =
-      Map.of_pairs([(accounts[0], cast.admin.client), (accounts[1], sign_up(accounts[1]).client)])
+    ordinary = statuses(sign_up("newcomer"), cast.bo.id)
+    var people = Map.of_pairs([(accounts[0], cast.admin), (accounts[1], sign_up(accounts[1]))])
     var is_admin = Map.of_pairs([(accounts[0], true), (accounts[1], false)])
     for settings in starts {
       try_start(edit is_admin, settings)
       expected = is_admin.filter_map((name, is_one) => if is_one { copy name } else { none })
       for name, is_one in is_admin {
-        client = clients.get_or_insert_by(name, () => log_in(name).client)
-        expect (statuses(client, cast.bo.id) != ordinary) == is_one
-        if is_one { expect administrators(client).sorted() == expected.sorted() }
+        person = people.get_or_insert_by(name, () => log_in(name))
+        expect (statuses(person, cast.bo.id) != ordinary) == is_one
+        if is_one { expect administrators(person).sorted() == expected.sorted() }
       }
     }
   })

@@ -24,9 +24,9 @@ fn expect_person_needed(reply: Reply) {
 test "an administrator who misspells `person` or leaves it out is refused" {
   with_two_stacks(cast => {
     for path in paths {
-      expect_unknown(cast.admin.client.get("{path}?person_id={cast.bo.id}"), "person_id")
+      expect_unknown(cast.admin.get("{path}?person_id={cast.bo.id}"), "person_id")
       for query in ["", "?project=lensing"] {
-        expect_person_needed(cast.admin.client.get("{path}{query}"))
+        expect_person_needed(cast.admin.get("{path}{query}"))
       }
     }
   })
@@ -34,17 +34,16 @@ test "an administrator who misspells `person` or leaves it out is refused" {
 
 test "an answer is about the person who's named, or else the astronomer who asks" {
   with_two_stacks(cast => {
-    for_bo = cast.admin.client.get("{best_stack}?person={cast.bo.id}")
+    for_bo = cast.admin.get("{best_stack}?person={cast.bo.id}")
     expect for_bo.text_at("stack.id") == "shallow" and for_bo.text_at("better.id") == "deep"
-    expect cast.admin.client.get("{best_stack}?person={cast.admin.id}").text_at("stack.id")
-      == "deep"
-    expect cast.ann.client.get(best_stack).text_at("stack.id") == "deep"
+    expect cast.admin.get("{best_stack}?person={cast.admin.id}").text_at("stack.id") == "deep"
+    expect cast.ann.get(best_stack).text_at("stack.id") == "deep"
   })
 }
 
 test "an astronomer's unknown names are refused too, and only the lists have pages" {
   with_two_stacks(cast => {
-    ann = cast.ann.client
+    ann = cast.ann
     expect_unknown(ann.get("{best_stack}?projct=lensing"), "projct")
     expect_unknown(ann.get("{best_stack}?Person={cast.bo.id}"), "Person")
     for path in paths.filter(path => not lists.has(path)) {
@@ -60,15 +59,13 @@ test "an astronomer's unknown names are refused too, and only the lists have pag
 
 test "an empty project is refused" {
   with_two_stacks(cast => {
-    for path in paths {
-      expect_bad_field(cast.ann.client.get("{path}?project="), "project")
-    }
+    for path in paths { expect_bad_field(cast.ann.get("{path}?project="), "project") }
   })
 }
 
 test "a name is read as the server reads it, however it's written" {
   with_two_stacks(cast => {
-    (admin, bo) = (cast.admin.client, cast.bo.id)
+    (admin, bo) = (cast.admin, cast.bo.id)
     for query in ["%70erson={bo}", "&person={bo}&"] {
       expect admin.get("{best_stack}?{query}").text_at("stack.id") == "shallow"
     }
@@ -140,7 +137,7 @@ fn person_of(cast: Cast, who: Who) -> Person {
 fn check_answer(cast: Cast, question: Question) {
   (path, fields) = (paths[question.path], question.fields(cast))
   query = fields.map(((name, value)) => "{name.percent_encode()}={value}").join("&")
-  reply = person_of(cast, question.caller).client.get("{path}?{query}")
+  reply = person_of(cast, question.caller).get("{path}?{query}")
   about = question.person else question.caller
   unknown = fields.first_where(((name, _)) => {
     not (name is "person" | "project" or (name == "limit" and lists.has(path)))
@@ -175,10 +172,10 @@ test "a project's name is case-sensitive, and a + in it has to be escaped" {
     record(admin, [move(ann, none, date(2))])
     move_clock(day * 2)
     expect offer(ann, "g%2Br") == "b" and offer(ann, "G%2Br") == public_only
-    expect_bad_field(ann.client.get("{best_stack}?project=g+r"), "project")
+    expect_bad_field(ann.get("{best_stack}?project=g+r"), "project")
 
     // The routes that aren't about rights skip an unknown name.
-    expect ann.client.get("/notices?projct=x").body == `{"items":[],"next":null}`
-    expect ann.client.get("/people/{ann.id}/projects?projct=x").int_at("items.size") == 3
+    expect ann.get("/notices?projct=x").body == `{"items":[],"next":null}`
+    expect ann.get("/people/{ann.id}/projects?projct=x").int_at("items.size") == 3
   })
 }

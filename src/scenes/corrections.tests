@@ -2,18 +2,17 @@
 import json
 import random { Rng }
 import tasks
-import server/scenarios { Reply, TestClient, anonymous, day, kill, move_clock, start, write_file }
+import server/scenarios { Reply, day, kill, move_clock, start, write_file }
 import /src/main
 import ./steps {
-  Person, correct, date, declare, expect_bad_field, expect_refusal, exposure, log_in,
-  log_in_as_admin, move, observe, offer, post_moves, public_only, record, rename, sign_up,
-  with_survey,
+  Person, correct, date, declare, expect_bad_field, expect_refusal, exposure, log_in, move, observe,
+  offer, post_moves, public_only, record, rename, sign_up, stranger, with_survey,
 }
 
 with scenarios
 
 // Cy has a place and two projects too.
-fn with_projects(scene: fn(TestClient, Person, Person)) {
+fn with_projects(scene: fn(Person, Person, Person)) {
   with_survey((admin, ann, _) => {
     cy = sign_up("cy")
     record(admin, [move(cy, "kavli", none)])
@@ -30,8 +29,7 @@ fn project(name: Str, summary: Str, declared_on: Str = "2027-03-01") -> Text {
 fn dwarfs() -> Text { project("dwarfs", "Faint galaxies") }
 
 fn expect_list(person: Person, projects: [Text]) {
-  expect person.client.get("/people/{person.id}/projects").json_at("items")
-    == "[{projects.join(",")}]"
+  expect person.get("/people/{person.id}/projects").json_at("items") == "[{projects.join(",")}]"
 }
 
 fn expect_unchanged(cy: Person) {
@@ -56,8 +54,8 @@ test "a renamed project keeps its summary and date, even after a restart" {
       start([])
     }
 
-    for client in [ann.client, admin] {
-      expect_list(Person { id: ann.id, client }, [dwarfs(), project("lensing", "Weak lensing")])
+    for viewer in [ann, admin] {
+      expect_list(Person { ..viewer, id: ann.id }, [dwarfs(), project("lensing", "Weak lensing")])
     }
 
     expect_unchanged(cy)
@@ -122,7 +120,7 @@ test "a correction that's refused changes nothing" {
     }
 
     for name in ["quasars", ".x"] { expect rename(ann, name, "dwarfs").status() == 404 }
-    expect anonymous().patch("/projects/lensnig", `{"name":"lensing"}`).status() == 401
+    expect rename(stranger(), "lensnig", "lensing").status() == 401
     expect_list(ann, [dwarfs(), project("lensnig", "Weak lensing")])
     expect_unchanged(cy)
   })
@@ -153,7 +151,7 @@ test "someone who has 1,000 projects can correct one" {
   with_projects((_, ann, _) => {
     for number in 0..998 { expect declare(ann, "p{number}").status() == 201 }
     expect rename(ann, "lensnig", "lensing").status() == 200
-    list = ann.client.get("/people/{ann.id}/projects?limit=1000")
+    list = ann.get("/people/{ann.id}/projects?limit=1000")
     expect list.int_at("items.size") == 1000 and list.json_at("next") == "null"
     expect_refusal(declare(ann, "lensnig"), 409, "too_many_projects")
   })
@@ -273,8 +271,8 @@ test "former names count for nothing in data that an earlier release saved" {
     expect_list(ann, [dwarfs(), project("lensing", "Weak lensing"), afresh])
 
     // It has no private period on record.
-    observe(log_in_as_admin(), [exposure("e3", date(0), 30)])
-    expect ann.client.get("/exposures/e3").text_at("public_on") == date(365)
+    observe(log_in("admin"), [exposure("e3", date(0), 30)])
+    expect ann.get("/exposures/e3").text_at("public_on") == date(365)
   })
 }
 
@@ -320,7 +318,7 @@ fn try_changes(edit rng: Rng, ann: Person) {
 // The JSON of each project that the person's list dates before that day, by name.
 fn listed_before(person: Person, on: Int) -> Map<Text, Text> {
   var found = Map<Text, Text>()
-  list = person.client.get("/people/{person.id}/projects")
+  list = person.get("/people/{person.id}/projects")
   for i in 0..list.int_at("items.size") {
     if list.text_at("items.{i}.declared_on") < date(on) {
       found[list.text_at("items.{i}.name")] = list.json_at("items.{i}")
@@ -357,11 +355,11 @@ test "after any changes, a leaver's rights are those of their list, and stay so"
 test "whatever fails, a correction is saved whole or not at all, and can be sent again" {
   with_projects((admin, ann, _) => {
     move_clock(day)
-    sender = Person { ..ann, client: ann.client.with_header("idempotency-key", "mend") }
+    sender = ann.with_idempotency_key("mend")
     (body, shear) = (`{"name":"shear","summary":"Cosmic shear"}`, project("shear", "Cosmic shear"))
     reply = simulate(() => correct(sender, "lensnig", body))
 
-    is_saved = ann.client.get("/people/{ann.id}/projects").contains("shear")
+    is_saved = ann.get("/people/{ann.id}/projects").contains("shear")
     if reply.end is :status(200) { expect is_saved }
     expect_list(ann, [dwarfs(), if is_saved { shear } else { project("lensnig", "Weak lensing") }])
     expect_corrected(correct(sender, "lensnig", body), shear)
@@ -399,7 +397,7 @@ test "a renaming that races with its member's departure neither earns nor loses 
       else => post_moves(admin, [move(ann, none, none)]).status()
     }))
 
-    is_saved = ann.client.get("/people/{ann.id}/projects").contains("voids")
+    is_saved = ann.get("/people/{ann.id}/projects").contains("voids")
     expect statuses == [if is_saved { 200 } else { 403 }, 204]
     (listed, other) = if is_saved { ("voids", "lensnig") } else { ("lensnig", "voids") }
     expect offer(ann, listed) == "b" and offer(ann, other) == public_only

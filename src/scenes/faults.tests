@@ -1,7 +1,7 @@
 import server/scenarios { day, move_clock }
 import ./steps {
-  declare, exposure, log_in_as_admin, move, observe, post_moves, record, set_places, sign_up,
-  with_server, with_two_stacks, withdraw,
+  declare, exposure, log_in, move, observe, post_moves, record, set_places, sign_up, with_server,
+  with_two_stacks, withdraw,
 }
 
 with scenarios
@@ -9,10 +9,10 @@ with scenarios
 // Each run has a different fault: a crash, a power loss, a full disk or a failed sync.
 test "whatever fails, a handover is saved whole or not at all, and can be sent again" {
   with_server(() => {
-    (admin, ann, bo) = (log_in_as_admin(), sign_up("ann"), sign_up("bo"))
+    (admin, ann, bo) = (log_in("admin"), sign_up("ann"), sign_up("bo"))
     expect set_places(admin, "kavli", 1).status() == 200
     record(admin, [move(ann, "kavli", "2027-03-01")])
-    sender = admin.with_header("idempotency-key", "handover")
+    sender = admin.with_idempotency_key("handover")
     handover = [move(bo, "kavli", "2027-06-01"), move(ann, none, "2027-06-01")]
     reply = simulate(() => post_moves(sender, handover))
 
@@ -28,7 +28,7 @@ test "whatever fails, a handover is saved whole or not at all, and can be sent a
 
 test "whatever fails, a declaration that was confirmed is kept" {
   with_server(() => {
-    (admin, ann) = (log_in_as_admin(), sign_up("ann"))
+    (admin, ann) = (log_in("admin"), sign_up("ann"))
     expect set_places(admin, "kavli", 1).status() == 200
     record(admin, [move(ann, "kavli", "2027-03-01"), move(ann, none, "2027-03-03")])
     observe(admin, [exposure("e1", "2027-03-01", 30)])
@@ -36,15 +36,15 @@ test "whatever fails, a declaration that was confirmed is kept" {
 
     // By now it's too late for her to declare it again.
     move_clock(day * 2)
-    is_saved = ann.client.get("/people/{ann.id}/projects").contains("lensing")
+    is_saved = ann.get("/people/{ann.id}/projects").contains("lensing")
     if reply.end is :status(201) { expect is_saved }
-    expect ann.client.get("/exposures/e1?project=lensing").json_at("available") == "{is_saved}"
+    expect ann.get("/exposures/e1?project=lensing").json_at("available") == "{is_saved}"
   })
 }
 
 test "whatever fails, a withdrawal is saved whole or not at all, and can be sent again" {
   with_two_stacks(cast => {
-    (sender, ann) = (cast.admin.client.with_header("idempotency-key", "pull"), cast.ann.client)
+    (sender, ann) = (cast.admin.with_idempotency_key("pull"), cast.ann)
     reply = simulate(() => withdraw(sender, ["e2"], ["shallow"]))
 
     is_saved = ann.get("/exposures/e2").json_at("available") == "false"

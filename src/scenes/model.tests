@@ -2,7 +2,7 @@
 // with it. The model keeps a calendar of where everyone is on each day.
 import json
 import random { Rng }
-import server/scenarios { Reply, TestClient, day, kill, move_clock, start }
+import server/scenarios { Reply, day, kill, move_clock, start }
 import ./steps {
   Person, add_stack, correct, date, declare, expect_bad_field, expect_refusal, exposure, log_in,
   move, observe, post_moves, reinstate, set_places, sign_up, with_settings, withdraw,
@@ -129,7 +129,7 @@ fn settle(edit model: Model, take after: Model, reply: Reply, status_if_made: In
 }
 
 // Sends one or two moves together. Some are backdated, clash with a recorded move, or go nowhere.
-fn try_moves(edit model: Model, edit rng: Rng, admin: TestClient, people: [Person]) {
+fn try_moves(edit model: Model, edit rng: Rng, admin: Person, people: [Person]) {
   var after = copy model, moves = List<Text>(), refusals = List<(Int, Text)>()
   for _ in 0..1 + rng.below(2) {
     (who, near) = (rng.below(people.size), max(model.today + rng.below(5) - 1, 0))
@@ -153,7 +153,7 @@ fn try_moves(edit model: Model, edit rng: Rng, admin: TestClient, people: [Perso
   expect_refusal(reply, status, code)
 }
 
-fn try_places(edit model: Model, admin: TestClient, name: Str, places: Int) {
+fn try_places(edit model: Model, admin: Person, name: Str, places: Int) {
   var after = copy model
   after.places[name] = places
   settle(edit model, after, set_places(admin, name, places), 200)
@@ -216,7 +216,7 @@ fn try_correcting(edit model: Model, edit rng: Rng, people: [Person]) {
 }
 
 // Adds an exposure, and a stack of it and some of its tile's others.
-fn add_data(edit model: Model, edit rng: Rng, admin: TestClient) {
+fn add_data(edit model: Model, edit rng: Rng, admin: Person) {
   tile = tiles[rng.below(2)]
   shot = Shot { tile, taken: model.today - rng.below(4), seconds: 1 + rng.below(3) }
   observe(admin, [exposure(shot_id(model.shots.size), date(shot.taken), shot.seconds, tile)])
@@ -251,7 +251,7 @@ fn pick_ids(model: Model, edit rng: Rng, kind: Str, withdraws: Bool) -> List<Int
 }
 
 // Sends a withdrawal or a reinstatement. There are as many stacks as exposures.
-fn try_withdrawing(edit model: Model, edit rng: Rng, admin: TestClient) {
+fn try_withdrawing(edit model: Model, edit rng: Rng, admin: Person) {
   (withdraws, reason) = (rng.below(2) == 0, "reason {model.notices.size}")
   shots = pick_ids(model, edit rng, "exposure", withdraws)
   stacks = pick_ids(model, edit rng, "stack", withdraws)
@@ -291,9 +291,9 @@ fn try_withdrawing(edit model: Model, edit rng: Rng, admin: TestClient) {
 }
 
 // Someone's rights, as they ask about them or as an archive does. `project` is "" if none is named.
-data Asker { who: Int, project: Text, client: TestClient, query: Text }
+data Asker { who: Int, project: Text, caller: Person, query: Text }
 
-fn pick_asker(edit rng: Rng, admin: TestClient, who: Int, person: Person) -> Asker {
+fn pick_asker(edit rng: Rng, admin: Person, who: Int, person: Person) -> Asker {
   project: Text = projects.get(rng.below(5) / 2) else ""
   is_archive = rng.below(2) == 0
   var fields = List<Text>()
@@ -301,15 +301,10 @@ fn pick_asker(edit rng: Rng, admin: TestClient, who: Int, person: Person) -> Ask
 
   // Person 0 is the administrator, who has to name even themselves.
   if is_archive or who == 0 { fields.push("person={person.id}") }
-  Asker {
-    who,
-    project,
-    client: if is_archive { admin } else { person.client },
-    query: fields.join("&"),
-  }
+  Asker { who, project, caller: if is_archive { admin } else { person }, query: fields.join("&") }
 }
 
-fn Asker.get(self, path: Str) -> Reply { @client.get("{path}?{@query}") }
+fn Asker.get(self, path: Str) -> Reply { @caller.get("{path}?{@query}") }
 
 fn compare_best_stack(model: Model, asker: Asker, tile: Str) {
   reply = asker.get("/tiles/{tile}/best-stack")
@@ -376,7 +371,7 @@ fn compare_catalog(model: Model, asker: Asker, stack: Int) {
   expect exposures.int_at("items.size") == count and stacks.int_at("items.size") == count
 }
 
-fn compare_notices(model: Model, client: TestClient) {
+fn compare_notices(model: Model, viewer: Person) {
   expected = model.notices.map(notice => {
     json.object()
       .put("on", date(notice.on))
@@ -388,12 +383,12 @@ fn compare_notices(model: Model, client: TestClient) {
       .finish()
   })
 
-  expect client.get("/notices?limit=1000").json_at("items") == "[{expected.join(",")}]"
+  expect viewer.get("/notices?limit=1000").json_at("items") == "[{expected.join(",")}]"
 }
 
 fn compare_moves(model: Model, asker: Asker, person: Person) {
   (calendar, days) = (model.calendars[asker.who], model.move_days(asker.who))
-  shown = asker.client.get("/people/{person.id}")
+  shown = asker.caller.get("/people/{person.id}")
   expect shown.json_at("institution") == json.encode(calendar[model.today])
   expect shown.int_at("moves.size") == days.size
   for i, on in days {
@@ -407,7 +402,7 @@ fn compare_projects(model: Model, asker: Asker, person: Person) {
     model.declared.get((asker.who, name)).map(project => project_json(name, project))
   })
 
-  expect asker.client.get("/people/{person.id}/projects").json_at("items")
+  expect asker.caller.get("/people/{person.id}/projects").json_at("items")
     == "[{expected.join(",")}]"
 }
 
@@ -416,7 +411,7 @@ test "the server agrees with a calendar" (seed: u32) {
   with_settings(["PRIVATE_DAYS={private_days}"], () => {
     // The administrator has a career too, which mustn't affect what they're told about others.
     var people = [log_in("admin"), sign_up("ann"), sign_up("bo"), sign_up("cy")]
-    var admin = people[0].client
+    var admin = people[0]
     var rng = random.new(seed)
     var model = Model {
       calendars: List.filled(people.size, List<Text?>.filled(calendar_days, none)),
@@ -438,7 +433,7 @@ test "the server agrees with a calendar" (seed: u32) {
           // A token lasts 30 days, and a run may be longer.
           if model.today % 20 == 0 {
             people = [log_in("admin"), log_in("ann"), log_in("bo"), log_in("cy")]
-            admin = people[0].client
+            admin = people[0]
           }
         }
       }
@@ -464,6 +459,6 @@ test "the server agrees with a calendar" (seed: u32) {
       }
     }
 
-    compare_notices(model, people[1].client)
+    compare_notices(model, people[1])
   })
 }

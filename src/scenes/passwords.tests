@@ -1,30 +1,28 @@
 // Changing a password, which shuts out whoever had the old one or a token.
 import json
 import tasks
-import server/scenarios { Reply, TestClient, anonymous, as_user, day, kill, move_clock, start }
+import server/scenarios { Reply, day, kill, move_clock, start }
 import ./steps {
-  best_stack, change_password, expect_refusal, log_in, offer, public_only, set_places, with_survey,
-  with_two_stacks,
+  best_stack, change_password, expect_refusal, holder_of, log_in, offer, public_only, set_places,
+  stranger, with_survey, with_two_stacks,
 }
 
 with scenarios
 
 fn send_password(path: Str, name: Str, password: Str) -> Reply {
-  anonymous().post(path, json.object().put("name", name).put("password", password).finish())
+  stranger().post(path, json.object().put("name", name).put("password", password).finish())
 }
-
-fn client_of(login: Reply) -> TestClient { as_user("holder").with_login(login) }
 
 test "a new password ends the old one and every earlier token, even after a restart" {
   with_two_stacks(cast => {
-    earlier = [cast.ann.client, log_in("ann").client]
+    earlier = [cast.ann, log_in("ann")]
     changed = change_password(earlier[0], "ann password", "a better secret")
     expect changed.status() == 200
     for _ in 0..2 {
-      for client in earlier { expect client.get(best_stack).status() == 401 }
-      expect client_of(changed).get(best_stack).text_at("stack.id") == "deep"
+      for holder in earlier { expect holder.get(best_stack).status() == 401 }
+      expect holder_of(changed).get(best_stack).text_at("stack.id") == "deep"
       expect send_password("/login", "ann", "ann password").status() == 401
-      expect cast.bo.client.get(best_stack).status() == 200
+      expect cast.bo.get(best_stack).status() == 200
 
       // The two replies differ only in their tokens.
       login = send_password("/login", "ann", "a better secret")
@@ -38,16 +36,16 @@ test "a new password ends the old one and every earlier token, even after a rest
 
 test "a refused change of password changes nothing" {
   with_two_stacks(cast => {
-    wrong = change_password(cast.ann.client, "a wrong guess", "a better secret")
+    wrong = change_password(cast.ann, "a wrong guess", "a better secret")
     expect_refusal(wrong, 403, "bad_password")
     for weak in ["a", "", "password", "x".repeat(4097)] {
       expect send_password("/join", "cy", weak).status() == 400
-      expect change_password(cast.ann.client, "ann password", weak).status() == 400
+      expect change_password(cast.ann, "ann password", weak).status() == 400
     }
 
-    expect cast.ann.client.post("/password", `{"new_password":"a better secret"}`).status() == 400
-    expect change_password(anonymous(), "ann password", "a better secret").status() == 401
-    expect cast.ann.client.get(best_stack).text_at("stack.id") == "deep"
+    expect cast.ann.post("/password", `{"new_password":"a better secret"}`).status() == 400
+    expect change_password(stranger(), "ann password", "a better secret").status() == 401
+    expect cast.ann.get(best_stack).text_at("stack.id") == "deep"
     expect send_password("/login", "ann", "ann password").status() == 200
     expect send_password("/login", "ann", "a better secret").status() == 401
   })
@@ -55,28 +53,28 @@ test "a refused change of password changes nothing" {
 
 test "ADMIN_PASSWORD doesn't undo an administrator's change of password" {
   with_two_stacks(cast => {
-    expect change_password(cast.admin.client, "admin password", "a better secret").status() == 200
+    expect change_password(cast.admin, "admin password", "a better secret").status() == 200
     start([])
     expect send_password("/login", "admin", "admin password").status() == 401
-    admin = client_of(send_password("/login", "admin", "a better secret"))
+    admin = holder_of(send_password("/login", "admin", "a better secret"))
     expect set_places(admin, "kavli", 3).status() == 200
   })
 }
 
 test "a thief who logs in as the password is changed, or repeats an old login, is left no token" {
   with_two_stacks(cast => {
-    thief = anonymous().with_header("idempotency-key", "login")
+    thief = stranger().with_idempotency_key("login")
     stolen = `{"name":"ann","password":"ann password"}`
     expect thief.post("/login", stolen).status() == 200
     replies = simulate(only: [], () => tasks.map_index(3, i => if i == 0 {
-      change_password(cast.ann.client, "ann password", "a better secret")
+      change_password(cast.ann, "ann password", "a better secret")
     } else {
       send_password("/login", "ann", "ann password")
     }))
 
-    expect client_of(replies[0]).get(best_stack).status() == 200
+    expect holder_of(replies[0]).get(best_stack).status() == 200
     for login in replies[1..] {
-      expect login.status() == 401 or client_of(login).get(best_stack).status() == 401
+      expect login.status() == 401 or holder_of(login).get(best_stack).status() == 401
     }
 
     expect thief.post("/login", stolen).status() == 401
@@ -85,9 +83,9 @@ test "a thief who logs in as the password is changed, or repeats an old login, i
 
 test "of two changes at once, only one is confirmed, and only its password works" {
   with_two_stacks(cast => {
-    clients = [cast.ann.client, log_in("ann").client]
+    holders = [cast.ann, log_in("ann")]
     replies = simulate(only: [], () => {
-      tasks.map_index(2, i => change_password(clients[i], "ann password", "secret number {i}"))
+      tasks.map_index(2, i => change_password(holders[i], "ann password", "secret number {i}"))
     })
 
     expect replies.count(reply => reply.status() == 200) == 1
@@ -100,14 +98,14 @@ test "of two changes at once, only one is confirmed, and only its password works
 
 test "whatever fails, the password and the tokens change together, and stay so once confirmed" {
   with_two_stacks(cast => {
-    spare = log_in("ann").client
-    reply = simulate(() => change_password(cast.ann.client, "ann password", "a better secret"))
+    spare = log_in("ann")
+    reply = simulate(() => change_password(cast.ann, "ann password", "a better secret"))
 
     is_changed = send_password("/login", "ann", "a better secret").status() == 200
     if reply.end is :status(200) { expect is_changed }
     expected = if is_changed { 401 } else { 200 }
     expect send_password("/login", "ann", "ann password").status() == expected
-    for client in [cast.ann.client, spare] { expect client.get(best_stack).status() == expected }
+    for holder in [cast.ann, spare] { expect holder.get(best_stack).status() == expected }
   })
 }
 
@@ -118,9 +116,7 @@ test "a password of the wrong length is refused with the limit in its message" {
       ("x".repeat(4097), "at most 4096 bytes"),
     ] {
       expect send_password("/join", "cy", weak).text_at("message").contains(limit)
-      expect change_password(cast.ann.client, "ann password", weak)
-        .text_at("message")
-        .contains(limit)
+      expect change_password(cast.ann, "ann password", weak).text_at("message").contains(limit)
     }
   })
 }
@@ -129,12 +125,12 @@ test "logging out ends just that token, and the others end after 30 days" {
   with_survey((_, _, bo) => {
     second = log_in("bo")
     move_clock(day * 29)
-    expect second.client.post("/logout", "").status() == 204
-    expect second.client.get(best_stack).status() == 401
+    expect second.post("/logout", "").status() == 204
+    expect second.get(best_stack).status() == 401
     expect offer(bo) == public_only
 
     move_clock(day * 2)
-    expect bo.client.get(best_stack).status() == 401
+    expect bo.get(best_stack).status() == 401
     expect offer(log_in("bo")) == public_only
   })
 }

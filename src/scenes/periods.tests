@@ -24,7 +24,7 @@ test "a start without a private period keeps the last one that was given" {
     for (variables, id) in [("", "e3"), ("PRIVATE_DAYS=", "e4")] {
       run_with(variables, () => {
         observe(admin, [exposure(id, date(-400), 30)])
-        shown = bo.client.get("/exposures/{id}")
+        shown = bo.get("/exposures/{id}")
         expect shown.text_at("public_on") == date(330) and shown.json_at("available") == "false"
       })
     }
@@ -33,7 +33,7 @@ test "a start without a private period keeps the last one that was given" {
     run_with("", () => {
       observe(admin, [exposure("e5", date(-400), 30)])
       for (id, on) in [("e5", -300), ("e2", 355), ("e3", 330)] {
-        expect bo.client.get("/exposures/{id}").text_at("public_on") == date(on)
+        expect bo.get("/exposures/{id}").text_at("public_on") == date(on)
       }
     })
   })
@@ -45,7 +45,7 @@ test "whatever fails, the period that a server starts with is kept" {
     power_loss()
     start(["PRIVATE_DAYS="])
     observe(admin, [exposure("e3", date(-400), 30)])
-    expect bo.client.get("/exposures/e3").text_at("public_on") == date(330)
+    expect bo.get("/exposures/e3").text_at("public_on") == date(330)
   })
 }
 
@@ -61,7 +61,7 @@ test "on a full disk, a server starts with the period that it has, but not with 
     set_disk_fault(:ok)
     start(["PRIVATE_DAYS="])
     observe(admin, [exposure("e3", date(-400), 30)])
-    expect ann.client.get("/exposures/e3").text_at("public_on") == date(330)
+    expect ann.get("/exposures/e3").text_at("public_on") == date(330)
   })
 }
 
@@ -102,7 +102,7 @@ test "after any starts, an exposure is private for the period that was last give
         observe(admin, [exposure("n{at}", date(0), 30)])
         public_days["n{at}"] = period
         for id, on in public_days {
-          expect bo.client.get("/exposures/{id}").text_at("public_on") == date(on)
+          expect bo.get("/exposures/{id}").text_at("public_on") == date(on)
         }
       })
     }
@@ -114,7 +114,7 @@ test "with a period of 0 days, a new exposure is public at once, and an older on
     start(["PRIVATE_DAYS=0"])
     observe(admin, [exposure("e3", date(0), 10)])
     expect add_stack(admin, "c", ["e1", "e3"]).status() == 204
-    expect bo.client.get("/exposures/e3").text_at("public_on") == date(0)
+    expect bo.get("/exposures/e3").text_at("public_on") == date(0)
     expect offer(bo) == "c, then b on {date(355)}"
   })
 }

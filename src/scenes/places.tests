@@ -1,33 +1,33 @@
 import json
 import tasks
-import server/scenarios { TestClient, anonymous, day, move_clock }
+import server/scenarios { day, move_clock }
 import ./steps {
-  Person, expect_bad_field, expect_refusal, log_in_as_admin, move, post_moves, record, set_places,
-  sign_up, with_server,
+  Person, expect_bad_field, expect_refusal, log_in, move, post_moves, record, set_places, sign_up,
+  stranger, with_server,
 }
 
 with scenarios
 
 test "only an administrator sets an institution's places" {
   with_server(() => {
-    expect set_places(anonymous(), "kavli", 2).status() == 401
-    expect set_places(sign_up("ann").client, "kavli", 2).status() == 403
-    expect set_places(log_in_as_admin(), "kavli", -1).status() == 400
-    expect set_places(log_in_as_admin(), "kavli", 2).int_at("places") == 2
+    expect set_places(stranger(), "kavli", 2).status() == 401
+    expect set_places(sign_up("ann"), "kavli", 2).status() == 403
+    expect set_places(log_in("admin"), "kavli", -1).status() == 400
+    expect set_places(log_in("admin"), "kavli", 2).int_at("places") == 2
   })
 }
 
 // Kavli and Leiden have one place each, and Ann has Kavli's.
-fn with_two_places(scene: fn(TestClient, Person, Person)) {
+fn with_two_places(scene: fn(Person, Person, Person)) {
   with_server(() => {
-    (admin, ann, bo) = (log_in_as_admin(), sign_up("ann"), sign_up("bo"))
+    (admin, ann, bo) = (log_in("admin"), sign_up("ann"), sign_up("bo"))
     for name in ["kavli", "leiden"] { expect set_places(admin, name, 1).status() == 200 }
     record(admin, [move(ann, "kavli", "2027-03-01")])
     scene(admin, ann, bo)
   })
 }
 
-fn moves_of(person: Person) -> Text { person.client.get("/people/{person.id}").json_at("moves") }
+fn moves_of(person: Person) -> Text { person.get("/people/{person.id}").json_at("moves") }
 
 test "a place can be taken on the day that it's given up, and no sooner" {
   with_two_places((admin, ann, bo) => {
@@ -104,7 +104,7 @@ test "a return that's sent before its departure is refused, so that it isn't los
     expect_refusal(post_moves(admin, [comeback, departure]), 409, "no_change")
 
     record(admin, [departure, comeback])
-    expect ann.client.get("/people/{ann.id}").text_at("moves.2.on") == "2027-09-01"
+    expect ann.get("/people/{ann.id}").text_at("moves.2.on") == "2027-09-01"
   })
 }
 

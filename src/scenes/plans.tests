@@ -14,7 +14,7 @@ fn expect_moves(person: Person, days: [Int]) {
     moves.push("\{\"on\":\"{date(on)}\",\"to\":{if at % 2 == 0 { `"kavli"` } else { "null" }}}")
   }
 
-  expect person.client.get("/people/{person.id}").json_at("moves") == "[{moves.join(",")}]"
+  expect person.get("/people/{person.id}").json_at("moves") == "[{moves.join(",")}]"
 }
 
 fn expect_goes_nowhere(reply: Reply, person: Person, on: Int) {

@@ -3,17 +3,17 @@
 import server/scenarios { TestClient, anonymous, day, move_clock }
 import server/two_worlds { Worlds }
 import ./steps {
-  Person, add_stack, best_stack, declare, exposure, log_in_as_admin, move, observe, post_moves,
-  record, rename, set_places, sign_up, sign_up_and_set_password, with_server,
+  Person, add_stack, best_stack, declare, exposure, log_in, move, observe, post_moves, record,
+  rename, set_places, sign_up, sign_up_and_set_password, with_server,
 }
 
 with scenarios
 
-data Survey { admin: TestClient, ann: Person, bo: Person, others: List<TestClient> }
+data Survey { admin: Person, ann: Person, bo: Person, others: List<TestClient> }
 
 // It's March 3. Ann and Bo are at Kavli, Cy has left it, and Di has never had a place.
 fn set_up(edit worlds: Worlds) -> Survey {
-  (admin, bo, ann, cy) = (log_in_as_admin(), sign_up("bo"), sign_up("ann"), sign_up("cy"))
+  (admin, bo, ann, cy) = (log_in("admin"), sign_up("bo"), sign_up("ann"), sign_up("cy"))
   for name in ["kavli", "leiden"] { expect set_places(admin, name, 3).status() == 200 }
   for person in [ann, bo, cy] {
     record(admin, [move(person, "kavli", "2027-03-01")])

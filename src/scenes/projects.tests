@@ -1,17 +1,17 @@
 import json
 import tasks
-import server/scenarios { TestClient, day, move_clock }
+import server/scenarios { day, move_clock }
 import ./steps {
-  Person, date, declare, expect_refusal, exposure, log_in_as_admin, move, observe, post_moves,
-  record, set_places, sign_up, with_server, with_survey,
+  Person, date, declare, expect_refusal, exposure, log_in, move, observe, post_moves, record,
+  set_places, sign_up, with_server, with_survey,
 }
 
 with scenarios
 
 // Ann and Bo are members, and Ann leaves on March 3.
-fn with_members(scene: fn(TestClient, Person, Person)) {
+fn with_members(scene: fn(Person, Person, Person)) {
   with_server(() => {
-    (admin, ann, bo) = (log_in_as_admin(), sign_up("ann"), sign_up("bo"))
+    (admin, ann, bo) = (log_in("admin"), sign_up("ann"), sign_up("bo"))
     expect set_places(admin, "kavli", 2).status() == 200
     record(admin, [move(ann, "kavli", "2027-03-01"), move(bo, "kavli", "2027-03-01")])
     record(admin, [move(ann, none, "2027-03-03")])
@@ -26,7 +26,7 @@ test "each member declares a project once, and it's dated by the server" {
     expect declare(ann, "lensing").status() == 409
     expect declare(bo, "lensing").text_at("declared_on") == "2027-03-02"
     backdated = `{"name":"quasars","summary":"a","declared_on":"2027-01-01"}`
-    expect ann.client.post("/projects", backdated).status() == 400
+    expect ann.post("/projects", backdated).status() == 400
   })
 }
 
@@ -42,12 +42,12 @@ test "projects are listed in pages, for their owner or an administrator" {
   with_members((admin, ann, bo) => {
     for name in ["a", "b", "c"] { expect declare(ann, name).status() == 201 }
     path = "/people/{ann.id}/projects"
-    first = ann.client.get("{path}?limit=2")
+    first = ann.get("{path}?limit=2")
     expect first.int_at("items.size") == 2
     rest = admin.get("{path}?from={first.text_at("next")}")
     expect rest.text_at("items.0.name") == "c" and rest.json_at("next") == "null"
     expect rest.text_at("items.0.summary") == "A study of c"
-    expect bo.client.get(path).status() == 404
+    expect bo.get(path).status() == 404
     expect admin.get("/people/nobody/projects").status() == 404
   })
 }
@@ -56,7 +56,7 @@ test "a summary has 1 to 4,000 bytes" {
   with_members((_, ann, _) => {
     (summary, status) = each((" ".repeat(3), 400), ("é".repeat(2000), 201), ("a".repeat(4001), 400))
     body = json.object().put("name", "lensing").put("summary", summary).finish()
-    expect ann.client.post("/projects", body).status() == status
+    expect ann.post("/projects", body).status() == status
   })
 }
 
@@ -78,9 +78,9 @@ test "a declaration that races with its member's departure earns nothing" {
       else => post_moves(admin, [move(bo, none, "2027-03-02")]).status()
     }))
 
-    is_saved = bo.client.get("/people/{bo.id}/projects").contains("lensing")
+    is_saved = bo.get("/people/{bo.id}/projects").contains("lensing")
     expect statuses == [if is_saved { 201 } else { 403 }, 204]
-    expect bo.client.get("/exposures/e1?project=lensing").json_at("available") == "false"
+    expect bo.get("/exposures/e1?project=lensing").json_at("available") == "false"
   })
 }
 

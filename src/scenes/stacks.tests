@@ -1,15 +1,15 @@
-import server/scenarios { TestClient, day, move_clock }
+import server/scenarios { day, move_clock }
 import ./steps {
-  add_stack, best_stack, declare, expect_bad_field, expect_refusal, exposure, log_in_as_admin, move,
+  Person, add_stack, best_stack, declare, expect_bad_field, expect_refusal, exposure, log_in, move,
   observe, record, set_places, sign_up, with_server, with_survey,
 }
 
 with scenarios
 
 // "old" is public, and "new" will be on March 3.
-fn with_exposures(scene: fn(TestClient)) {
+fn with_exposures(scene: fn(Person)) {
   with_server(() => {
-    admin = log_in_as_admin()
+    admin = log_in("admin")
     observe(admin, [
       exposure("old", "2020-01-01", 30),
       exposure("new", "2026-03-03", 60),
@@ -24,7 +24,7 @@ test "one private exposure closes a whole stack, wherever it's listed" {
   with_exposures(admin => {
     ids: List<Text> = each(["old", "new"], ["new", "old"])
     expect add_stack(admin, "s1", ids).status() == 204
-    cy = sign_up("cy").client
+    cy = sign_up("cy")
     shown = cy.get("/stacks/s1")
     expect shown.int_at("seconds") == 90 and shown.json_at("available") == "false"
     expect shown.text_at("opens_on") == "2027-03-03"
@@ -45,7 +45,7 @@ test "a stack is made of different, known exposures of its own tile" {
     }
 
     expect add_stack(admin, "s1", []).status() == 400
-    expect sign_up("cy").client.get("/stacks/s1").status() == 404
+    expect sign_up("cy").get("/stacks/s1").status() == 404
   })
 }
 
@@ -53,7 +53,7 @@ test "a stack's id can't be used again" {
   with_exposures(admin => {
     expect add_stack(admin, "s1", ["new"]).status() == 204
     expect add_stack(admin, "s1", ["old"]).status() == 409
-    expect sign_up("cy").client.get("/stacks/s1").text_at("exposures.0.id") == "new"
+    expect sign_up("cy").get("/stacks/s1").text_at("exposures.0.id") == "new"
   })
 }
 
@@ -71,16 +71,16 @@ test "a member, a leaver and an outsider are each given their own deepest stack"
     expect add_stack(admin, "deep", ["old", "newest", "new"]).status() == 204
 
     path = "{best_stack}?project=lensing"
-    expect bo.client.get(path).body
+    expect bo.get(path).body
       == `{"today":"2027-03-02","stack":{"id":"deep","seconds":100},"better":null}`
-    for_ann = ann.client.get(path)
+    for_ann = ann.get(path)
     expect for_ann.text_at("stack.id") == "middle"
     expect for_ann.json_at("better") == `{"id":"deep","seconds":100,"opens_on":"2028-03-01"}`
-    for_cy = cy.client.get(path)
+    for_cy = cy.get(path)
     expect for_cy.text_at("stack.id") == "shallow"
     expect for_cy.json_at("better") == `{"id":"middle","seconds":90,"opens_on":"2027-03-03"}`
-    expect ann.client.get("{best_stack}?project=other").body == for_cy.body
-    expect bo.client.get("/tiles/t2/best-stack").body.ends_with(`"stack":null,"better":null}`)
+    expect ann.get("{best_stack}?project=other").body == for_cy.body
+    expect bo.get("/tiles/t2/best-stack").body.ends_with(`"stack":null,"better":null}`)
   })
 }
 
@@ -89,7 +89,7 @@ test "a tile's stacks are listed by id in pages, without their exposures or anot
     expect add_stack(admin, "s2", ["old", "new"]).status() == 204
     expect add_stack(admin, "s1", ["old"]).status() == 204
     expect add_stack(admin, "s0", ["elsewhere"], tile: "t2").status() == 204
-    cy = sign_up("cy").client
+    cy = sign_up("cy")
     first = cy.get("/tiles/t1/stacks?limit=1")
     expect first.json_at("items")
       == `[{"id":"s1","tile":"t1","seconds":30,"available":true,"opens_on":null,`

@@ -28,18 +28,32 @@ pub fn expect_bad_field(reply: Reply, field: Str) {
   expect reply.status() == 400 and reply.text_at("field") == field
 }
 
+// Anyone who calls the server, including an administrator.
 pub data Person { id: Text, client: TestClient }
 
+pub fn Person.get(self, path: Str) -> Reply { @client.get(path) }
+pub fn Person.post(self, path: Str, body: Str) -> Reply { @client.post(path, body) }
+
+pub fn Person.with_idempotency_key(self, key: Str) -> Person {
+  Person { id: @id, client: @client.with_header("idempotency-key", key) }
+}
+
+// Someone who isn't signed in.
+pub fn stranger() -> Person { Person { id: "", client: anonymous() } }
+
+// Whoever has the token in this reply.
+pub fn holder_of(login: Reply, name: Str = "holder") -> Person {
+  Person { id: login.text_at("id"), client: as_user(name).with_login(login) }
+}
+
 fn enter(path: Str, name: Str) -> Person {
-  reply = anonymous().post(path, "name={name}&password={name}+password", :form)
-  Person { id: reply.text_at("id"), client: as_user(name).with_login(reply) }
+  holder_of(anonymous().post(path, "name={name}&password={name}+password", :form), name)
 }
 
 pub fn sign_up(name: Str) -> Person { enter("/join", name) }
 pub fn log_in(name: Str) -> Person { enter("/login", name) }
-pub fn log_in_as_admin() -> TestClient { log_in("admin").client }
 
-pub fn change_password(caller: TestClient, old_password: Str, new_password: Str) -> Reply {
+pub fn change_password(caller: Person, old_password: Str, new_password: Str) -> Reply {
   body = json.object().put("old_password", old_password).put("new_password", new_password)
   caller.post("/password", body.finish())
 }
@@ -47,12 +61,11 @@ pub fn change_password(caller: TestClient, old_password: Str, new_password: Str)
 // Signs up, and then sets the same password again. It's for the tests that find each route by
 // themselves, which need to see a request that works.
 pub fn sign_up_and_set_password(name: Str) -> Person {
-  reply = change_password(sign_up(name).client, "{name} password", "{name} password")
-  Person { id: reply.text_at("id"), client: as_user(name).with_login(reply) }
+  holder_of(change_password(sign_up(name), "{name} password", "{name} password"), name)
 }
 
-pub fn set_places(caller: TestClient, institution: Str, places: Int) -> Reply {
-  caller.put("/institutions/{institution}", json.object().put("places", places).finish())
+pub fn set_places(caller: Person, institution: Str, places: Int) -> Reply {
+  caller.client.put("/institutions/{institution}", json.object().put("places", places).finish())
 }
 
 // One move's JSON. It's a departure if `to` is none. A field that has its default is left out.
@@ -64,15 +77,15 @@ pub fn move(person: Person, to: Str?, on: Str?, replace: Bool = false) -> Text {
   "\{{fields}}"
 }
 
-pub fn post_moves(caller: TestClient, moves: [Text]) -> Reply {
+pub fn post_moves(caller: Person, moves: [Text]) -> Reply {
   caller.post("/moves", "\{\"moves\":[{moves.join(",")}]}")
 }
 
-pub fn record(admin: TestClient, moves: [Text]) { expect post_moves(admin, moves).status() == 204 }
+pub fn record(admin: Person, moves: [Text]) { expect post_moves(admin, moves).status() == 204 }
 
 pub fn declare(person: Person, project: Str) -> Reply {
   body = json.object().put("name", project).put("summary", "A study of {project}").finish()
-  person.client.post("/projects", body)
+  person.post("/projects", body)
 }
 
 pub fn correct(person: Person, project: Str, body: Str) -> Reply {
@@ -93,15 +106,15 @@ pub fn exposure(id: Str, taken_on: Str, seconds: Int, tile: Str = "t1") -> Text 
     .finish()
 }
 
-pub fn post_exposures(caller: TestClient, exposures: [Text]) -> Reply {
+pub fn post_exposures(caller: Person, exposures: [Text]) -> Reply {
   caller.post("/exposures", "\{\"exposures\":[{exposures.join(",")}]}")
 }
 
-pub fn observe(admin: TestClient, exposures: [Text]) {
+pub fn observe(admin: Person, exposures: [Text]) {
   expect post_exposures(admin, exposures).status() == 204
 }
 
-pub fn add_stack(caller: TestClient, id: Str, exposures: List<Text>, tile: Str = "t1") -> Reply {
+pub fn add_stack(caller: Person, id: Str, exposures: List<Text>, tile: Str = "t1") -> Reply {
   caller.post(
     "/stacks",
     json.object().put("id", id).put("tile", tile).put("exposures", exposures).finish(),
@@ -113,7 +126,7 @@ fn batch(exposures: List<Text>, stacks: List<Text>, reason: Str) -> Text {
 }
 
 pub fn withdraw(
-  caller: TestClient,
+  caller: Person,
   exposures: List<Text>,
   stacks: List<Text>,
   reason: Str = "found bad",
@@ -122,7 +135,7 @@ pub fn withdraw(
 }
 
 pub fn reinstate(
-  caller: TestClient,
+  caller: Person,
   exposures: List<Text>,
   stacks: List<Text>,
   reason: Str = "found good",
@@ -137,20 +150,20 @@ pub data Cast { admin: Person, ann: Person, bo: Person }
 pub fn with_two_stacks(scene: fn(Cast)) {
   with_server(() => {
     (admin, ann, bo) = (log_in("admin"), sign_up("ann"), sign_up("bo"))
-    expect set_places(admin.client, "kavli", 2).status() == 200
-    record(admin.client, [move(admin, "kavli", none), move(ann, "kavli", none)])
-    observe(admin.client, [exposure("e1", "2020-01-01", 30), exposure("e2", "2027-03-01", 60)])
-    expect add_stack(admin.client, "shallow", ["e1"]).status() == 204
-    expect add_stack(admin.client, "deep", ["e1", "e2"]).status() == 204
+    expect set_places(admin, "kavli", 2).status() == 200
+    record(admin, [move(admin, "kavli", none), move(ann, "kavli", none)])
+    observe(admin, [exposure("e1", "2020-01-01", 30), exposure("e2", "2027-03-01", 60)])
+    expect add_stack(admin, "shallow", ["e1"]).status() == 204
+    expect add_stack(admin, "deep", ["e1", "e2"]).status() == 204
     scene(Cast { admin, ann, bo })
   })
 }
 
 // Ann has a place and two projects, and Bo has neither. The stack "a" is public, and "b" will be on
 // day 355.
-pub fn with_survey(scene: fn(TestClient, Person, Person)) {
+pub fn with_survey(scene: fn(Person, Person, Person)) {
   with_server(() => {
-    (admin, ann, bo) = (log_in_as_admin(), sign_up("ann"), sign_up("bo"))
+    (admin, ann, bo) = (log_in("admin"), sign_up("ann"), sign_up("bo"))
     expect set_places(admin, "kavli", 5).status() == 200
     record(admin, [move(ann, "kavli", none)])
     observe(admin, [exposure("e1", "2020-01-01", 30), exposure("e2", date(-10), 60)])
@@ -158,7 +171,7 @@ pub fn with_survey(scene: fn(TestClient, Person, Person)) {
     expect add_stack(admin, "b", ["e1", "e2"]).status() == 204
     for (name, summary) in [("lensnig", "Weak lensing"), ("dwarfs", "Faint galaxies")] {
       body = json.object().put("name", name).put("summary", summary).finish()
-      expect ann.client.post("/projects", body).status() == 201
+      expect ann.post("/projects", body).status() == 201
     }
 
     scene(admin, ann, bo)
@@ -170,7 +183,7 @@ pub const best_stack = "/tiles/t1/best-stack"
 // The best stack for the project, and the better one if there is one.
 pub fn offer(person: Person, project: Str? = none) -> Text {
   query: Text = if project is some(name) { "?project={name}" } else { "" }
-  reply = person.client.get("{best_stack}{query}")
+  reply = person.get("{best_stack}{query}")
   best: Text = if reply.json_at("stack") == "null" { "nothing" } else { reply.text_at("stack.id") }
   if reply.json_at("better") == "null" { return best }
   "{best}, then {reply.text_at("better.id")} on {reply.text_at("better.opens_on")}"

@@ -1,9 +1,10 @@
 // Withdrawing and reinstating exposures and stacks.
 import tasks
-import server/scenarios { Reply, anonymous, day, kill, move_clock, start }
+import server/scenarios { Reply, day, kill, move_clock, start }
 import ./steps {
   Cast, Person, add_stack, declare, expect_bad_field, expect_refusal, exposure, log_in, move,
-  observe, offer, post_exposures, record, reinstate, set_places, sign_up, with_server, withdraw,
+  observe, offer, post_exposures, record, reinstate, set_places, sign_up, stranger, with_server,
+  withdraw,
 }
 
 with scenarios
@@ -12,7 +13,7 @@ with scenarios
 fn with_four_stacks(scene: fn(Cast)) {
   with_server(() => {
     cast = Cast { admin: log_in("admin"), ann: sign_up("ann"), bo: sign_up("bo") }
-    admin = cast.admin.client
+    admin = cast.admin
     expect set_places(admin, "kavli", 1).status() == 200
     record(admin, [move(cast.ann, "kavli", none)])
     observe(admin, [
@@ -43,7 +44,7 @@ fn expect_needless_id(reply: Reply, field: Str) {
 }
 
 fn notices(person: Person) -> List<Text> {
-  reply = person.client.get("/notices")
+  reply = person.get("/notices")
   List.filled_by(reply.int_at("items.size"), at => {
     ["action", "kind", "id", "reason"].map(field => reply.text_at("items.{at}.{field}")).join(" ")
   })
@@ -56,7 +57,7 @@ fn expect_closed(reply: Reply, prefix: Str = "") {
 
 test "a withdrawn exposure closes its stacks to everyone, and leaves their other exposures open" {
   with_four_stacks(cast => {
-    expect withdraw(cast.admin.client, ["e2"], [], "satellite trail").body
+    expect withdraw(cast.admin, ["e2"], [], "satellite trail").body
       == `{"stacks":[{"id":"b","tile":"t1"},{"id":"c","tile":"t1"}]}`
     if each(false, true) {
       kill()
@@ -64,11 +65,11 @@ test "a withdrawn exposure closes its stacks to everyone, and leaves their other
     }
 
     expect offer(cast.ann) == "d" and offer(cast.bo) == "a, then d on 2028-02-29"
-    for client in [cast.ann.client, cast.bo.client] {
-      (shown, stack) = (client.get("/exposures/e2"), client.get("/stacks/b"))
+    for viewer in [cast.ann, cast.bo] {
+      (shown, stack) = (viewer.get("/exposures/e2"), viewer.get("/stacks/b"))
       expect_closed(shown)
       expect shown.json_at("withdrawn") == `{"on":"2027-03-01","reason":"satellite trail"}`
-      expect client.get("/tiles/t1/exposures").json_at("items.1") == shown.body
+      expect viewer.get("/tiles/t1/exposures").json_at("items.1") == shown.body
       expect_closed(stack)
       expect stack.json_at("blocked") == "true" and stack.json_at("withdrawn") == "null"
       expect stack.json_at("exposures.0.available") == "true"
@@ -79,13 +80,13 @@ test "a withdrawn exposure closes its stacks to everyone, and leaves their other
 
 test "a withdrawn stack gives way to its rebuilt twin, and its exposures stay open" {
   with_four_stacks(cast => {
-    admin = cast.admin.client
+    admin = cast.admin
     expect add_stack(admin, "c2", ["e1", "e2", "e3"]).status() == 204
     expect offer(cast.ann) == "c"
     expect turned(withdraw(admin, [], ["c"], "seams")) == ["c"]
     expect offer(cast.ann) == "c2" and offer(cast.bo) == "b, then c2 on 2028-02-19"
-    expect cast.ann.client.get("/exposures/e3").json_at("available") == "true"
-    shown = cast.ann.client.get("/stacks/c")
+    expect cast.ann.get("/exposures/e3").json_at("available") == "true"
+    shown = cast.ann.get("/stacks/c")
     expect_closed(shown)
     expect shown.json_at("blocked") == "true"
     expect shown.json_at("withdrawn") == `{"on":"2027-03-01","reason":"seams"}`
@@ -99,7 +100,7 @@ test "a withdrawn stack gives way to its rebuilt twin, and its exposures stay op
 
 test "a leaver gets back what was withdrawn when she left, for her declared project alone" {
   with_four_stacks(cast => {
-    (admin, ann) = (cast.admin.client, cast.ann)
+    (admin, ann) = (cast.admin, cast.ann)
     expect declare(ann, "lensing").status() == 201
     expect turned(withdraw(admin, ["e3"], [])) == ["c"]
     record(admin, [move(ann, none, "2027-03-02")])
@@ -112,22 +113,22 @@ test "a leaver gets back what was withdrawn when she left, for her declared proj
 
 test "a private period keeps running during a withdrawal, but opens nothing" {
   with_four_stacks(cast => {
-    expect turned(withdraw(cast.admin.client, ["e3"], [])) == ["c"]
+    expect turned(withdraw(cast.admin, ["e3"], [])) == ["c"]
     move_clock(day * 355)
-    (admin, bo) = (log_in("admin").client, log_in("bo"))
+    (admin, bo) = (log_in("admin"), log_in("bo"))
     expect offer(bo) == "b, then d on 2028-02-29"
-    expect_closed(bo.client.get("/exposures/e3"))
+    expect_closed(bo.get("/exposures/e3"))
     expect turned(reinstate(admin, ["e3"], [])) == ["c"]
     expect offer(bo) == "c"
-    expect bo.client.get("/exposures/e3").text_at("public_on") == "2028-02-19"
+    expect bo.get("/exposures/e3").text_at("public_on") == "2028-02-19"
   })
 }
 
 test "a tile's list of stacks has the blocked ones too" {
   with_four_stacks(cast => {
-    (admin, bo, path) = (cast.admin.client, cast.bo, "/tiles/t1/stacks?limit=3")
+    (admin, bo, path) = (cast.admin, cast.bo, "/tiles/t1/stacks?limit=3")
     expect turned(withdraw(admin, ["e2"], [])) == ["b", "c"]
-    first = bo.client.get(path)
+    first = bo.get(path)
     expect first.int_at("items.size") == 3 and first.json_at("items.0.available") == "true"
     for at, id in ["a", "b", "c"] {
       expect first.text_at("items.{at}.id") == id
@@ -135,20 +136,20 @@ test "a tile's list of stacks has the blocked ones too" {
       if id != "a" { expect_closed(first, "items.{at}.") }
     }
 
-    expect bo.client.get("{path}&from={first.text_at("next")}").json_at("items")
+    expect bo.get("{path}&from={first.text_at("next")}").json_at("items")
       == `[{"id":"d","tile":"t1","seconds":80,"available":false,"opens_on":"2028-02-29",`
         + `"withdrawn":null,"blocked":false}]`
     expect admin.get("{path}&person={bo.id}").body == first.body
     expect_bad_field(admin.get(path), "person")
     expect_refusal(admin.get("{path}&person_id={bo.id}"), 400, "unknown_name")
-    expect cast.ann.client.get("{path}&person={bo.id}").status() == 404
-    expect bo.client.get("/tiles/t2/stacks").json_at("items") == "[]"
+    expect cast.ann.get("{path}&person={bo.id}").status() == 404
+    expect bo.get("/tiles/t2/stacks").json_at("items") == "[]"
   })
 }
 
 test "each withdrawal stands alone" {
   with_four_stacks(cast => {
-    admin = cast.admin.client
+    admin = cast.admin
     expect turned(withdraw(admin, ["e2"], [], "trail")) == ["b", "c"]
     expect turned(withdraw(admin, [], ["b"], "seams")) == []
     expect turned(withdraw(admin, ["e3"], [], "cloud")) == []
@@ -171,7 +172,7 @@ test "each withdrawal stands alone" {
 
 test "a request that's refused changes nothing" {
   with_four_stacks(cast => {
-    admin = cast.admin.client
+    admin = cast.admin
     expect turned(withdraw(admin, ["e2"], [])) == ["b", "c"]
     expect_needless_id(withdraw(admin, ["e1", "e2"], []), "exposures[1]")
     expect_bad_field(withdraw(admin, ["e2", "nope"], []), "exposures[1]")
@@ -184,7 +185,7 @@ test "a request that's refused changes nothing" {
       expect withdraw(admin, ["e1"], [], reason).status() == 400
     }
 
-    for (caller, status) in [(cast.ann.client, 403), (anonymous(), 401)] {
+    for (caller, status) in [(cast.ann, 403), (stranger(), 401)] {
       expect withdraw(caller, ["e1"], []).status() == status
       expect reinstate(caller, ["e2"], []).status() == status
     }
@@ -197,7 +198,7 @@ test "a request that's refused changes nothing" {
 
 test "a refusal names the first id at fault, exposures before stacks" {
   with_four_stacks(cast => {
-    admin = cast.admin.client
+    admin = cast.admin
     for unknown in ["nope", "a", "", "a/b", "e".repeat(10_000)] {
       expect_bad_field(withdraw(admin, ["e1", unknown, "e1", ".."], ["nope"]), "exposures[1]")
     }
@@ -212,7 +213,7 @@ test "a refusal names the first id at fault, exposures before stacks" {
 
 test "a request may span tiles, leave out a list, or name an exposure and a stack of one id" {
   with_four_stacks(cast => {
-    admin = cast.admin.client
+    admin = cast.admin
     observe(admin, [exposure("bb", "2020-01-01", 30, tile: "t10")])
     expect add_stack(admin, "bb", ["bb"], tile: "t10").status() == 204
     expect withdraw(admin, ["bb", "e2"], ["bb"]).json_at("stacks")
@@ -224,7 +225,7 @@ test "a request may span tiles, leave out a list, or name an exposure and a stac
 
 test "a withdrawn id stays in use, and can be stacked again once it's reinstated" {
   with_four_stacks(cast => {
-    admin = cast.admin.client
+    admin = cast.admin
     expect turned(withdraw(admin, ["e4"], ["a"])) == ["a", "d"]
     expect_refusal(add_stack(admin, "a", ["e1"]), 409, "already_registered")
     again = post_exposures(admin, [exposure("e4", "2027-03-01", 50)])
@@ -237,7 +238,7 @@ test "a withdrawn id stays in use, and can be stacked again once it's reinstated
 
 test "notices come in pages, in the order sent, even if the clock steps back" {
   with_four_stacks(cast => {
-    (admin, bo) = (cast.admin.client, cast.bo.client)
+    (admin, bo) = (cast.admin, cast.bo)
     expect bo.get("/notices").body == `{"items":[],"next":null}`
     move_clock(day)
     expect turned(withdraw(admin, ["e4", "e2"], ["d", "a"], "cloud")) == ["a", "b", "c", "d"]
@@ -254,16 +255,16 @@ test "notices come in pages, in the order sent, even if the clock steps back" {
       == `{"items":[{"on":"2027-03-01","action":"reinstated","kind":"stack","id":"a",`
         + `"tile":"t1","reason":"clear"}],"next":null}`
     expect admin.get("/notices?limit=4").body == first.body
-    expect anonymous().get("/notices").status() == 401
+    expect stranger().get("/notices").status() == 401
   })
 }
 
 test "of requests that race, one withdraws an exposure, and no stack of it slips through" {
   with_four_stacks(cast => {
-    admin = cast.admin.client
+    admin = cast.admin
     replies = simulate(only: [], () => tasks.map_index(4, i => match i {
       0 => add_stack(admin, "new", ["e1", "e2", "e3", "e4"])
-      1 => cast.ann.client.get("/tiles/t1/stacks")
+      1 => cast.ann.get("/tiles/t1/stacks")
       else => withdraw(admin, ["e2"], [])
     }))
 
