@@ -3,7 +3,7 @@ import server/scenarios {
   fill_in_path, power_loss, program_is_running, run_command, send_sigterm, served_routes, start,
 }
 import ./steps {
-  Person, best_stack, declare, log_in, set_places, sign_up, stranger, with_two_stacks,
+  Person, best_stack, declare, log_in, set_places, sign_up, stranger, with_admin_as_member,
 }
 
 with scenarios
@@ -34,37 +34,36 @@ fn administrators(caller: Person) -> List<Text> {
 }
 
 test "a removed administrator is an ordinary astronomer for good, even with an old token" {
-  with_two_stacks(cast => {
-    removed = cast.admin
+  with_admin_as_member((admin, _, bo) => {
     for (add, remove) in [("second", "admin"), ("second", "admin"), ("admin", "")] {
       restart(add, remove)
-      expect set_places(removed, "kavli", 3).status() == 403
-      expect removed.get("{best_stack}?person={cast.bo.id}").status() == 404
-      expect removed.get(best_stack).text_at("stack.id") == "deep"
+      expect set_places(admin, "kavli", 3).status() == 403
+      expect admin.get("{best_stack}?person={bo.id}").status() == 404
+      expect admin.get(best_stack).text_at("stack.id") == "b"
       expect administrators(log_in("second")) == ["second"]
     }
   })
 }
 
 test "the server doesn't start if it's to remove the last administrator, or an unknown name" {
-  with_two_stacks(cast => {
+  with_admin_as_member((admin, ann, _) => {
     expect_no_start(remove: "admin")
     expect_no_start(remove: "nobody")
     restart()
-    expect set_places(cast.admin, "kavli", 3).status() == 200
+    expect set_places(admin, "kavli", 3).status() == 200
 
     restart(remove: "ann")
-    expect cast.ann.get(best_stack).text_at("stack.id") == "deep"
+    expect ann.get(best_stack).text_at("stack.id") == "b"
   })
 }
 
 test "whatever fails, a removal lasts, and leaves the account's password, moves and projects" {
-  with_two_stacks(cast => {
-    expect declare(cast.admin, "lensing").status() == 201
-    paths = ["/people/{cast.admin.id}", "/people/{cast.admin.id}/projects"]
-    before = paths.map(path => cast.admin.get(path).body)
+  with_admin_as_member((admin, _, _) => {
+    expect declare(admin, "lensing").status() == 201
+    paths = ["/people/{admin.id}", "/people/{admin.id}/projects"]
+    before = paths.map(path => admin.get(path).body)
     simulate(() => restart(add: "second", remove: "admin"))
-    expect cast.admin.get("/people").status() == 403
+    expect admin.get("/people").status() == 403
 
     power_loss()
     restart(add: "admin")
@@ -74,20 +73,20 @@ test "whatever fails, a removal lasts, and leaves the account's password, moves 
 }
 
 test "REMOVE_ADMIN finds a name that has an @, or is in another case" {
-  with_two_stacks(cast => {
+  with_admin_as_member((admin, _, _) => {
     _ = sign_up("cy@example.org")
     restart(add: "di@example.org", remove: "cy@example.org")
-    expect administrators(cast.admin) == ["admin", "di@example.org"]
+    expect administrators(admin) == ["admin", "di@example.org"]
     restart(remove: "DI@example.org")
-    expect administrators(cast.admin) == ["admin"]
+    expect administrators(admin) == ["admin"]
   })
 }
 
 test "nobody becomes an administrator by asking to as they sign up" {
-  with_two_stacks(cast => {
+  with_admin_as_member((admin, _, _) => {
     body = `{"name":"cy","password":"cy password","role":1,"administrator":true}`
     expect stranger().post("/join", body).status() == 200
-    expect administrators(cast.admin) == ["admin"]
+    expect administrators(admin) == ["admin"]
   })
 }
 
@@ -133,16 +132,16 @@ test "after any starts, only the administrators can do more than a new astronome
   starts: Starts,
 ) {
   set_time_limit(5m)
-  with_two_stacks(cast => {
-    ordinary = statuses(sign_up("newcomer"), cast.bo.id)
-    var people = Map.of_pairs([(accounts[0], cast.admin), (accounts[1], sign_up(accounts[1]))])
+  with_admin_as_member((admin, _, bo) => {
+    ordinary = statuses(sign_up("newcomer"), bo.id)
+    var people = Map.of_pairs([(accounts[0], admin), (accounts[1], sign_up(accounts[1]))])
     var is_admin = Map.of_pairs([(accounts[0], true), (accounts[1], false)])
     for settings in starts {
       try_start(edit is_admin, settings)
       expected = is_admin.filter_map((name, is_one) => if is_one { copy name } else { none })
       for name, is_one in is_admin {
         person = people.get_or_insert_by(name, () => log_in(name))
-        expect (statuses(person, cast.bo.id) != ordinary) == is_one
+        expect (statuses(person, bo.id) != ordinary) == is_one
         if is_one { expect administrators(person).sorted() == expected.sorted() }
       }
     }

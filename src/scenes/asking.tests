@@ -1,15 +1,15 @@
 // Whose rights an answer is about, and which queries are refused.
 import server/scenarios { Reply, day, move_clock }
 import ./steps {
-  Cast, Person, best_stack, date, declare, expect_bad_field, expect_refusal, move, offer,
-  public_only, record, with_survey, with_two_stacks,
+  Person, best_stack, date, declare, expect_bad_field, expect_refusal, move, offer, public_only,
+  record, with_admin_as_member, with_survey,
 }
 
 with scenarios
 
 const exposure_list = "/tiles/t1/exposures"
 const lists: List<Text> = [exposure_list, "/tiles/t1/stacks"]
-const paths: List<Text> = [best_stack, "/stacks/deep", "/exposures/e2"] + lists
+const paths: List<Text> = [best_stack, "/stacks/b", "/exposures/e2"] + lists
 
 fn expect_unknown(reply: Reply, name: Str) {
   expect_refusal(reply, 400, "unknown_name")
@@ -22,30 +22,27 @@ fn expect_person_needed(reply: Reply) {
 }
 
 test "an administrator who misspells `person` or leaves it out is refused" {
-  with_two_stacks(cast => {
+  with_admin_as_member((admin, _, bo) => {
     for path in paths {
-      expect_unknown(cast.admin.get("{path}?person_id={cast.bo.id}"), "person_id")
-      for query in ["", "?project=lensing"] {
-        expect_person_needed(cast.admin.get("{path}{query}"))
-      }
+      expect_unknown(admin.get("{path}?person_id={bo.id}"), "person_id")
+      for query in ["", "?project=lensing"] { expect_person_needed(admin.get("{path}{query}")) }
     }
   })
 }
 
 test "an answer is about the person who's named, or else the astronomer who asks" {
-  with_two_stacks(cast => {
-    for_bo = cast.admin.get("{best_stack}?person={cast.bo.id}")
-    expect for_bo.text_at("stack.id") == "shallow" and for_bo.text_at("better.id") == "deep"
-    expect cast.admin.get("{best_stack}?person={cast.admin.id}").text_at("stack.id") == "deep"
-    expect cast.ann.get(best_stack).text_at("stack.id") == "deep"
+  with_admin_as_member((admin, ann, bo) => {
+    for_bo = admin.get("{best_stack}?person={bo.id}")
+    expect for_bo.text_at("stack.id") == "a" and for_bo.text_at("better.id") == "b"
+    expect admin.get("{best_stack}?person={admin.id}").text_at("stack.id") == "b"
+    expect ann.get(best_stack).text_at("stack.id") == "b"
   })
 }
 
 test "an astronomer's unknown names are refused too, and only the lists have pages" {
-  with_two_stacks(cast => {
-    ann = cast.ann
+  with_admin_as_member((_, ann, bo) => {
     expect_unknown(ann.get("{best_stack}?projct=lensing"), "projct")
-    expect_unknown(ann.get("{best_stack}?Person={cast.bo.id}"), "Person")
+    expect_unknown(ann.get("{best_stack}?Person={bo.id}"), "Person")
     for path in paths.filter(path => not lists.has(path)) {
       for name in ["limit", "from"] { expect_unknown(ann.get("{path}?{name}=1"), name) }
     }
@@ -58,16 +55,15 @@ test "an astronomer's unknown names are refused too, and only the lists have pag
 }
 
 test "an empty project is refused" {
-  with_two_stacks(cast => {
-    for path in paths { expect_bad_field(cast.ann.get("{path}?project="), "project") }
+  with_admin_as_member((_, ann, _) => {
+    for path in paths { expect_bad_field(ann.get("{path}?project="), "project") }
   })
 }
 
 test "a name is read as the server reads it, however it's written" {
-  with_two_stacks(cast => {
-    (admin, bo) = (cast.admin, cast.bo.id)
-    for query in ["%70erson={bo}", "&person={bo}&"] {
-      expect admin.get("{best_stack}?{query}").text_at("stack.id") == "shallow"
+  with_admin_as_member((admin, _, bo) => {
+    for query in ["%70erson={bo.id}", "&person={bo.id}&"] {
+      expect admin.get("{best_stack}?{query}").text_at("stack.id") == "a"
     }
 
     for (query, name) in [("=x", ""), ("x", "x"), ("person+=x", "person "), ("?from=x", "?from")] {
@@ -75,11 +71,12 @@ test "a name is read as the server reads it, however it's written" {
     }
 
     expect admin.get("{best_stack}?person").status() == 404
-    expect_person_needed(admin.get("{best_stack}?project=lensing;person={bo}"))
-    expect_person_needed(admin.get("{best_stack}?person={bo}&person={cast.admin.id}"))
+    expect_person_needed(admin.get("{best_stack}?project=lensing;person={bo.id}"))
+    expect_person_needed(admin.get("{best_stack}?person={bo.id}&person={admin.id}"))
   })
 }
 
+data Cast { admin: Person, ann: Person, bo: Person }
 type Who = admin | ann | bo
 type Value = left_out | good | bad
 type PathIndex = Int where 0 <= it < 5
@@ -154,15 +151,16 @@ fn check_answer(cast: Cast, question: Question) {
     expect reply.status() == 404
   } else {
     // Only Bo has to wait for anything.
-    expect reply.status() == 200 and reply.contains(`"opens_on":"2028-02-29"`) == (about == :bo)
+    expect reply.status() == 200
+    expect reply.contains("\"opens_on\":\"{date(355)}\"") == (about == :bo)
   }
 }
 
 test "any query is refused for its first fault, or answered for the right person" (
   questions: List<Question>,
 ) {
-  with_two_stacks(cast => {
-    for question in questions { check_answer(cast, question) }
+  with_admin_as_member((admin, ann, bo) => {
+    for question in questions { check_answer(Cast { admin, ann, bo }, question) }
   })
 }
 

@@ -1,7 +1,7 @@
 import server/scenarios { day, move_clock }
 import ./steps {
   declare, exposure, log_in, move, observe, post_moves, record, set_places, sign_up, with_server,
-  with_two_stacks, withdraw,
+  with_survey, withdraw,
 }
 
 with scenarios
@@ -43,18 +43,18 @@ test "whatever fails, a declaration that was confirmed is kept" {
 }
 
 test "whatever fails, a withdrawal is saved whole or not at all, and can be sent again" {
-  with_two_stacks(cast => {
-    (sender, ann) = (cast.admin.with_idempotency_key("pull"), cast.ann)
-    reply = simulate(() => withdraw(sender, ["e2"], ["shallow"]))
+  with_survey((admin, ann, _) => {
+    sender = admin.with_idempotency_key("pull")
+    reply = simulate(() => withdraw(sender, ["e2"], ["a"]))
 
     is_saved = ann.get("/exposures/e2").json_at("available") == "false"
     if reply.end is :status(200) { expect is_saved }
-    for id in ["shallow", "deep"] {
+    for id in ["a", "b"] {
       expect ann.get("/stacks/{id}").json_at("blocked") == "{is_saved}"
     }
 
     expect ann.get("/notices").int_at("items.size") == if is_saved { 2 } else { 0 }
-    expect withdraw(sender, ["e2"], ["shallow"]).int_at("stacks.size") == 2
+    expect withdraw(sender, ["e2"], ["a"]).int_at("stacks.size") == 2
     expect ann.get("/notices").int_at("items.size") == 2
   })
 }

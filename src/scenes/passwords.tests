@@ -4,7 +4,7 @@ import tasks
 import server/scenarios { Reply, day, kill, move_clock, start }
 import ./steps {
   best_stack, change_password, expect_refusal, holder_of, log_in, offer, public_only, set_places,
-  stranger, with_survey, with_two_stacks,
+  stranger, with_survey,
 }
 
 with scenarios
@@ -14,15 +14,15 @@ fn send_password(path: Str, name: Str, password: Str) -> Reply {
 }
 
 test "a new password ends the old one and every earlier token, even after a restart" {
-  with_two_stacks(cast => {
-    earlier = [cast.ann, log_in("ann")]
+  with_survey((_, ann, bo) => {
+    earlier = [ann, log_in("ann")]
     changed = change_password(earlier[0], "ann password", "a better secret")
     expect changed.status() == 200
     for _ in 0..2 {
       for holder in earlier { expect holder.get(best_stack).status() == 401 }
-      expect holder_of(changed).get(best_stack).text_at("stack.id") == "deep"
+      expect holder_of(changed).get(best_stack).text_at("stack.id") == "b"
       expect send_password("/login", "ann", "ann password").status() == 401
-      expect cast.bo.get(best_stack).status() == 200
+      expect bo.get(best_stack).status() == 200
 
       // The two replies differ only in their tokens.
       login = send_password("/login", "ann", "a better secret")
@@ -35,39 +35,39 @@ test "a new password ends the old one and every earlier token, even after a rest
 }
 
 test "a refused change of password changes nothing" {
-  with_two_stacks(cast => {
-    wrong = change_password(cast.ann, "a wrong guess", "a better secret")
+  with_survey((_, ann, _) => {
+    wrong = change_password(ann, "a wrong guess", "a better secret")
     expect_refusal(wrong, 403, "bad_password")
     for weak in ["a", "", "password", "x".repeat(4097)] {
       expect send_password("/join", "cy", weak).status() == 400
-      expect change_password(cast.ann, "ann password", weak).status() == 400
+      expect change_password(ann, "ann password", weak).status() == 400
     }
 
-    expect cast.ann.post("/password", `{"new_password":"a better secret"}`).status() == 400
+    expect ann.post("/password", `{"new_password":"a better secret"}`).status() == 400
     expect change_password(stranger(), "ann password", "a better secret").status() == 401
-    expect cast.ann.get(best_stack).text_at("stack.id") == "deep"
+    expect ann.get(best_stack).text_at("stack.id") == "b"
     expect send_password("/login", "ann", "ann password").status() == 200
     expect send_password("/login", "ann", "a better secret").status() == 401
   })
 }
 
 test "ADMIN_PASSWORD doesn't undo an administrator's change of password" {
-  with_two_stacks(cast => {
-    expect change_password(cast.admin, "admin password", "a better secret").status() == 200
+  with_survey((admin, _, _) => {
+    expect change_password(admin, "admin password", "a better secret").status() == 200
     start([])
     expect send_password("/login", "admin", "admin password").status() == 401
-    admin = holder_of(send_password("/login", "admin", "a better secret"))
-    expect set_places(admin, "kavli", 3).status() == 200
+    signed_in = holder_of(send_password("/login", "admin", "a better secret"))
+    expect set_places(signed_in, "kavli", 3).status() == 200
   })
 }
 
 test "a thief who logs in as the password is changed, or repeats an old login, is left no token" {
-  with_two_stacks(cast => {
+  with_survey((_, ann, _) => {
     thief = stranger().with_idempotency_key("login")
     stolen = `{"name":"ann","password":"ann password"}`
     expect thief.post("/login", stolen).status() == 200
     replies = simulate(only: [], () => tasks.map_index(3, i => if i == 0 {
-      change_password(cast.ann, "ann password", "a better secret")
+      change_password(ann, "ann password", "a better secret")
     } else {
       send_password("/login", "ann", "ann password")
     }))
@@ -82,8 +82,8 @@ test "a thief who logs in as the password is changed, or repeats an old login, i
 }
 
 test "of two changes at once, only one is confirmed, and only its password works" {
-  with_two_stacks(cast => {
-    holders = [cast.ann, log_in("ann")]
+  with_survey((_, ann, _) => {
+    holders = [ann, log_in("ann")]
     replies = simulate(only: [], () => {
       tasks.map_index(2, i => change_password(holders[i], "ann password", "secret number {i}"))
     })
@@ -97,26 +97,26 @@ test "of two changes at once, only one is confirmed, and only its password works
 }
 
 test "whatever fails, the password and the tokens change together, and stay so once confirmed" {
-  with_two_stacks(cast => {
+  with_survey((_, ann, _) => {
     spare = log_in("ann")
-    reply = simulate(() => change_password(cast.ann, "ann password", "a better secret"))
+    reply = simulate(() => change_password(ann, "ann password", "a better secret"))
 
     is_changed = send_password("/login", "ann", "a better secret").status() == 200
     if reply.end is :status(200) { expect is_changed }
     expected = if is_changed { 401 } else { 200 }
     expect send_password("/login", "ann", "ann password").status() == expected
-    for holder in [cast.ann, spare] { expect holder.get(best_stack).status() == expected }
+    for holder in [ann, spare] { expect holder.get(best_stack).status() == expected }
   })
 }
 
 test "a password of the wrong length is refused with the limit in its message" {
-  with_two_stacks(cast => {
+  with_survey((_, ann, _) => {
     for (weak, limit) in [
       ("a", "at least 8 characters"),
       ("x".repeat(4097), "at most 4096 bytes"),
     ] {
       expect send_password("/join", "cy", weak).text_at("message").contains(limit)
-      expect change_password(cast.ann, "ann password", weak).text_at("message").contains(limit)
+      expect change_password(ann, "ann password", weak).text_at("message").contains(limit)
     }
   })
 }

@@ -143,24 +143,8 @@ pub fn reinstate(
   caller.post("/reinstatements", batch(exposures, stacks, reason))
 }
 
-pub data Cast { admin: Person, ann: Person, bo: Person }
-
-// The administrator and Ann have places, and Bo has none. The stack "shallow" is public, and "deep"
-// has an exposure from today too.
-pub fn with_two_stacks(scene: fn(Cast)) {
-  with_server(() => {
-    (admin, ann, bo) = (log_in("admin"), sign_up("ann"), sign_up("bo"))
-    expect set_places(admin, "kavli", 2).status() == 200
-    record(admin, [move(admin, "kavli", none), move(ann, "kavli", none)])
-    observe(admin, [exposure("e1", "2020-01-01", 30), exposure("e2", "2027-03-01", 60)])
-    expect add_stack(admin, "shallow", ["e1"]).status() == 204
-    expect add_stack(admin, "deep", ["e1", "e2"]).status() == 204
-    scene(Cast { admin, ann, bo })
-  })
-}
-
-// Ann has a place and two projects, and Bo has neither. The stack "a" is public, and "b" will be on
-// day 355.
+// Gives the scene the administrator, Ann and Bo. Ann has a place and two projects, and Bo has
+// neither. The stack "a" is public, and "b" will be on day 355.
 pub fn with_survey(scene: fn(Person, Person, Person)) {
   with_server(() => {
     (admin, ann, bo) = (log_in("admin"), sign_up("ann"), sign_up("bo"))
@@ -178,6 +162,14 @@ pub fn with_survey(scene: fn(Person, Person, Person)) {
   })
 }
 
+// The same, where the administrator has a place too, so that their own rights differ from Bo's.
+pub fn with_admin_as_member(scene: fn(Person, Person, Person)) {
+  with_survey((admin, ann, bo) => {
+    record(admin, [move(admin, "kavli", none)])
+    scene(admin, ann, bo)
+  })
+}
+
 pub const best_stack = "/tiles/t1/best-stack"
 
 // The best stack for the project, and the better one if there is one.
@@ -190,4 +182,4 @@ pub fn offer(person: Person, project: Str? = none) -> Text {
 }
 
 // What someone with no rights is offered in `with_survey`.
-pub const public_only = "a, then b on 2028-02-19"
+pub const public_only = "a, then b on {date(355)}"

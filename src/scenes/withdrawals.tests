@@ -2,20 +2,18 @@
 import tasks
 import server/scenarios { Reply, day, kill, move_clock, start }
 import ./steps {
-  Cast, Person, add_stack, declare, expect_bad_field, expect_refusal, exposure, log_in, move,
-  observe, offer, post_exposures, record, reinstate, set_places, sign_up, stranger, with_server,
-  withdraw,
+  Person, add_stack, declare, expect_bad_field, expect_refusal, exposure, log_in, move, observe,
+  offer, post_exposures, record, reinstate, set_places, sign_up, stranger, with_server, withdraw,
 }
 
 with scenarios
 
 // Ann has a place, and Bo has none. "e3" is public on 2028-02-19, and "e4" on 2028-02-29.
-fn with_four_stacks(scene: fn(Cast)) {
+fn with_four_stacks(scene: fn(Person, Person, Person)) {
   with_server(() => {
-    cast = Cast { admin: log_in("admin"), ann: sign_up("ann"), bo: sign_up("bo") }
-    admin = cast.admin
+    (admin, ann, bo) = (log_in("admin"), sign_up("ann"), sign_up("bo"))
     expect set_places(admin, "kavli", 1).status() == 200
-    record(admin, [move(cast.ann, "kavli", none)])
+    record(admin, [move(ann, "kavli", none)])
     observe(admin, [
       exposure("e1", "2020-01-01", 30),
       exposure("e2", "2020-02-01", 40),
@@ -27,7 +25,7 @@ fn with_four_stacks(scene: fn(Cast)) {
     expect add_stack(admin, "b", ["e1", "e2"]).status() == 204
     expect add_stack(admin, "c", ["e1", "e2", "e3"]).status() == 204
     expect add_stack(admin, "d", ["e1", "e4"]).status() == 204
-    scene(cast)
+    scene(admin, ann, bo)
   })
 }
 
@@ -56,16 +54,16 @@ fn expect_closed(reply: Reply, prefix: Str = "") {
 }
 
 test "a withdrawn exposure closes its stacks to everyone, and leaves their other exposures open" {
-  with_four_stacks(cast => {
-    expect withdraw(cast.admin, ["e2"], [], "satellite trail").body
+  with_four_stacks((admin, ann, bo) => {
+    expect withdraw(admin, ["e2"], [], "satellite trail").body
       == `{"stacks":[{"id":"b","tile":"t1"},{"id":"c","tile":"t1"}]}`
     if each(false, true) {
       kill()
       start([])
     }
 
-    expect offer(cast.ann) == "d" and offer(cast.bo) == "a, then d on 2028-02-29"
-    for viewer in [cast.ann, cast.bo] {
+    expect offer(ann) == "d" and offer(bo) == "a, then d on 2028-02-29"
+    for viewer in [ann, bo] {
       (shown, stack) = (viewer.get("/exposures/e2"), viewer.get("/stacks/b"))
       expect_closed(shown)
       expect shown.json_at("withdrawn") == `{"on":"2027-03-01","reason":"satellite trail"}`
@@ -79,14 +77,13 @@ test "a withdrawn exposure closes its stacks to everyone, and leaves their other
 }
 
 test "a withdrawn stack gives way to its rebuilt twin, and its exposures stay open" {
-  with_four_stacks(cast => {
-    admin = cast.admin
+  with_four_stacks((admin, ann, bo) => {
     expect add_stack(admin, "c2", ["e1", "e2", "e3"]).status() == 204
-    expect offer(cast.ann) == "c"
+    expect offer(ann) == "c"
     expect turned(withdraw(admin, [], ["c"], "seams")) == ["c"]
-    expect offer(cast.ann) == "c2" and offer(cast.bo) == "b, then c2 on 2028-02-19"
-    expect cast.ann.get("/exposures/e3").json_at("available") == "true"
-    shown = cast.ann.get("/stacks/c")
+    expect offer(ann) == "c2" and offer(bo) == "b, then c2 on 2028-02-19"
+    expect ann.get("/exposures/e3").json_at("available") == "true"
+    shown = ann.get("/stacks/c")
     expect_closed(shown)
     expect shown.json_at("blocked") == "true"
     expect shown.json_at("withdrawn") == `{"on":"2027-03-01","reason":"seams"}`
@@ -94,13 +91,12 @@ test "a withdrawn stack gives way to its rebuilt twin, and its exposures stay op
     again = add_stack(admin, "c", ["e1", "e2", "e3"])
     expect_refusal(again, 409, "already_registered")
     expect turned(withdraw(admin, ["e1"], [])) == ["a", "b", "c2", "d"]
-    expect offer(cast.ann) == "nothing" and offer(cast.bo) == "nothing"
+    expect offer(ann) == "nothing" and offer(bo) == "nothing"
   })
 }
 
 test "a leaver gets back what was withdrawn when she left, for her declared project alone" {
-  with_four_stacks(cast => {
-    (admin, ann) = (cast.admin, cast.ann)
+  with_four_stacks((admin, ann, _) => {
     expect declare(ann, "lensing").status() == 201
     expect turned(withdraw(admin, ["e3"], [])) == ["c"]
     record(admin, [move(ann, none, "2027-03-02")])
@@ -112,10 +108,10 @@ test "a leaver gets back what was withdrawn when she left, for her declared proj
 }
 
 test "a private period keeps running during a withdrawal, but opens nothing" {
-  with_four_stacks(cast => {
-    expect turned(withdraw(cast.admin, ["e3"], [])) == ["c"]
+  with_four_stacks((first_login, _, _) => {
+    expect turned(withdraw(first_login, ["e3"], [])) == ["c"]
     move_clock(day * 355)
-    (admin, bo) = (log_in("admin"), log_in("bo"))
+    (admin, bo) = (log_in("admin"), log_in("bo"))  // The first tokens have ended.
     expect offer(bo) == "b, then d on 2028-02-29"
     expect_closed(bo.get("/exposures/e3"))
     expect turned(reinstate(admin, ["e3"], [])) == ["c"]
@@ -125,8 +121,8 @@ test "a private period keeps running during a withdrawal, but opens nothing" {
 }
 
 test "a tile's list of stacks has the blocked ones too" {
-  with_four_stacks(cast => {
-    (admin, bo, path) = (cast.admin, cast.bo, "/tiles/t1/stacks?limit=3")
+  with_four_stacks((admin, ann, bo) => {
+    path = "/tiles/t1/stacks?limit=3"
     expect turned(withdraw(admin, ["e2"], [])) == ["b", "c"]
     first = bo.get(path)
     expect first.int_at("items.size") == 3 and first.json_at("items.0.available") == "true"
@@ -142,24 +138,23 @@ test "a tile's list of stacks has the blocked ones too" {
     expect admin.get("{path}&person={bo.id}").body == first.body
     expect_bad_field(admin.get(path), "person")
     expect_refusal(admin.get("{path}&person_id={bo.id}"), 400, "unknown_name")
-    expect cast.ann.get("{path}&person={bo.id}").status() == 404
+    expect ann.get("{path}&person={bo.id}").status() == 404
     expect bo.get("/tiles/t2/stacks").json_at("items") == "[]"
   })
 }
 
 test "each withdrawal stands alone" {
-  with_four_stacks(cast => {
-    admin = cast.admin
+  with_four_stacks((admin, ann, bo) => {
     expect turned(withdraw(admin, ["e2"], [], "trail")) == ["b", "c"]
     expect turned(withdraw(admin, [], ["b"], "seams")) == []
     expect turned(withdraw(admin, ["e3"], [], "cloud")) == []
     kill()
     start([])
     expect turned(reinstate(admin, ["e2"], [], "masked")) == []
-    expect offer(cast.ann) == "d"
+    expect offer(ann) == "d"
     expect turned(reinstate(admin, ["e3"], ["b"], "checked")) == ["b", "c"]
-    expect offer(cast.ann) == "c" and offer(cast.bo) == "b, then c on 2028-02-19"
-    expect notices(cast.bo) == [
+    expect offer(ann) == "c" and offer(bo) == "b, then c on 2028-02-19"
+    expect notices(bo) == [
       "withdrawn exposure e2 trail",
       "withdrawn stack b seams",
       "withdrawn exposure e3 cloud",
@@ -171,8 +166,7 @@ test "each withdrawal stands alone" {
 }
 
 test "a request that's refused changes nothing" {
-  with_four_stacks(cast => {
-    admin = cast.admin
+  with_four_stacks((admin, ann, bo) => {
     expect turned(withdraw(admin, ["e2"], [])) == ["b", "c"]
     expect_needless_id(withdraw(admin, ["e1", "e2"], []), "exposures[1]")
     expect_bad_field(withdraw(admin, ["e2", "nope"], []), "exposures[1]")
@@ -185,20 +179,19 @@ test "a request that's refused changes nothing" {
       expect withdraw(admin, ["e1"], [], reason).status() == 400
     }
 
-    for (caller, status) in [(cast.ann, 403), (stranger(), 401)] {
+    for (caller, status) in [(ann, 403), (stranger(), 401)] {
       expect withdraw(caller, ["e1"], []).status() == status
       expect reinstate(caller, ["e2"], []).status() == status
     }
 
-    expect offer(cast.bo) == "a, then d on 2028-02-29"
-    expect notices(cast.bo).size == 1
+    expect offer(bo) == "a, then d on 2028-02-29"
+    expect notices(bo).size == 1
     expect turned(withdraw(admin, ["e1"], [], "é".repeat(250))) == ["a", "d"]
   })
 }
 
 test "a refusal names the first id at fault, exposures before stacks" {
-  with_four_stacks(cast => {
-    admin = cast.admin
+  with_four_stacks((admin, _, _) => {
     for unknown in ["nope", "a", "", "a/b", "e".repeat(10_000)] {
       expect_bad_field(withdraw(admin, ["e1", unknown, "e1", ".."], ["nope"]), "exposures[1]")
     }
@@ -212,8 +205,7 @@ test "a refusal names the first id at fault, exposures before stacks" {
 }
 
 test "a request may span tiles, leave out a list, or name an exposure and a stack of one id" {
-  with_four_stacks(cast => {
-    admin = cast.admin
+  with_four_stacks((admin, _, _) => {
     observe(admin, [exposure("bb", "2020-01-01", 30, tile: "t10")])
     expect add_stack(admin, "bb", ["bb"], tile: "t10").status() == 204
     expect withdraw(admin, ["bb", "e2"], ["bb"]).json_at("stacks")
@@ -224,8 +216,7 @@ test "a request may span tiles, leave out a list, or name an exposure and a stac
 }
 
 test "a withdrawn id stays in use, and can be stacked again once it's reinstated" {
-  with_four_stacks(cast => {
-    admin = cast.admin
+  with_four_stacks((admin, _, _) => {
     expect turned(withdraw(admin, ["e4"], ["a"])) == ["a", "d"]
     expect_refusal(add_stack(admin, "a", ["e1"]), 409, "already_registered")
     again = post_exposures(admin, [exposure("e4", "2027-03-01", 50)])
@@ -237,8 +228,7 @@ test "a withdrawn id stays in use, and can be stacked again once it's reinstated
 }
 
 test "notices come in pages, in the order sent, even if the clock steps back" {
-  with_four_stacks(cast => {
-    (admin, bo) = (cast.admin, cast.bo)
+  with_four_stacks((admin, _, bo) => {
     expect bo.get("/notices").body == `{"items":[],"next":null}`
     move_clock(day)
     expect turned(withdraw(admin, ["e4", "e2"], ["d", "a"], "cloud")) == ["a", "b", "c", "d"]
@@ -260,11 +250,10 @@ test "notices come in pages, in the order sent, even if the clock steps back" {
 }
 
 test "of requests that race, one withdraws an exposure, and no stack of it slips through" {
-  with_four_stacks(cast => {
-    admin = cast.admin
+  with_four_stacks((admin, ann, _) => {
     replies = simulate(only: [], () => tasks.map_index(4, i => match i {
       0 => add_stack(admin, "new", ["e1", "e2", "e3", "e4"])
-      1 => cast.ann.get("/tiles/t1/stacks")
+      1 => ann.get("/tiles/t1/stacks")
       else => withdraw(admin, ["e2"], [])
     }))
 
@@ -278,6 +267,6 @@ test "of requests that race, one withdraws an exposure, and no stack of it slips
       expect turned(replies[won]) == ["b", "c"]
     }
 
-    expect offer(cast.ann) == "d" and notices(cast.ann).size == 1
+    expect offer(ann) == "d" and notices(ann).size == 1
   })
 }
