@@ -22,8 +22,12 @@ fn with_projects(scene: fn(Person, Person, Person)) {
 }
 
 // One project's JSON.
-fn project(name: Str, summary: Str, declared_on: Str = "2027-03-01") -> Text {
-  json.object().put("name", name).put("summary", summary).put("declared_on", declared_on).finish()
+fn project(name: Str, summary: Str, declared_on: Int = 0) -> Text {
+  json.object()
+    .put("name", name)
+    .put("summary", summary)
+    .put("declared_on", date(declared_on))
+    .finish()
 }
 
 fn dwarfs() -> Text { project("dwarfs", "Faint galaxies") }
@@ -40,7 +44,7 @@ fn expect_corrected(reply: Reply, project: Str) {
   expect reply.status() == 200 and reply.body == project
 }
 
-// Ann mends her spelling on March 4.
+// Ann mends her spelling on day 3.
 fn mend_spelling(ann: Person) {
   move_clock(day * 3)
   expect_corrected(rename(ann, "lensnig", "lensing"), project("lensing", "Weak lensing"))
@@ -81,7 +85,7 @@ test "a summary is corrected alone or with the name, and sending both again chan
 test "someone who leaves after a renaming keeps their rights under the new name only" {
   with_projects((admin, ann, _) => {
     mend_spelling(ann)
-    record(admin, [move(ann, none, each("2027-03-05", "2027-03-06"))])
+    record(admin, [move(ann, none, each(date(4), date(5)))])
     move_clock(day * 3)
     expect offer(ann, "lensing") == "b"
     expect offer(ann, "lensnig") == public_only
@@ -93,7 +97,7 @@ test "the old name is undeclared, and can be declared afresh" {
     mend_spelling(ann)
     move_clock(day)
     expect correct(ann, "lensnig", `{"summary":"New"}`).status() == 404
-    afresh = project("lensnig", "A study of lensnig", "2027-03-05")
+    afresh = project("lensnig", "A study of lensnig", 4)
     reply = declare(ann, "lensnig")
     expect reply.status() == 201 and reply.body == afresh
     expect_list(ann, [dwarfs(), project("lensing", "Weak lensing"), afresh])
@@ -159,7 +163,7 @@ test "someone who has 1,000 projects can correct one" {
 
 test "a leaver can't turn an old project into a new one, until they return" {
   with_projects((admin, ann, _) => {
-    record(admin, [move(ann, none, "2027-03-02"), move(ann, "kavli", "2027-03-03")])
+    record(admin, [move(ann, none, date(1)), move(ann, "kavli", date(2))])
     move_clock(day)
     reply = correct(ann, "lensnig", `{"name":"voids","summary":"A new idea"}`)
     expect_refusal(reply, 403, "no_membership")
@@ -205,7 +209,7 @@ test "a leaver may correct a project that came too late to give rights" {
     record(admin, [move(ann, none, none)])
     body = each(`{"summary":"Cosmic shear"}`, `{"name":"lensnig","summary":"Cosmic shear"}`)
     expect_refusal(correct(ann, "lensnig", body), 403, "no_membership")
-    late = project("viods", "Cosmic voids", date(1))
+    late = project("viods", "Cosmic voids", 1)
     expect_corrected(correct(ann, "viods", `{"summary":"Cosmic voids"}`), late)
     expect rename(ann, "viods", "voids").status() == 200
     expect offer(ann, "lensnig") == "b" and offer(ann, "voids") == public_only
@@ -220,12 +224,8 @@ test "after a late departure, rights go by the name that the project has now" {
     expect rename(ann, "viods", "voids").status() == 200
     expect declare(ann, "lensnig").status() == 201
     move_clock(day)
-    (left_on, kept) = each(
-      ("2027-03-01", "nothing"),
-      ("2027-03-02", "voids"),
-      ("2027-03-04", "voids"),
-      ("2027-03-05", "voids"),
-    )
+    (left_on, kept) =
+      each((date(0), "nothing"), (date(1), "voids"), (date(3), "voids"), (date(4), "voids"))
 
     record(admin, [move(ann, none, left_on, replace: true)])
     kill()
@@ -235,7 +235,7 @@ test "after a late departure, rights go by the name that the project has now" {
     }
 
     // Once she has been back, the later project counts too.
-    record(admin, [move(ann, "kavli", none), move(ann, none, "2027-03-07")])
+    record(admin, [move(ann, "kavli", none), move(ann, none, date(6))])
     move_clock(day)
     for name in ["lensnig", "voids"] { expect offer(ann, name) == "b" }
     for name in ["lensing", "viods"] { expect offer(ann, name) == public_only }
@@ -267,7 +267,7 @@ test "former names count for nothing in data that an earlier release saved" {
     start([])
     ann = log_in("ann")
     expect offer(ann, "lensing") == "b" and offer(ann, "lensnig") == public_only
-    afresh = project("lensnig", "A study of lensnig", date(4))
+    afresh = project("lensnig", "A study of lensnig", 4)
     expect_list(ann, [dwarfs(), project("lensing", "Weak lensing"), afresh])
 
     // It has no private period on record.
@@ -283,7 +283,7 @@ test "a leaver gains nothing by giving a late project an old one's former name" 
     expect declare(ann, "voids").status() == 201
     record(admin, [move(ann, none, date(2))])
     reply = correct(ann, "voids", `{"name":"lensnig","summary":"Voids again"}`)
-    expect_corrected(reply, project("lensnig", "Voids again", date(4)))
+    expect_corrected(reply, project("lensnig", "Voids again", 4))
     expect offer(ann, "lensing") == "b" and offer(ann, "lensnig") == public_only
   })
 }

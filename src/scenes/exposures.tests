@@ -1,8 +1,8 @@
 import tasks
 import server/scenarios { day, move_clock, send_sigterm, start }
 import ./steps {
-  add_stack, best_stack, date, declare, expect_bad_field, exposure, log_in, move, observe,
-  post_exposures, record, set_places, sign_up, stranger, with_server, with_survey,
+  add_stack, best_stack, declare, expect_bad_field, exposure, log_in, move, observe, post_exposures,
+  record, set_places, sign_up, stranger, with_server, with_survey,
 }
 
 with scenarios
@@ -127,6 +127,9 @@ test "a leaver gets nothing that's taken afterward, even if the clock steps back
 
 test "a future date is refused ahead of an exposure's id that's in use" {
   with_survey((admin, _, _) => {
-    expect_bad_field(post_exposures(admin, [exposure("e1", date(1), 30)]), "exposures[0].taken_on")
+    expect_bad_field(
+      post_exposures(admin, [exposure("e1", "2027-03-02", 30)]),
+      "exposures[0].taken_on",
+    )
   })
 }

@@ -2,8 +2,8 @@ import json
 import tasks
 import server/scenarios { day, move_clock }
 import ./steps {
-  Person, date, declare, expect_refusal, exposure, log_in, move, observe, post_moves, record,
-  set_places, sign_up, with_server, with_survey,
+  Person, declare, expect_refusal, exposure, log_in, move, observe, post_moves, record, set_places,
+  sign_up, with_server, with_survey,
 }
 
 with scenarios
@@ -86,7 +86,7 @@ test "a declaration that races with its member's departure earns nothing" {
 
 test "a leaver who declares a project again is refused as a leaver, and not for its name" {
   with_survey((admin, ann, _) => {
-    record(admin, [move(ann, none, date(2))])
+    record(admin, [move(ann, none, "2027-03-03")])
     move_clock(day * 2)
     expect_refusal(declare(ann, "dwarfs"), 403, "no_membership")
   })

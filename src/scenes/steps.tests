@@ -15,7 +15,8 @@ pub fn with_settings(take settings: List<Text>, scene: fn()) {
   )
 }
 
-// The date that many days after a scene starts.
+// The date that many days after a scene starts. A file either counts days or writes dates out, so
+// that no day has two names in it.
 pub fn date(number: Int) -> Text {
   "{Date { year: 2027, month: 3, day: 1 }.plus_days(number) else panic("it's near 2027")}"
 }
