@@ -171,6 +171,16 @@ pub fn with_admin_as_member(scene: fn(Person, Person, Person)) {
   })
 }
 
+// Kavli and Leiden have one place each, and Ann has Kavli's.
+pub fn with_two_places(scene: fn(Person, Person, Person)) {
+  with_server(() => {
+    (admin, ann, bo) = (log_in("admin"), sign_up("ann"), sign_up("bo"))
+    for name in ["kavli", "leiden"] { expect set_places(admin, name, 1).status() == 200 }
+    record(admin, [move(ann, "kavli", date(0))])
+    scene(admin, ann, bo)
+  })
+}
+
 pub const best_stack = "/tiles/t1/best-stack"
 
 // The best stack for the project, and the better one if there is one.
