@@ -1,28 +1,12 @@
+// Registering and listing exposures, and which of them a leaver keeps.
 import tasks
-import server/scenarios { day, move_clock, send_sigterm, start }
+import server/scenarios { day, move_clock }
 import ./steps {
   add_stack, best_stack, declare, expect_bad_field, exposure, log_in, move, observe, post_exposures,
-  record, set_places, sign_up, stranger, with_server, with_survey,
+  record, set_places, sign_up, with_server, with_survey,
 }
 
 with scenarios
-
-test "an exposure opens to outsiders when its private period ends" {
-  with_server(() => {
-    observe(log_in("admin"), [exposure("e1", "2026-03-02", 30)])
-    cy = sign_up("cy")
-    expect cy.get("/exposures/e1").body
-      == `{"id":"e1","tile":"t1","taken_on":"2026-03-02","public_on":"2027-03-02","seconds":30,`
-        + `"available":false,"opens_on":"2027-03-02","withdrawn":null}`
-    move_clock(14h + 58m)  // to just before midnight
-    expect cy.get("/exposures/e1").json_at("available") == "false"
-    move_clock(2m)
-    expect cy.get("/exposures/e1").body
-      .ends_with(`"available":true,"opens_on":null,"withdrawn":null}`)
-    expect cy.get("/exposures/e2").status() == 404
-    expect stranger().get("/exposures/e1").status() == 401
-  })
-}
 
 test "a leaver keeps older exposures, for their own declared project alone" {
   with_server(() => {
@@ -60,16 +44,12 @@ test "a batch with a repeated id or a future date adds nothing" {
   })
 }
 
-test "a new private period applies only to exposures that are registered afterward" {
-  with_server(() => {
-    admin = log_in("admin")
-    observe(admin, [exposure("e1", "2027-03-01", 30)])
-    send_sigterm()
-    start(["PRIVATE_DAYS=10"])
-    observe(admin, [exposure("e2", "2027-03-01", 30)])
-    cy = sign_up("cy")
-    expect cy.get("/exposures/e1").text_at("public_on") == "2028-02-29"
-    expect cy.get("/exposures/e2").text_at("public_on") == "2027-03-11"
+test "a future date is refused ahead of an exposure's id that's in use" {
+  with_survey((admin, _, _) => {
+    expect_bad_field(
+      post_exposures(admin, [exposure("e1", "2027-03-02", 30)]),
+      "exposures[0].taken_on",
+    )
   })
 }
 
@@ -122,14 +102,5 @@ test "a leaver gets nothing that's taken afterward, even if the clock steps back
     for path in ["/exposures/after", "/stacks/deep"] {
       expect ann.get("{path}?project=lensing").text_at("opens_on") == "2028-03-01"
     }
-  })
-}
-
-test "a future date is refused ahead of an exposure's id that's in use" {
-  with_survey((admin, _, _) => {
-    expect_bad_field(
-      post_exposures(admin, [exposure("e1", "2027-03-02", 30)]),
-      "exposures[0].taken_on",
-    )
   })
 }

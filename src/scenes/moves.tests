@@ -2,8 +2,9 @@
 import json
 import server/scenarios { Reply, day, move_clock }
 import ./steps {
-  Person, add_stack, date, expect_bad_field, expect_refusal, exposure, move, observe, offer,
-  post_moves, public_only, record, rename, set_places, with_survey, with_two_places,
+  Person, add_stack, date, expect_bad_field, expect_refusal, exposure, log_in, move, observe, offer,
+  post_moves, public_only, record, rename, set_places, sign_up, with_server, with_survey,
+  with_two_places,
 }
 
 with scenarios
@@ -180,5 +181,25 @@ test "a past departure can be made earlier, but not later" {
     expect admin.get("/people/{ann.id}").text_at("moves.1.on") == date(4)
     record(admin, [move(ann, none, date(2), replace: true)])
     expect admin.get("/people/{ann.id}").text_at("moves.1.on") == date(2)
+  })
+}
+
+// Each run has a different fault: a crash, a power loss, a full disk or a failed sync.
+test "whatever fails, a handover is saved whole or not at all, and can be sent again" {
+  with_server(() => {
+    (admin, ann, bo) = (log_in("admin"), sign_up("ann"), sign_up("bo"))
+    expect set_places(admin, "kavli", 1).status() == 200
+    record(admin, [move(ann, "kavli", date(0))])
+    sender = admin.with_idempotency_key("handover")
+    handover = [move(bo, "kavli", date(92)), move(ann, none, date(92))]
+    reply = simulate(() => post_moves(sender, handover))
+
+    has_left = admin.get("/people/{ann.id}").contains(date(92))
+    expect admin.get("/people/{bo.id}").contains(date(92)) == has_left
+    if reply.end is :status(204) { expect has_left }
+
+    record(sender, handover)
+    expect admin.get("/people/{ann.id}").int_at("moves.size") == 2
+    expect admin.get("/people/{bo.id}").int_at("moves.size") == 1
   })
 }

@@ -1,8 +1,12 @@
-// The private period, as PRIVATE_DAYS changes from one start to the next.
+// When a private period ends, and how PRIVATE_DAYS changes it from one start to the next.
+import json
 import server/scenarios {
-  becomes_true, power_loss, run_command, send_sigterm, set_disk_fault, start, start_command,
+  becomes_true, move_clock, power_loss, run_command, send_sigterm, set_disk_fault, start,
+  start_command,
 }
-import ./steps { add_stack, date, exposure, observe, offer, with_survey }
+import ./steps {
+  add_stack, date, exposure, log_in, observe, offer, sign_up, stranger, with_server, with_survey,
+}
 
 with scenarios
 
@@ -15,6 +19,51 @@ fn run_with(variables: Str, is_killed: Bool = false, scene: fn()) {
   server.signal(if is_killed { :kill } else { :term })
   exit_code = server.wait_for_exit(30s) else panic("the server didn't stop")
   expect is_killed or exit_code == 0
+}
+
+test "an exposure opens to outsiders when its private period ends" {
+  with_server(() => {
+    observe(log_in("admin"), [exposure("e1", date(-364), 30)])
+    cy = sign_up("cy")
+    expect cy.get("/exposures/e1").body
+      == `{"id":"e1","tile":"t1","taken_on":`
+        + json.quote(date(-364))
+        + `,"public_on":`
+        + json.quote(date(1))
+        + `,"seconds":30,"available":false,"opens_on":`
+        + json.quote(date(1))
+        + `,"withdrawn":null}`
+    move_clock(14h + 58m)  // to just before midnight
+    expect cy.get("/exposures/e1").json_at("available") == "false"
+    move_clock(2m)
+    expect cy.get("/exposures/e1").body
+      .ends_with(`"available":true,"opens_on":null,"withdrawn":null}`)
+    expect cy.get("/exposures/e2").status() == 404
+    expect stranger().get("/exposures/e1").status() == 401
+  })
+}
+
+test "a new private period applies only to exposures that are registered afterward" {
+  with_server(() => {
+    admin = log_in("admin")
+    observe(admin, [exposure("e1", date(0), 30)])
+    send_sigterm()
+    start(["PRIVATE_DAYS=10"])
+    observe(admin, [exposure("e2", date(0), 30)])
+    cy = sign_up("cy")
+    expect cy.get("/exposures/e1").text_at("public_on") == date(365)
+    expect cy.get("/exposures/e2").text_at("public_on") == date(10)
+  })
+}
+
+test "with a period of 0 days, a new exposure is public at once, and an older one still waits" {
+  with_survey((admin, _, bo) => {
+    start(["PRIVATE_DAYS=0"])
+    observe(admin, [exposure("e3", date(0), 10)])
+    expect add_stack(admin, "c", ["e1", "e3"]).status() == 204
+    expect bo.get("/exposures/e3").text_at("public_on") == date(0)
+    expect offer(bo) == "c, then b on {date(355)}"
+  })
 }
 
 test "a start without a private period keeps the last one that was given" {
@@ -106,15 +155,5 @@ test "after any starts, an exposure is private for the period that was last give
         }
       })
     }
-  })
-}
-
-test "with a period of 0 days, a new exposure is public at once, and an older one still waits" {
-  with_survey((admin, _, bo) => {
-    start(["PRIVATE_DAYS=0"])
-    observe(admin, [exposure("e3", date(0), 10)])
-    expect add_stack(admin, "c", ["e1", "e3"]).status() == 204
-    expect bo.get("/exposures/e3").text_at("public_on") == date(0)
-    expect offer(bo) == "c, then b on {date(355)}"
   })
 }

@@ -85,16 +85,3 @@ test "an administrator can page through the institutions" {
     expect rest.text_at("items.0.name") == "leiden" and rest.json_at("next") == "null"
   })
 }
-
-test "an administrator can page through the accounts" {
-  with_two_places((admin, _, _) => {
-    first = admin.get("/people?limit=2")
-    rest = admin.get("/people?from={first.text_at("next")}")
-    names = [
-      first.text_at("items.0.name"),
-      first.text_at("items.1.name"),
-      rest.text_at("items.0.name"),
-    ]
-    expect names.sorted().join(" ") == "admin ann bo" and rest.json_at("next") == "null"
-  })
-}

@@ -1,3 +1,4 @@
+// Declaring and listing projects.
 import json
 import tasks
 import server/scenarios { day, move_clock }
@@ -35,6 +36,14 @@ test "neither a leaver nor an outsider can declare a project" {
     move_clock(day * 2)
     expect declare(ann, "lensing").status() == 403
     expect declare(sign_up("cy"), "lensing").status() == 403
+  })
+}
+
+test "a leaver who declares a project again is refused as a leaver, and not for its name" {
+  with_survey((admin, ann, _) => {
+    record(admin, [move(ann, none, "2027-03-03")])
+    move_clock(day * 2)
+    expect_refusal(declare(ann, "dwarfs"), 403, "no_membership")
   })
 }
 
@@ -84,10 +93,18 @@ test "a declaration that races with its member's departure earns nothing" {
   })
 }
 
-test "a leaver who declares a project again is refused as a leaver, and not for its name" {
-  with_survey((admin, ann, _) => {
-    record(admin, [move(ann, none, "2027-03-03")])
+test "whatever fails, a declaration that was confirmed is kept" {
+  with_server(() => {
+    (admin, ann) = (log_in("admin"), sign_up("ann"))
+    expect set_places(admin, "kavli", 1).status() == 200
+    record(admin, [move(ann, "kavli", "2027-03-01"), move(ann, none, "2027-03-03")])
+    observe(admin, [exposure("e1", "2027-03-01", 30)])
+    reply = simulate(() => declare(ann, "lensing"))
+
+    // By now it's too late for her to declare it again.
     move_clock(day * 2)
-    expect_refusal(declare(ann, "dwarfs"), 403, "no_membership")
+    is_saved = ann.get("/people/{ann.id}/projects").contains("lensing")
+    if reply.end is :status(201) { expect is_saved }
+    expect ann.get("/exposures/e1?project=lensing").json_at("available") == "{is_saved}"
   })
 }

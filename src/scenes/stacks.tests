@@ -1,3 +1,4 @@
+// Registering and listing stacks, and which one each astronomer is offered.
 import server/scenarios { day, move_clock }
 import ./steps {
   Person, add_stack, best_stack, declare, expect_bad_field, expect_refusal, exposure, log_in, move,
@@ -57,6 +58,14 @@ test "a stack's id can't be used again" {
   })
 }
 
+test "a stack's id that's in use is refused ahead of an unknown exposure" {
+  with_survey((admin, _, _) => {
+    refused = add_stack(admin, "a", ["nope"])
+    expect_refusal(refused, 409, "already_registered")
+    expect refused.text_at("stack") == "a"
+  })
+}
+
 test "a member, a leaver and an outsider are each given their own deepest stack" {
   with_exposures(admin => {
     (ann, bo, cy) = (sign_up("ann"), sign_up("bo"), sign_up("cy"))
@@ -100,13 +109,5 @@ test "a tile's stacks are listed by id in pages, without their exposures or anot
         + `"withdrawn":null,"blocked":false}]`
     expect rest.json_at("next") == "null"
     expect cy.get("/tiles/t3/stacks").body == `{"items":[],"next":null}`
-  })
-}
-
-test "a stack's id that's in use is refused ahead of an unknown exposure" {
-  with_survey((admin, _, _) => {
-    refused = add_stack(admin, "a", ["nope"])
-    expect_refusal(refused, 409, "already_registered")
-    expect refused.text_at("stack") == "a"
   })
 }

@@ -3,7 +3,8 @@ import tasks
 import server/scenarios { Reply, day, kill, move_clock, start }
 import ./steps {
   Person, add_stack, declare, expect_bad_field, expect_refusal, exposure, log_in, move, observe,
-  offer, post_exposures, record, reinstate, set_places, sign_up, stranger, with_server, withdraw,
+  offer, post_exposures, record, reinstate, set_places, sign_up, stranger, with_server, with_survey,
+  withdraw,
 }
 
 with scenarios
@@ -268,5 +269,22 @@ test "of requests that race, one withdraws an exposure, and no stack of it slips
     }
 
     expect offer(ann) == "d" and notices(ann).size == 1
+  })
+}
+
+test "whatever fails, a withdrawal is saved whole or not at all, and can be sent again" {
+  with_survey((admin, ann, _) => {
+    sender = admin.with_idempotency_key("pull")
+    reply = simulate(() => withdraw(sender, ["e2"], ["a"]))
+
+    is_saved = ann.get("/exposures/e2").json_at("available") == "false"
+    if reply.end is :status(200) { expect is_saved }
+    for id in ["a", "b"] {
+      expect ann.get("/stacks/{id}").json_at("blocked") == "{is_saved}"
+    }
+
+    expect ann.get("/notices").int_at("items.size") == if is_saved { 2 } else { 0 }
+    expect withdraw(sender, ["e2"], ["a"]).int_at("stacks.size") == 2
+    expect ann.get("/notices").int_at("items.size") == 2
   })
 }

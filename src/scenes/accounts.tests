@@ -1,4 +1,5 @@
-// Changing a password, which shuts out whoever had the old one or a token.
+// Tokens, the list of accounts, and changing a password, which shuts out whoever had the old one or
+// a token.
 import json
 import tasks
 import server/scenarios { Reply, day, kill, move_clock, start }
@@ -132,5 +133,18 @@ test "logging out ends just that token, and the others end after 30 days" {
     move_clock(day * 2)
     expect bo.get(best_stack).status() == 401
     expect offer(log_in("bo")) == public_only
+  })
+}
+
+test "an administrator can page through the accounts" {
+  with_survey((admin, _, _) => {
+    first = admin.get("/people?limit=2")
+    rest = admin.get("/people?from={first.text_at("next")}")
+    names = [
+      first.text_at("items.0.name"),
+      first.text_at("items.1.name"),
+      rest.text_at("items.0.name"),
+    ]
+    expect names.sorted().join(" ") == "admin ann bo" and rest.json_at("next") == "null"
   })
 }
