@@ -170,7 +170,7 @@ test "a leaver can't turn an old project into a new one, until they return" {
     expect_refusal(rename(ann, "lensnig", "dwarfs"), 409, "already_declared")
     expect rename(ann, "quasars", "voids").status() == 404
     expect_list(ann, [dwarfs(), project("lensnig", "Weak lensing")])
-    expect offer(ann, "voids") == "a, then b on 2027-03-03" and offer(ann, "lensnig") == "b"
+    expect offer(ann, "voids") == "a, then b on {date(2)}" and offer(ann, "lensnig") == "b"
 
     move_clock(day)
     expect rename(ann, "lensnig", "voids").status() == 200

@@ -1,5 +1,4 @@
 // When a private period ends, and how PRIVATE_DAYS changes it from one start to the next.
-import json
 import server/scenarios {
   becomes_true, move_clock, power_loss, run_command, send_sigterm, set_disk_fault, start,
   start_command,
@@ -26,13 +25,8 @@ test "an exposure opens to outsiders when its private period ends" {
     observe(log_in("admin"), [exposure("e1", date(-364), 30)])
     cy = sign_up("cy")
     expect cy.get("/exposures/e1").body
-      == `{"id":"e1","tile":"t1","taken_on":`
-        + json.quote(date(-364))
-        + `,"public_on":`
-        + json.quote(date(1))
-        + `,"seconds":30,"available":false,"opens_on":`
-        + json.quote(date(1))
-        + `,"withdrawn":null}`
+      == "\{\"id\":\"e1\",\"tile\":\"t1\",\"taken_on\":\"{date(-364)}\",\"public_on\":\"{date(1)}\","
+        + "\"seconds\":30,\"available\":false,\"opens_on\":\"{date(1)}\",\"withdrawn\":null}"
     move_clock(14h + 58m)  // to just before midnight
     expect cy.get("/exposures/e1").json_at("available") == "false"
     move_clock(2m)
