@@ -151,10 +151,6 @@ fn make_moves(edit state: State, tx: Tx, moves: [NewMove], today: Day) {
       }
     }
 
-    invariant if moves.all(each => not each.replace) {
-      (every i in 0..at { moves[i].is_recorded(state, today) }) and keeps_moves(old state, state)
-    }
-
     record_move(edit state, tx, move, "moves[{at}]", today)
   }
 
